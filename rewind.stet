@@ -2,3 +2,8 @@
 // with limited storage and the least repeated work.
 
 pub module
+
+import ./costs
+
+pub type Problem = costs.Problem
+pub type SlowStore = costs.SlowStore
