@@ -1,0 +1,103 @@
+// Writes a plan one instruction at a time, and keeps track of what following it would do. Each
+// method's callers have to prove that its instruction can be followed at that point.
+import ./instructions {
+  Instruction, Setup, can_follow_all, current_state, delivered, is_correct, is_saved,
+}
+
+// Both stores are used as stacks. `due` is the next state to deliver, and is -1 at the end.
+pub type Writer {
+  pub readonly setup: Setup,
+  pub readonly current: Int = 0,
+  pub readonly due: Int,
+  pub readonly in_slots: List<Int> = [],
+  pub readonly in_slow_store: List<Int> = [],
+  written: List<Instruction> = [],
+}
+  claim can_follow_all(@written, @setup)
+  claim @current == current_state(@written)
+  claim @due == @setup.last_state - delivered(@written).size
+  claim every turn, state in delivered(@written) { state == @setup.last_state - turn }
+  claim every state: Int {
+    every slot: Int {
+      is_saved(@written, state, :slot(slot))
+        == (0 <= slot < @in_slots.size and @in_slots[slot] == state)
+    }
+  }
+  claim every state: Int {
+    is_saved(@written, state, :slow_store) == @in_slow_store.has(state)
+  }
+  claim is_rising(@in_slow_store)
+
+pub spec fn is_rising(states: [Int]) -> Bool {
+  every later in 0..states.size {
+    every earlier in 0..later { states[earlier] < states[later] }
+  }
+}
+
+pub fn Writer.new(setup: Setup) -> Writer { Writer { setup, due: setup.last_state } }
+
+pub fn Writer.advance(edit self, to: Int) {
+  proved require @current < to <= @due
+
+  @written.push(:advance(@current, to))
+  @current = to
+}
+
+pub fn Writer.deliver(edit self) {
+  proved require @current == @due
+
+  @written.push(:deliver(@current))
+  @due -= 1
+}
+
+pub fn Writer.save_in_slot(edit self) {
+  proved require @in_slots.size < @setup.slots
+
+  @written.push(:save(@current, :slot(@in_slots.size)))
+  @in_slots.push(@current)
+}
+
+pub fn Writer.restore_from_slot(edit self) {
+  proved require not @in_slots.is_empty()
+
+  slot = @in_slots.size - 1
+  @current = @in_slots[slot]
+  @written.push(:restore(@current, :slot(slot)))
+}
+
+pub fn Writer.discard_from_slot(edit self) {
+  proved require not @in_slots.is_empty()
+
+  slot = @in_slots.size - 1
+  @written.push(:discard(@in_slots[slot], :slot(slot)))
+  @in_slots.truncate(slot)
+}
+
+pub fn Writer.save_in_slow_store(edit self) {
+  proved require @setup.has_slow_store and every state in @in_slow_store { state < @current }
+
+  @written.push(:save(@current, :slow_store))
+  @in_slow_store.push(@current)
+}
+
+pub fn Writer.restore_from_slow_store(edit self) {
+  proved require not @in_slow_store.is_empty()
+
+  @current = @in_slow_store[@in_slow_store.size - 1]
+  @written.push(:restore(@current, :slow_store))
+}
+
+pub fn Writer.discard_from_slow_store(edit self) {
+  proved require not @in_slow_store.is_empty()
+
+  top = @in_slow_store.size - 1
+  @written.push(:discard(@in_slow_store[top], :slow_store))
+  @in_slow_store.truncate(top)
+}
+
+pub fn Writer.finish(take self) -> List<Instruction> {
+  proved require @due == -1 and @in_slots.is_empty() and @in_slow_store.is_empty()
+  claim is_correct(result, (old self).setup)
+
+  take @written
+}
