@@ -1,0 +1,68 @@
+// Finds the cheapest way to deliver each range of states with only fast slots, adding one slot at a
+// time.
+//
+// To deliver `first..=last`, a plan saves `first` and advances to some split point. It delivers
+// `split..=last` with one slot fewer, restores `first`, and delivers `first..split` with them all.
+import ./costs { Costs }
+
+// `cheapest[last][first]` is the cost with all of the slots so far, when `first` is the current
+// state. Each new slot overwrites it, so only one such table is ever in memory.
+pub type SlotSearch { cheapest: List<List<Int>> }
+
+// The split points for one number of slots.
+pub type Splits { by_last: List<List<Int>> }
+
+pub fn Splits.of_range(self, first: Int, last: Int) -> Int { @by_last[last][first] }
+
+// Starts with one slot, which leaves no choice: every state is recomputed from the first.
+pub fn SlotSearch.new(costs: Costs) -> SlotSearch {
+  var cheapest: List<List<Int>> = [[0]]
+  for last in 1..=costs.last_state() {
+    column = List.filled_by(last + 1, first => {
+      if first == last { 0 } else { costs.between(first, last) + cheapest[last - 1][first] }
+    })
+
+    cheapest.push(column)
+  }
+
+  SlotSearch { cheapest }
+}
+
+pub fn SlotSearch.cost(self, first: Int, last: Int) -> Int { @cheapest[last][first] }
+
+// The costs meet the quadrangle inequality, so moving either end of a range to the right never
+// moves its earliest best split to the left. That bounds each split by those of two shorter ranges
+// (Knuth's method), and a slot takes quadratic time instead of cubic.
+pub fn SlotSearch.add_slot(edit self, costs: Costs) -> Splits {
+  var by_last: List<List<Int>> = [[]]
+
+  // For each `first`, the best split of the longest range so far that starts there.
+  var splits = List<Int>()
+
+  // For each split, the cost of reaching it from state 0 and delivering the states from it on.
+  var tails = List<Int>()
+
+  for last in 1..@cheapest.size {
+    // The column still has the costs for one slot fewer, which nothing else needs.
+    tails.clear()
+    for split, cost in @cheapest[last] { tails.push(costs.totals[split] + cost) }
+
+    splits.push(last)
+    var latest = last
+    for first in reverse 0..last {
+      var best_split = splits[first], best = tails[best_split] + @cheapest[best_split - 1][first]
+      for split in splits[first] + 1..=latest {
+        cost = tails[split] + @cheapest[split - 1][first]
+        if cost < best { (best, best_split) = (cost, split) }
+      }
+
+      @cheapest[last][first] = best - costs.totals[first]
+      splits[first] = best_split
+      latest = best_split
+    }
+
+    by_last.push(splits)
+  }
+
+  Splits { by_last }
+}
