@@ -1,21 +1,11 @@
 // What a computation costs to run. Step i leads from state i to state i + 1, so a computation of n
 // steps has the states 0 to n.
+import ./instructions { Instruction }
+import ./problem { Problem }
 
 // A second store, which holds any number of states, and charges for each save and each restore.
 // Its charges are in the same unit as the steps' costs.
 pub data SlowStore { save_cost: Int, restore_cost: Int }
-
-pub type Problem = negative_step_cost(step: Int) | negative_slow_store_cost | costs_too_large
-
-Problem is Shown {
-  fn text(self) -> Text {
-    match self {
-      :negative_step_cost(step) => "step {step} has a negative cost"
-      :negative_slow_store_cost => "the slow store has a negative charge"
-      :costs_too_large => "a plan's cost might not fit in an Int, so give costs in a coarser unit"
-    }
-  }
-}
 
 // `totals[i]` is the cost of reaching state i from state 0.
 pub type Costs { pub readonly totals: List<Int>, pub readonly slow_store: SlowStore? }
@@ -49,3 +39,13 @@ pub fn Costs.last_state(self) -> Int { @totals.size - 1 }
 
 // The cost of advancing from one state to a later one.
 pub fn Costs.between(self, from: Int, to: Int) -> Int { @totals[to] - @totals[from] }
+
+// What it costs to follow one instruction. The fast slots are free to use.
+pub fn Costs.of(self, instruction: Instruction) -> Int {
+  match instruction {
+    :advance(from, to) => @between(from, to)
+    :save(_, :slow_store) => @slow_store?.save_cost else panic("there's no slow store")
+    :restore(_, :slow_store) => @slow_store?.restore_cost else panic("there's no slow store")
+    :save(_, :slot(_)) | :restore(_, :slot(_)) | :discard(_, _) | :deliver(_) => 0
+  }
+}

@@ -1,9 +1,98 @@
 // Plans which states of a long forward computation to save, so that they can be visited backward
 // with limited storage and the least repeated work.
+//
+// Step i leads from state i to state i + 1, so n steps have the states 0 to n.
 
 pub module
 
-import ./costs
+import ./costs { Costs }
+import ./instructions { Setup, is_correct }
+import ./problem
+import ./schedule { write_plan }
+import ./slot_search { SlotSearch, Splits }
 
-pub type Problem = costs.Problem
-pub type SlowStore = costs.SlowStore
+pub type Instruction = instructions.Instruction
+pub type Place = instructions.Place
+pub type Problem = problem.Problem
+
+pub data Plan {
+  instructions: List<Instruction>,
+
+  // The cost of every step that the plan runs, including its first run through them.
+  cost: Int,
+
+  // The plan uses the slots `0..slots`. That's fewer than it was given, if more would save nothing.
+  slots: Int,
+}
+
+// The result of one search, which has the cheapest plan for each number of slots up to `max_slots`.
+pub type Planner {
+  pub readonly fewest_slots: Int,
+  pub readonly max_slots: Int,
+  costs: Costs,
+
+  // The cost with `fewest_slots`, and then with each slot more, until there's nothing left to save.
+  cheapest: List<Int>,
+
+  // The split points with 2 slots, and then with each slot more.
+  splits: List<Splits>,
+}
+  claim not @cheapest.is_empty()
+
+// Finds the cheapest plans for a computation with these steps. Costs may be in any unit.
+pub fn Planner.new(step_costs: [Int], max_slots: Int) -> Planner fails Problem {
+  claim if succeeds {
+    result.last_state() == step_costs.size and result.max_slots == max_slots
+  }
+
+  costs = Costs(step_costs)
+  last = costs.last_state()
+  fewest_slots = if last == 0 { 0 } else { 1 }
+  if max_slots < fewest_slots { fail :too_few_slots(fewest_slots) }
+
+  var search = SlotSearch(costs), splits = List<Splits>()
+  var cheapest: List<Int> = [search.cost(0, last)]
+  for _ in fewest_slots..max_slots {
+    if cheapest.last() == costs.between(0, last) { break }
+    splits.push(search.add_slot(costs))
+    cheapest.push(search.cost(0, last))
+  }
+
+  Planner { fewest_slots, max_slots, costs, cheapest, splits }
+}
+
+// The first state that's delivered, which is also the number of steps.
+pub fn Planner.last_state(self) -> Int { @costs.last_state() }
+
+// The cost of the cheapest plan with this many slots.
+pub fn Planner.cost(self, slots: Int) -> Int fails Problem {
+  claim succeeds == (@fewest_slots <= slots <= @max_slots)
+
+  if slots < @fewest_slots { fail :too_few_slots(@fewest_slots) }
+  if slots > @max_slots { fail :beyond_max_slots(@max_slots) }
+  @cheapest[min(slots - @fewest_slots, @cheapest.size - 1)]
+}
+
+// The cheapest plan with this many slots.
+pub fn Planner.plan(self, slots: Int) -> Plan fails Problem {
+  claim succeeds == (@fewest_slots <= slots <= @max_slots)
+  claim if succeeds {
+    result.slots <= slots and is_correct(result.instructions, @setup(result.slots))
+  }
+
+  claim if succeeds { result.cost == @cost(slots) }
+
+  cost = @cost(slots)
+  needed = @fewest_slots + (@cheapest.find(cost) else panic("the cost came from this list"))
+  written =
+    write_plan(@setup(needed), (free, first, last) => @splits[free - 2].of_range(first, last))
+  if written.sum(instruction => @costs.of(instruction)) != cost {
+    panic("the instructions don't cost what the search said")
+  }
+
+  Plan { instructions: written, cost, slots: needed }
+}
+
+fn Planner.setup(self, slots: Int) -> Setup {
+  Setup { last_state: @last_state(), slots, has_slow_store: @costs.slow_store is not none }
+}

@@ -1,0 +1,67 @@
+import ./exhaustive { cheapest_of_all_plans }
+import ./follower { follow }
+import ./samples { step_costs_for }
+
+test "the state after a dear step is saved" {
+  plan = Planner([1, 100, 1], 2).plan(2)
+  expect plan.cost == 103 and plan.slots == 2
+  expect plan.instructions == [
+    :save(0, :slot(0)),
+    :advance(0, 2),
+    :save(2, :slot(1)),
+    :advance(2, 3),
+    :deliver(3),
+    :restore(2, :slot(1)),
+    :discard(2, :slot(1)),
+    :deliver(2),
+    :restore(0, :slot(0)),
+    :advance(0, 1),
+    :deliver(1),
+    :restore(0, :slot(0)),
+    :discard(0, :slot(0)),
+    :deliver(0),
+  ]
+}
+
+test "with no steps, the only state is delivered and no slot is needed" {
+  slots = each(0, 5)
+  expect Planner([], slots).plan(slots) == Plan { instructions: [:deliver(0)], cost: 0, slots: 0 }
+}
+
+test "a number of slots that has no plan is refused" {
+  expect Planner([1], 0) fails :too_few_slots(1)
+  expect Planner([], Int.min_value()) fails :too_few_slots(0)
+
+  planner = Planner([1, 2, 3], 2)
+  expect planner.plan(0) fails :too_few_slots(1)
+  expect planner.plan(3) fails :beyond_max_slots(2)
+}
+
+test "with slots to spare, nothing is recomputed and the spare ones aren't used" {
+  plan = Planner([4, 5, 6], Int.max_value()).plan(Int.max_value())
+  expect plan.cost == 15 and plan.slots == 3
+}
+
+test "the largest costs that are accepted don't overflow" {
+  step_costs = [Int.max_value() / 4 - 3, 1, 1, 1]
+  slots = each(1..=4)
+  plan = Planner(step_costs, 4).plan(slots)
+  expect follow(plan.instructions, step_costs, slots) == plan.cost
+}
+
+test "no sequence of instructions is cheaper" (size: u8, seed: u64) {
+  step_costs = step_costs_for(1 + size % 8, seed)
+  planner = Planner(step_costs, 4)
+  for slots in 1..=4 {
+    expect cheapest_of_all_plans(step_costs, slots) == planner.cost(slots)
+  }
+}
+
+test "every plan can be followed, at the cost that it quotes" (size: u8, seed: u64) {
+  step_costs = step_costs_for(size % 100, seed)
+  planner = Planner(step_costs, 8)
+  for slots in 1..=8 {
+    plan = planner.plan(slots)
+    expect plan.slots <= slots and follow(plan.instructions, step_costs, plan.slots) == plan.cost
+  }
+}
