@@ -25,6 +25,9 @@ pub data Plan {
   slots: Int,
 }
 
+// What it's worth to go from `slots - 1` slots to `slots`.
+pub data Saving { slots: Int, cost: Int, saved: Int }
+
 // The result of one search, which has the cheapest plan for each number of slots up to `max_slots`.
 pub type Planner {
   pub readonly fewest_slots: Int,
@@ -37,7 +40,14 @@ pub type Planner {
   // The split points with 2 slots, and then with each slot more.
   splits: List<Splits>,
 }
-  claim not @cheapest.is_empty()
+  claim not @cheapest.is_empty() and never_rises(@cheapest)
+  claim 0 <= @fewest_slots <= 1 and @fewest_slots + @cheapest.size - 1 <= @max_slots
+
+spec fn never_rises(amounts: [Int]) -> Bool {
+  every later in 0..amounts.size {
+    every earlier in 0..later { amounts[later] <= amounts[earlier] }
+  }
+}
 
 // Finds the cheapest plans for a computation with these steps. Costs may be in any unit.
 pub fn Planner.new(step_costs: [Int], max_slots: Int) -> Planner fails Problem {
@@ -52,10 +62,15 @@ pub fn Planner.new(step_costs: [Int], max_slots: Int) -> Planner fails Problem {
 
   var search = SlotSearch(costs), splits = List<Splits>()
   var cheapest: List<Int> = [search.cost(0, last)]
-  for _ in fewest_slots..max_slots {
-    if cheapest.last() == costs.between(0, last) { break }
+  for slots in fewest_slots..max_slots {
+    invariant never_rises(cheapest) and fewest_slots + cheapest.size - 1 == slots
+
+    so_far = cheapest[cheapest.size - 1]
+    if so_far == costs.between(0, last) { break }
     splits.push(search.add_slot(costs))
-    cheapest.push(search.cost(0, last))
+
+    // A plan may leave the new slot empty, and does unless using it is cheaper.
+    cheapest.push(min(so_far, search.cost(0, last)))
   }
 
   Planner { fewest_slots, max_slots, costs, cheapest, splits }
@@ -91,6 +106,25 @@ pub fn Planner.plan(self, slots: Int) -> Plan fails Problem {
   }
 
   Plan { instructions: written, cost, slots: needed }
+}
+
+// What each slot after `fewest_slots` saves. The list ends at `max_slots`, or sooner if the cost is
+// down to that of running each step once, since no later slot can save anything.
+pub fn Planner.savings(self) -> List<Saving> {
+  claim every at, row in result {
+    row.slots == @fewest_slots + 1 + at
+      and row.cost == @cost(row.slots)
+      and row.saved == @cost(row.slots - 1) - row.cost
+      and row.saved >= 0
+  }
+
+  // No slot that saves something is left out.
+  claim @cost(@fewest_slots + result.size) == @cost(@max_slots)
+
+  List.filled_by(@cheapest.size - 1, at => {
+    cost = @cheapest[at + 1]
+    Saving { slots: @fewest_slots + 1 + at, cost, saved: @cheapest[at] - cost }
+  })
 }
 
 fn Planner.setup(self, slots: Int) -> Setup {

@@ -65,3 +65,29 @@ test "every plan can be followed, at the cost that it quotes" (size: u8, seed: u
     expect plan.slots <= slots and follow(plan.instructions, step_costs, plan.slots) == plan.cost
   }
 }
+
+test "savings are listed for each added slot, until there's nothing left to save" {
+  planner = Planner([1, 100, 1, 1], 10)
+  expect planner.cost(1) == 103 + 102 + 101 + 1
+  expect planner.savings() == [
+    Saving { slots: 2, cost: 105, saved: 202 },
+    Saving { slots: 3, cost: 104, saved: 1 },
+    Saving { slots: 4, cost: 103, saved: 1 },
+  ]
+
+  expect Planner([1, 100, 1, 1], 2).savings() == [Saving { slots: 2, cost: 105, saved: 202 }]
+  expect Planner([1, 100, 1, 1], 1).savings().is_empty()
+}
+
+test "a planner with one more slot never quotes more, and agrees on the rest" (
+  size: u8,
+  seed: u64,
+) {
+  step_costs = step_costs_for(size % 60, seed)
+  for slots in 1..=5 {
+    smaller = Planner(step_costs, slots)
+    larger = Planner(step_costs, slots + 1)
+    expect larger.plan(slots) == smaller.plan(slots)
+    expect larger.plan(slots + 1).cost <= smaller.plan(slots).cost
+  }
+}
