@@ -8,7 +8,7 @@ pub module
 import ./costs { Costs }
 import ./instructions { Setup, is_correct }
 import ./problem
-import ./schedule { write_plan }
+import ./schedule { Route, write_plan }
 import ./slot_search { SlotSearch, Splits }
 
 pub type Instruction = instructions.Instruction
@@ -99,8 +99,11 @@ pub fn Planner.plan(self, slots: Int) -> Plan fails Problem {
 
   cost = @cost(slots)
   needed = @fewest_slots + (@cheapest.find(cost) else panic("the cost came from this list"))
-  written =
-    write_plan(@setup(needed), (free, first, last) => @splits[free - 2].of_range(first, last))
+  written = write_plan(
+    @setup(needed),
+    Route.without_slow_store(),
+    (free, first, last) => @splits[free - 2].of_range(first, last),
+  )
   if written.sum(instruction => @costs.of(instruction)) != cost {
     panic("the instructions don't cost what the search said")
   }

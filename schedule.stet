@@ -1,17 +1,67 @@
-// Turns a search's split points into instructions. The proofs here hold whichever split points are
-// chosen, so a mistake in a search can't lead to a plan that breaks a rule.
+// Turns a search's split points into instructions. The proofs here hold whichever are chosen. So a
+// mistake in a search may cause a panic, but can't lead to a plan that breaks a rule.
 import ./instructions { Instruction, Setup, is_correct }
 import ./writer { Writer, is_rising }
 
+// How a plan uses the slow store. Its first run forward saves the states in `slow_saves`. It then
+// delivers the segments from last to first with the fast slots, and reaches the start of each from
+// the nearest of those saves. Both lists are in rising order.
+pub data Route { slow_saves: List<Int>, segment_starts: List<Int> }
+
+pub fn Route.without_slow_store() -> Route { Route { slow_saves: [], segment_starts: [0] } }
+
 // `split(slots, first, last)` says where to advance to from `first`, when the states `first..=last`
 // are still to be delivered. Its `slots` counts the one that holds `first`, and is at least 2.
-pub fn write_plan(setup: Setup, split: fn(Int, Int, Int) -> Int) -> List<Instruction> {
-  require setup.last_state >= 0, setup.slots >= 1 or setup.last_state == 0
+pub fn write_plan(
+  setup: Setup,
+  route: Route,
+  split: fn(Int, Int, Int) -> Int,
+) -> List<Instruction> {
+  require setup.last_state >= 0
+  require route.slow_saves.is_empty() or (setup.has_slow_store and route.slow_saves[0] == 0)
   claim is_correct(result, setup)
 
   var writer = Writer(setup)
-  deliver_segment(edit writer, split)
-  writer.finish()
+  for at, state in route.slow_saves {
+    invariant writer.setup == setup
+      and writer.due == setup.last_state
+      and writer.in_slots.is_empty()
+    invariant writer.in_slow_store == route.slow_saves[..at]
+    invariant (writer.in_slow_store.last() else 0) == writer.current
+      and 0 <= writer.current <= writer.due
+
+    if at > 0 {
+      if not (writer.current < state <= writer.due) { panic("the slow saves are out of order") }
+      writer.advance(state)
+    }
+
+    writer.save_in_slow_store()
+  }
+
+  for first in reverse route.segment_starts {
+    invariant writer.setup == setup
+      and writer.in_slots.is_empty()
+      and 0 <= writer.current <= writer.due
+    invariant (writer.in_slow_store.first() else writer.current) == 0
+    invariant (writer.in_slow_store.last() else 0) == writer.current
+
+    if not (writer.current <= first <= writer.due and (setup.slots >= 1 or first == writer.due)) {
+      panic("a segment is outside its range")
+    }
+
+    if first > writer.current {
+      writer.advance(first)
+    } else if not writer.in_slow_store.is_empty() {
+      writer.discard_from_slow_store()
+    }
+
+    deliver_segment(edit writer, split)
+    if first == 0 { return writer.finish() }
+    if writer.in_slow_store.is_empty() { break }
+    writer.restore_from_slow_store()
+  }
+
+  panic("the route doesn't lead back to state 0")
 }
 
 // Delivers the states from the one that's due back to the current one, using only the fast slots.
