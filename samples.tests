@@ -1,5 +1,6 @@
-// Step costs for tests.
+// Costs for tests.
 import random
+import ./costs { SlowStore }
 
 // Each seed gives one of several shapes, so that ties, free steps and spikes are all common.
 pub fn step_costs_for(steps: Int, seed: u64) -> List<Int> {
@@ -13,4 +14,10 @@ pub fn step_costs_for(steps: Int, seed: u64) -> List<Int> {
     4 => step + 1
     else => steps - step
   })
+}
+
+// Charges that range from nothing to the cost of hundreds of steps.
+pub fn slow_store_for(seed: u64) -> SlowStore {
+  var rng = random.new(~seed)
+  SlowStore { save_cost: rng.below(1 << rng.below(11)), restore_cost: rng.below(1 << rng.below(9)) }
 }
