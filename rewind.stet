@@ -10,15 +10,18 @@ import ./instructions { Setup, is_correct }
 import ./problem
 import ./schedule { Route, write_plan }
 import ./slot_search { SlotSearch, Splits }
+import ./slow_search { Choice, cheapest_route }
 
 pub type Instruction = instructions.Instruction
 pub type Place = instructions.Place
 pub type Problem = problem.Problem
+pub type SlowStore = costs.SlowStore
 
 pub data Plan {
   instructions: List<Instruction>,
 
-  // The cost of every step that the plan runs, including its first run through them.
+  // The cost of every step that the plan runs, including its first run through them, plus the slow
+  // store's charges.
   cost: Int,
 
   // The plan uses the slots `0..slots`. That's fewer than it was given, if more would save nothing.
@@ -30,6 +33,7 @@ pub data Saving { slots: Int, cost: Int, saved: Int }
 
 // The result of one search, which has the cheapest plan for each number of slots up to `max_slots`.
 pub type Planner {
+  // This is 1, for state 0, unless there's a slow store or there are no steps.
   pub readonly fewest_slots: Int,
   pub readonly max_slots: Int,
   costs: Costs,
@@ -37,8 +41,9 @@ pub type Planner {
   // The cost with `fewest_slots`, and then with each slot more, until there's nothing left to save.
   cheapest: List<Int>,
 
-  // The split points with 2 slots, and then with each slot more.
-  splits: List<Splits>,
+  // How the slow store is used, for each of those.
+  routes: List<Route>,
+  splits: Splits,
 }
   claim not @cheapest.is_empty() and never_rises(@cheapest)
   claim 0 <= @fewest_slots <= 1 and @fewest_slots + @cheapest.size - 1 <= @max_slots
@@ -50,31 +55,43 @@ spec fn never_rises(amounts: [Int]) -> Bool {
 }
 
 // Finds the cheapest plans for a computation with these steps. Costs may be in any unit.
-pub fn Planner.new(step_costs: [Int], max_slots: Int) -> Planner fails Problem {
+pub fn Planner.new(step_costs: [Int], max_slots: Int, slow_store: SlowStore? = none) -> Planner
+    fails Problem {
   claim if succeeds {
-    result.last_state() == step_costs.size and result.max_slots == max_slots
+    result.last_state() == step_costs.size
+      and result.max_slots == max_slots
+      and result.has_slow_store() == (slow_store is not none)
   }
 
-  costs = Costs(step_costs)
-  last = costs.last_state()
-  fewest_slots = if last == 0 { 0 } else { 1 }
+  costs = Costs(step_costs, slow_store)
+  fewest_slots = if step_costs.is_empty() or slow_store is not none { 0 } else { 1 }
   if max_slots < fewest_slots { fail :too_few_slots(fewest_slots) }
 
-  var search = SlotSearch(costs), splits = List<Splits>()
-  var cheapest: List<Int> = [search.cost(0, last)]
-  for slots in fewest_slots..max_slots {
-    invariant never_rises(cheapest) and fewest_slots + cheapest.size - 1 == slots
+  var search = SlotSearch(), cheapest = List<Int>(), routes = List<Route>()
+  for slots in fewest_slots..=max_slots {
+    invariant never_rises(cheapest) and fewest_slots + cheapest.size == slots
 
-    so_far = cheapest[cheapest.size - 1]
-    if so_far == costs.between(0, last) { break }
-    splits.push(search.add_slot(costs))
+    if slots > 0 { search.add_slot(costs) }
+    Choice { cost, route } = best_choice(costs, search)
+    routes.push(route)
 
     // A plan may leave the new slot empty, and does unless using it is cheaper.
-    cheapest.push(min(so_far, search.cost(0, last)))
+    cheapest.push(min(cost, cheapest.last() else cost))
+    if cost == costs.between(0, costs.last_state()) { break }
   }
 
-  Planner { fewest_slots, max_slots, costs, cheapest, splits }
+  Planner { fewest_slots, max_slots, costs, cheapest, routes, splits: search.splits }
 }
+
+fn best_choice(costs: Costs, search: SlotSearch) -> Choice {
+  if costs.slow_store is some(store) {
+    return cheapest_route(costs, store, search.slots > 0, (first, last) => search.cost(first, last))
+  }
+
+  Choice { cost: search.cost(0, costs.last_state()), route: Route.without_slow_store() }
+}
+
+pub fn Planner.has_slow_store(self) -> Bool { @costs.slow_store is not none }
 
 // The first state that's delivered, which is also the number of steps.
 pub fn Planner.last_state(self) -> Int { @costs.last_state() }
@@ -98,12 +115,12 @@ pub fn Planner.plan(self, slots: Int) -> Plan fails Problem {
   claim if succeeds { result.cost == @cost(slots) }
 
   cost = @cost(slots)
-  needed = @fewest_slots + (@cheapest.find(cost) else panic("the cost came from this list"))
-  written = write_plan(
-    @setup(needed),
-    Route.without_slow_store(),
-    (free, first, last) => @splits[free - 2].of_range(first, last),
-  )
+  extra_slots = @cheapest.find(cost) else panic("the cost came from this list")
+  needed = @fewest_slots + extra_slots
+  written = write_plan(@setup(needed), @routes[extra_slots], (free, first, last) => {
+    @splits.of_range(free, first, last)
+  })
+
   if written.sum(instruction => @costs.of(instruction)) != cost {
     panic("the instructions don't cost what the search said")
   }
@@ -131,5 +148,5 @@ pub fn Planner.savings(self) -> List<Saving> {
 }
 
 fn Planner.setup(self, slots: Int) -> Setup {
-  Setup { last_state: @last_state(), slots, has_slow_store: @costs.slow_store is not none }
+  Setup { last_state: @last_state(), slots, has_slow_store: @has_slow_store() }
 }

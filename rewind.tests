@@ -1,6 +1,6 @@
 import ./exhaustive { cheapest_of_all_plans }
 import ./follower { follow }
-import ./samples { step_costs_for }
+import ./samples { slow_store_for, step_costs_for }
 
 test "the state after a dear step is saved" {
   plan = Planner([1, 100, 1], 2).plan(2)
@@ -59,10 +59,12 @@ test "no sequence of instructions is cheaper" (size: u8, seed: u64) {
 
 test "every plan can be followed, at the cost that it quotes" (size: u8, seed: u64) {
   step_costs = step_costs_for(size % 100, seed)
-  planner = Planner(step_costs, 8)
-  for slots in 1..=8 {
+  store: SlowStore? = each(none, slow_store_for(seed))
+  planner = Planner(step_costs, 8, store)
+  for slots in planner.fewest_slots..=8 {
     plan = planner.plan(slots)
-    expect plan.slots <= slots and follow(plan.instructions, step_costs, plan.slots) == plan.cost
+    expect plan.slots <= slots
+      and follow(plan.instructions, step_costs, plan.slots, store) == plan.cost
   }
 }
 
@@ -84,10 +86,43 @@ test "a planner with one more slot never quotes more, and agrees on the rest" (
   seed: u64,
 ) {
   step_costs = step_costs_for(size % 60, seed)
+  store: SlowStore? = each(none, slow_store_for(seed))
   for slots in 1..=5 {
-    smaller = Planner(step_costs, slots)
-    larger = Planner(step_costs, slots + 1)
+    smaller = Planner(step_costs, slots, store)
+    larger = Planner(step_costs, slots + 1, store)
     expect larger.plan(slots) == smaller.plan(slots)
     expect larger.plan(slots + 1).cost <= smaller.plan(slots).cost
   }
+}
+
+test "a slow store is enough without any slots" {
+  planner = Planner([5, 5], 0, SlowStore { save_cost: 2, restore_cost: 1 })
+  expect planner.plan(-1) fails :too_few_slots(0)
+  expect planner.plan(0) == Plan {
+    instructions: [
+      :save(0, :slow_store),
+      :advance(0, 1),
+      :save(1, :slow_store),
+      :advance(1, 2),
+      :deliver(2),
+      :restore(1, :slow_store),
+      :discard(1, :slow_store),
+      :deliver(1),
+      :restore(0, :slow_store),
+      :discard(0, :slow_store),
+      :deliver(0),
+    ],
+    cost: 10 + 2 * 3,
+    slots: 0,
+  }
+}
+
+test "the largest slow store charges that are accepted don't overflow" {
+  step_costs = [1, 2, 1, 1]
+  most = Int.max_value() / 4 - 5
+  save_cost = each(0, most / 2, most)
+  store = SlowStore { save_cost, restore_cost: most - save_cost }
+  slots = each(0..=2)
+  plan = Planner(step_costs, 2, store).plan(slots)
+  expect follow(plan.instructions, step_costs, slots, store) == plan.cost
 }

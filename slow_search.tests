@@ -34,7 +34,8 @@ test "with no slots, the state after a dear step goes to the slow store" {
 
 test "a store that saves nothing isn't used" {
   costs = Costs([1, 1])
-  search = SlotSearch(costs)
+  var search = SlotSearch()
+  search.add_slot(costs)
   store = SlowStore { save_cost: 1, restore_cost: 0 }
   choice = cheapest_route(costs, store, true, (first, last) => search.cost(first, last))
   expect choice == Choice { cost: 3, route: Route.without_slow_store() }
@@ -49,10 +50,10 @@ test "the search agrees with trying every block and segment" (size: u8, seed: u6
   expect plain_cost(step_costs, store, (first, last) => if first == last { 0 } else { none })
     == no_slots.cost
 
-  var search = SlotSearch(costs)
+  var search = SlotSearch()
   for _ in 1..=3 {
+    search.add_slot(costs)
     choice = cheapest_route(costs, store, true, (first, last) => search.cost(first, last))
     expect plain_cost(step_costs, store, (first, last) => search.cost(first, last)) == choice.cost
-    _ = search.add_slot(costs)
   }
 }
