@@ -1,0 +1,31 @@
+// Times one search and one plan. The uneven steps cost from 1 to 100 each, and the equal ones 50.
+import random
+import rewind { Planner, SlowStore }
+
+fn main() -> u8 {
+  args = Env.args()
+  [shape, ..] = args else return usage()
+  numbers = args[1..].filter_map(arg => arg.to_int())
+  if numbers.size != args.size - 1 or (shape != "uneven" and shape != "equal") { return usage() }
+  store: SlowStore? = match numbers {
+    [_, _] => none
+    [_, _, save_cost, restore_cost] => SlowStore { save_cost, restore_cost }
+    else => return usage()
+  }
+
+  steps = Size.of(numbers[0]) else return usage()
+  slots = numbers[1]
+  var rng = random.new(1)
+  step_costs = List.filled_by(steps, _ => if shape == "equal" { 50 } else { 1 + rng.below(100) })
+
+  start = Clock.monotonic()
+  plan = Planner(step_costs, slots, store).plan(slots)
+  time = Clock.monotonic() - start
+  Console.print("cost {plan.cost}, {plan.instructions.size} instructions, in {time}")
+  0
+}
+
+fn usage() -> u8 {
+  Log.line("usage: bench uneven|equal STEPS SLOTS [SAVE_COST RESTORE_COST]")
+  2
+}
