@@ -4,6 +4,7 @@
 // To deliver `first..=last`, a plan saves `first` and advances to some split point. It delivers
 // `split..=last` with one slot fewer, restores `first`, and delivers `first..split` with them all.
 import ./costs { Costs }
+import ./staircase { Staircase }
 
 pub type SlotSearch {
   pub readonly slots: Int = 0,
@@ -15,10 +16,10 @@ pub type SlotSearch {
 }
 
 // The best split points with 2 slots, and then with each slot more.
-pub type Splits { by_slots: List<List<List<Int>>> }
+pub type Splits { by_slots: List<List<Staircase>> }
 
 pub fn Splits.of_range(self, slots: Int, first: Int, last: Int) -> Int {
-  @by_slots[slots - 2][last][first]
+  @by_slots[slots - 2][last].item(first)
 }
 
 // Starts with no slots, which is enough only for a computation with no steps.
@@ -50,8 +51,8 @@ fn add_first_slot(edit cheapest: List<List<Int>>, costs: Costs) {
 // The costs meet the quadrangle inequality, so moving either end of a range to the right never
 // moves its earliest best split to the left. That bounds each split by those of two shorter ranges
 // (Knuth's method), and a slot takes quadratic time instead of cubic.
-fn add_later_slot(edit cheapest: [List<Int>], costs: Costs) -> List<List<Int>> {
-  var by_last: List<List<Int>> = [[]]
+fn add_later_slot(edit cheapest: [List<Int>], costs: Costs) -> List<Staircase> {
+  var by_last: List<Staircase> = [Staircase([])]
 
   // For each `first`, the best split of the longest range so far that starts there.
   var splits = List<Int>()
@@ -78,7 +79,7 @@ fn add_later_slot(edit cheapest: [List<Int>], costs: Costs) -> List<List<Int>> {
       latest = best_split
     }
 
-    by_last.push(splits)
+    by_last.push(Staircase(splits))
   }
 
   by_last
