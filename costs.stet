@@ -7,9 +7,14 @@ import ./problem { Problem }
 // Its charges are in the same unit as the steps' costs.
 pub data SlowStore { save_cost: Int, restore_cost: Int }
 
-// `totals[i]` is the cost of reaching state i from state 0.
-pub type Costs { pub readonly totals: List<Int>, pub readonly slow_store: SlowStore? }
-  where totals.size >= 1
+pub type Costs {
+  // `totals[i]` is the cost of reaching state i from state 0.
+  pub readonly totals: List<Int>,
+
+  // This is none unless there are steps, and they all cost the same.
+  pub readonly cost_of_every_step: Int?,
+  pub readonly slow_store: SlowStore?,
+} where totals.size >= 1
 
 pub fn Costs.new(step_costs: [Int], slow_store: SlowStore? = none) -> Costs fails Problem {
   if step_costs.find_where(cost => cost < 0) is some(step) { fail :negative_step_cost(step) }
@@ -31,7 +36,13 @@ pub fn Costs.new(step_costs: [Int], slow_store: SlowStore? = none) -> Costs fail
   // Even the worst plan that a search looks at has only one advance, one save and one restore for
   // each step. So if this fits, none of the search's sums can overflow.
   if dearest_run.checked_mul(step_costs.size) is none { fail :costs_too_large }
-  Costs { totals, slow_store }
+
+  are_equal = step_costs.min() == step_costs.max()
+  Costs {
+    totals,
+    cost_of_every_step: if are_equal { step_costs.first() } else { none },
+    slow_store,
+  }
 }
 
 // The number of the final state, which is also the number of steps.

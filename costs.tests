@@ -28,3 +28,8 @@ test "a slow store's charges are checked too" {
   expect Costs([2], SlowStore { save_cost: half, restore_cost: half }) fails :costs_too_large
   expect Costs([0, 1], SlowStore { save_cost: 0, restore_cost: half }) fails :costs_too_large
 }
+
+test "equal steps are noticed" {
+  expect Costs([4, 4, 4]).cost_of_every_step == 4
+  expect Costs(each([4, 4, 5], [4, 3, 4], [0, 4, 4])).cost_of_every_step is none
+}

@@ -7,12 +7,7 @@ import ./costs { Costs }
 
 // `reaches[t]` is the reach with t runs, up to the first that covers the whole computation, and
 // `earlier_reaches[t]` is the sum of those before it.
-pub type EqualSteps {
-  pub readonly slots: Int,
-  step_cost: Int,
-  reaches: List<Int>,
-  earlier_reaches: List<Int>,
-}
+pub type EqualSteps { slots: Int, step_cost: Int, reaches: List<Int>, earlier_reaches: List<Int> }
 
 // Starts with no slots, which is enough only for a computation with no steps.
 pub fn EqualSteps.new(step_cost: Int) -> EqualSteps {

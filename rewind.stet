@@ -6,10 +6,10 @@
 pub module
 
 import ./costs { Costs }
+import ./fast_slots { FastSlots, SplitRule }
 import ./instructions { Setup, is_correct }
 import ./problem
 import ./schedule { Route, write_plan }
-import ./slot_search { SlotSearch, Splits }
 import ./slow_search { Choice, cheapest_route }
 
 pub type Instruction = instructions.Instruction
@@ -43,7 +43,7 @@ pub type Planner {
 
   // How the slow store is used, for each of those.
   routes: List<Route>,
-  splits: Splits,
+  split_rule: SplitRule,
 }
   claim not @cheapest.is_empty() and never_rises(@cheapest)
   claim 0 <= @fewest_slots <= 1 and @fewest_slots + @cheapest.size - 1 <= @max_slots
@@ -67,12 +67,12 @@ pub fn Planner.new(step_costs: [Int], max_slots: Int, slow_store: SlowStore? = n
   fewest_slots = if step_costs.is_empty() or slow_store is not none { 0 } else { 1 }
   if max_slots < fewest_slots { fail :too_few_slots(fewest_slots) }
 
-  var search = SlotSearch(), cheapest = List<Int>(), routes = List<Route>()
+  var fast = FastSlots(costs), cheapest = List<Int>(), routes = List<Route>()
   for slots in fewest_slots..=max_slots {
     invariant never_rises(cheapest) and fewest_slots + cheapest.size == slots
 
-    if slots > 0 { search.add_slot(costs) }
-    Choice { cost, route } = best_choice(costs, search)
+    if slots > 0 { fast.add_slot(costs) }
+    Choice { cost, route } = best_choice(costs, slots, fast)
     routes.push(route)
 
     // A plan may leave the new slot empty, and does unless using it is cheaper.
@@ -80,15 +80,15 @@ pub fn Planner.new(step_costs: [Int], max_slots: Int, slow_store: SlowStore? = n
     if cost == costs.between(0, costs.last_state()) { break }
   }
 
-  Planner { fewest_slots, max_slots, costs, cheapest, routes, splits: search.splits }
+  Planner { fewest_slots, max_slots, costs, cheapest, routes, split_rule: fast.into_split_rule() }
 }
 
-fn best_choice(costs: Costs, search: SlotSearch) -> Choice {
+fn best_choice(costs: Costs, slots: Int, fast: FastSlots) -> Choice {
   if costs.slow_store is some(store) {
-    return cheapest_route(costs, store, search.slots > 0, (first, last) => search.cost(first, last))
+    return cheapest_route(costs, store, slots > 0, (first, last) => fast.cost(first, last))
   }
 
-  Choice { cost: search.cost(0, costs.last_state()), route: Route.without_slow_store() }
+  Choice { cost: fast.cost(0, costs.last_state()), route: Route.without_slow_store() }
 }
 
 pub fn Planner.has_slow_store(self) -> Bool { @costs.slow_store is not none }
@@ -118,7 +118,7 @@ pub fn Planner.plan(self, slots: Int) -> Plan fails Problem {
   extra_slots = @cheapest.find(cost) else panic("the cost came from this list")
   needed = @fewest_slots + extra_slots
   written = write_plan(@setup(needed), @routes[extra_slots], (free, first, last) => {
-    @splits.of_range(free, first, last)
+    @split_rule.split(free, first, last)
   })
 
   if written.sum(instruction => @costs.of(instruction)) != cost {

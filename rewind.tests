@@ -126,3 +126,15 @@ test "the largest slow store charges that are accepted don't overflow" {
   plan = Planner(step_costs, 2, store).plan(slots)
   expect follow(plan.instructions, step_costs, slots, store) == plan.cost
 }
+
+test "steps that are all free need only the fewest slots" {
+  plan = Planner(List.filled(20, 0), 5).plan(5)
+  expect plan.cost == 0 and plan.slots == 1
+}
+
+test "a long run of equal steps needs no table of ranges" {
+  step_costs = List.filled(50_000, 2)
+  store: SlowStore? = each(none, SlowStore { save_cost: 30, restore_cost: 10 })
+  plan = Planner(step_costs, 6, store).plan(6)
+  expect follow(plan.instructions, step_costs, 6, store) == plan.cost
+}

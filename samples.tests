@@ -5,13 +5,14 @@ import ./costs { SlowStore }
 // Each seed gives one of several shapes, so that ties, free steps and spikes are all common.
 pub fn step_costs_for(steps: Int, seed: u64) -> List<Int> {
   var rng = random.new(seed)
-  shape = rng.below(6)
+  shape = rng.below(7)
   List.filled_by(steps, step => match shape {
     0 => rng.below(2)
     1 => 1 + rng.below(3)
     2 => rng.below(100)
     3 => 1 << rng.below(10)
     4 => step + 1
+    5 => 3
     else => steps - step
   })
 }

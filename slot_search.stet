@@ -7,7 +7,7 @@ import ./costs { Costs }
 import ./staircase { Staircase }
 
 pub type SlotSearch {
-  pub readonly slots: Int = 0,
+  slots: Int = 0,
   pub readonly splits: Splits = Splits { by_slots: [] },
 
   // `cheapest[last][first]` is the cost with all of the slots so far, when `first` is the current

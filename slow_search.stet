@@ -27,12 +27,25 @@ pub fn cheapest_route(
   last = costs.last_state()
   round_trip = store.save_cost + store.restore_cost
 
+  // Any use of the store costs at least this much on top of running each step once.
+  if has_slots and in_slots(0, last) <= costs.between(0, last) + round_trip {
+    return Choice { cost: in_slots(0, last), route: Route.without_slow_store() }
+  }
+
+  // If the steps are equal, these blocks do for every state.
+  is_uneven = costs.cost_of_every_step is none
+  var blocks = blocks_from(0, costs, store, has_slots, in_slots)
+
   // For each state, the cost of delivering it and all the later ones, once the first run forward
   // has reached it. If that state should be saved, this also has the size of its block.
   var cheapest = List.filled(last + 1, 0), block_sizes = List<Int?>.filled(last + 1, none)
   for base in reverse 0..last {
     var best: Int? = if has_slots { in_slots(base, last) } else { none }
-    for offset, block in blocks_from(base, costs, store, has_slots, in_slots) {
+    if is_uneven {
+      blocks = blocks_from(base, costs, store, has_slots, in_slots)
+    }
+
+    for offset, block in blocks.first_items(last - base) {
       next = base + offset + 1
       cost = costs.between(base, next) + cheapest[next] + round_trip + block.cost
       if best is some(so_far) and so_far <= cost { continue }
@@ -46,7 +59,10 @@ pub fn cheapest_route(
   var route = Route { slow_saves: [], segment_starts: [] }, base = 0
   while block_sizes[base] is some(size) {
     route.slow_saves.push(base)
-    blocks = blocks_from(base, costs, store, has_slots, in_slots)
+    if is_uneven {
+      blocks = blocks_from(base, costs, store, has_slots, in_slots)
+    }
+
     route.segment_starts.append(segment_starts(base, blocks[..size]))
     base += size
   }
