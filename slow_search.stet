@@ -10,7 +10,7 @@ pub data Choice { cost: Int, route: Route }
 
 // The cheapest way to deliver one block, from the moment that its first state has been restored.
 // The offset is from that state to the start of the block's last segment.
-data Block { cost: Int, last_segment_offset: Int }
+data Block { size: Int, cost: Int, last_segment_offset: Int }
 
 // A state at which a block's last segment could start. `other_costs` is for reaching it and for the
 // earlier segments. It's the best start so far for blocks that end at `best_from` or later.
@@ -32,9 +32,11 @@ pub fn cheapest_route(
     return Choice { cost: in_slots(0, last), route: Route.without_slow_store() }
   }
 
-  // If the steps are equal, these blocks do for every state.
+  // If the steps are equal, these blocks do for every state, and can be taken in any order. So the
+  // one block that may not be a corner can be the first.
   is_uneven = costs.cost_of_every_step is none
   var blocks = blocks_from(0, costs, store, has_slots, in_slots)
+  corners = corners_of(blocks)
 
   // For each state, the cost of delivering it and all the later ones, once the first run forward
   // has reached it. If that state should be saved, this also has the size of its block.
@@ -45,12 +47,14 @@ pub fn cheapest_route(
       blocks = blocks_from(base, costs, store, has_slots, in_slots)
     }
 
-    for offset, block in blocks.first_items(last - base) {
-      next = base + offset + 1
+    worth_trying = if is_uneven or base == 0 { blocks[..] } else { corners[..] }
+    for block in worth_trying {
+      next = base + block.size
+      if next > last { break }
       cost = costs.between(base, next) + cheapest[next] + round_trip + block.cost
       if best is some(so_far) and so_far <= cost { continue }
       best = cost
-      block_sizes[base] = offset + 1
+      block_sizes[base] = block.size
     }
 
     cheapest[base] = best else panic("a block of one state is always possible")
@@ -100,10 +104,22 @@ fn blocks_from(
     // It's no dearer to save that start than to recompute it, which makes two blocks of this one.
     // The same goes for every longer block, as its last segment starts no earlier.
     if start > base and costs.between(base, start) >= store.save_cost { break }
-    blocks.push(Block { cost, last_segment_offset: start - base })
+    blocks.push(Block { size: last - base + 1, cost, last_segment_offset: start - base })
   }
 
   blocks
+}
+
+// The smallest block, the largest, and those at which the cost of one more state goes up. Given two
+// equal-step blocks that aren't corners, states can move from one to the other for no extra cost
+// until one is. So some cheapest plan has at most one such block.
+fn corners_of(blocks: [Block]) -> List<Block> {
+  blocks.filter(block => {
+    at = block.size - 1
+    at == 0
+      or at == blocks.size - 1
+      or blocks[at + 1].cost - block.cost > block.cost - blocks[at - 1].cost
+  })
 }
 
 // Adds the latest start to the queue, if it's the best for any block that ends before `end`. By the

@@ -42,8 +42,15 @@ test "a store that saves nothing isn't used" {
 }
 
 test "the search agrees with trying every block and segment" (size: u8, seed: u64) {
-  step_costs = step_costs_for(size % 40, seed)
-  store = slow_store_for(seed)
+  expect_agreement(step_costs_for(size % 40, seed), slow_store_for(seed))
+}
+
+test "so does its shortcut for equal steps" (size: u8, save_cost: u8, restore_cost: u8) {
+  store = SlowStore { save_cost: save_cost % 64, restore_cost: restore_cost % 16 }
+  expect_agreement(List.filled(size % 70, 2), store)
+}
+
+fn expect_agreement(step_costs: [Int], store: SlowStore) {
   costs = Costs(step_costs, store)
 
   no_slots = cheapest_route(costs, store, false, (_, _) => panic("no slots"))
