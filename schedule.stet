@@ -23,10 +23,6 @@ pub fn write_plan(
 
   var writer = Writer(setup)
   for at, state in route.slow_saves {
-    invariant writer.setup == setup
-      and writer.due == setup.last_state
-      and writer.in_slots.is_empty()
-    invariant writer.in_slow_store == route.slow_saves[..at]
     invariant (writer.in_slow_store.last() else 0) == writer.current
       and 0 <= writer.current <= writer.due
 
@@ -39,9 +35,6 @@ pub fn write_plan(
   }
 
   for first in reverse route.segment_starts {
-    invariant writer.setup == setup
-      and writer.in_slots.is_empty()
-      and 0 <= writer.current <= writer.due
     invariant (writer.in_slow_store.first() else writer.current) == 0
     invariant (writer.in_slow_store.last() else 0) == writer.current
 
@@ -73,12 +66,14 @@ fn deliver_segment(edit writer: Writer, split: fn(Int, Int, Int) -> Int) {
 
   spec first = writer.current
   loop {
-    invariant writer.setup == old writer.setup and writer.in_slow_store == old writer.in_slow_store
     invariant writer.current <= writer.due
       and (writer.in_slots.first() else writer.current) == first
     invariant is_rising(writer.in_slots)
     invariant every state in writer.in_slots { state <= writer.current and state < writer.due }
     invariant writer.in_slots.size <= max(writer.setup.slots, 0)
+
+    // Whenever the current state has to be saved, a slot is free. That's because a plan that has
+    // filled the last slot advances all the way to the state that's due.
     invariant writer.in_slots.size < writer.setup.slots
       or writer.in_slots.last() == writer.current
       or writer.current == writer.due
