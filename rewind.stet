@@ -45,7 +45,7 @@ pub type Planner {
   routes: List<Route>,
   split_rule: SplitRule,
 }
-  claim not @cheapest.is_empty() and never_rises(@cheapest)
+  claim not @cheapest.is_empty() and never_rises(@cheapest) and @routes.size == @cheapest.size
   claim 0 <= @fewest_slots <= 1 and @fewest_slots + @cheapest.size - 1 <= @max_slots
 
 spec fn never_rises(amounts: [Int]) -> Bool {
@@ -91,6 +91,7 @@ fn best_choice(costs: Costs, slots: Int, fast: FastSlots) -> Choice {
   Choice { cost: fast.cost(0, costs.last_state()), route: Route.without_slow_store() }
 }
 
+// Whether the planner was given a slow store. A plan uses it only where that pays.
 pub fn Planner.has_slow_store(self) -> Bool { @costs.slow_store is not none }
 
 // The first state that's delivered, which is also the number of steps.
