@@ -4,8 +4,8 @@
 - **Does the slow store have a capacity?** The spec gives it charges and no size, so it holds any
   number of states.
 - **Does the starting state need a slot?** The spec says that a plan never restores a state that
-  isn't saved, so state 0 is saved like any other. A caller who can rebuild it for nothing can ask
-  for one more slot, and keep nothing in slot 0.
+  isn't saved, so state 0 is saved like any other. Without a slow store it's always in slot 0, so a
+  caller who can rebuild it for nothing can ask for one more slot, and keep nothing in that one.
 
 ## Rules that must always hold
 1. I'm given every state exactly once, from the last to the first.
@@ -14,3 +14,12 @@
 4. Adding a slot never raises the planned cost.
 5. The cost that I'm quoted is what the instructions cost when I follow them.
 6. No other plan is cheaper.
+
+## Other rules that a user would notice
+- Of the plans that cost least, the one that's returned needs the fewest slots.
+- Steps that cost 0 may be run again any number of times, since that's free.
+- A saved state is discarded right after its last restore, so a caller can move it instead of copying.
+- The slow store is written only on the first run forward, and its states are discarded from last to
+  first, so one file can hold them as a stack.
+- Costs are refused as too large if (all the steps' costs + both charges) × the number of steps
+  doesn't fit in an Int.

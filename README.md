@@ -1,4 +1,95 @@
 # rewind
 
 A Stet package that plans which states of a long forward computation to save, so that they can be
-visited backward with limited storage and the least repeated work.
+visited backward with limited storage and the least repeated work. Reverse debuggers and gradient
+calculations both need that.
+
+You give it the cost of each step, a number of fast slots and, if you have one, the charges of a
+slower store. It returns the cheapest list of instructions, and says what each added slot saves. It
+never sees your states, so they can be of any type.
+
+## Using it
+
+Add it to your project with `stet add DIR local/rewind`, where DIR is this folder.
+
+```stet
+import local/rewind { Place, Planner, SlowStore }
+
+fn run_step(_step: Int, value: Int) -> Int { value * 3 + 1 }
+
+fn main() {
+  // Step i leads from state i to state i + 1, so these six steps have the states 0 to 6.
+  step_costs = [5, 40, 5, 5, 20, 5]
+  disk = SlowStore { save_cost: 25, restore_cost: 10 }  // This is optional.
+  planner = Planner(step_costs, max_slots: 4, slow_store: disk)
+  for row in planner.savings() { Console.print("slot {row.slots} saves {row.saved}") }
+
+  var value = 0, saved = Map<(Int, Place), Int>()
+  for instruction in planner.plan(slots: 2).instructions {
+    match instruction {
+      :advance(from, to) => for step in from..to { value = run_step(step, value) }
+      :save(state, place) => saved[(state, place)] = value
+      :restore(state, place) => value = saved.get((state, place)) else panic("it's saved")
+      :discard(state, place) => _ = saved.swap_remove((state, place))
+      :deliver(state) => Console.print("state {state} is {value}")
+    }
+  }
+}
+```
+
+You hold one current state, which starts as state 0 and takes no slot. A place is `:slot(number)`,
+counting from 0, or `:slow_store`. demo/main.stet follows a plan to compute a derivative.
+
+| Call | What it does |
+|-|-|
+| `Planner(step_costs, max_slots, slow_store)` | Searches once, for every number of slots up to `max_slots`. |
+| `plan(slots)` | Returns the cheapest plan: its `instructions`, its `cost` and the `slots` that it needs. |
+| `cost(slots)` | Returns just that plan's cost. |
+| `savings()` | Lists each slot after `fewest_slots`, with the `cost` it leads to and what it `saved`. It ends early once nothing is left to save. |
+
+Costs are whole numbers from 0 up, in any one unit. A plan's cost counts every step that it runs,
+including the first run through, and the slow store's charges. Fast slots are free to use, and the
+slow store holds any number of states. Without a slow store, state 0 needs a slot.
+
+A call fails with a `Problem` if a cost is negative, the costs could overflow an Int, or the slots
+are too few or more than `max_slots`.
+
+## How long it takes
+
+The search is exact. If all steps cost the same, it uses a closed form, and millions of steps are
+fine. If not, it takes time in proportion to steps² × slots, and about steps² × (5 + slots / 8)
+bytes, so 100,000 uneven steps would run most machines out of memory. For such a computation, group
+the steps into a few thousand and plan each group as it's delivered, or give them all their average
+cost. Either may miss the very cheapest plan.
+
+| Steps | With 20 slots | And a slow store that charges 100 steps each way | Memory |
+|-|-|-|-|
+| 1,000, uneven | 0.1 s | 0.3 s | 8 MB |
+| 5,000, uneven | 4 s | 8 s | 170 MB |
+| 20,000, uneven | 1 min | not timed | 2.6 GB |
+| 1,000,000, equal | 0.1 s | 1 s | 110 MB |
+
+A dearer slow store takes longer to search: the last row takes 43 s if it charges 10,000 steps.
+bench/main.stet times other cases.
+
+## What's proved
+
+For every plan that's returned:
+- States are delivered exactly once each, from last to first.
+- It uses no more slots than it was given, and the slow store only if there is one.
+- It never restores or discards a state that isn't saved, or saves into a slot that's in use. Each
+  advance, save and delivery names the current state, and nothing is left saved at the end.
+
+For every planner:
+- Adding a slot never raises the cost, whether it's read from `cost` or from `plan`.
+- `savings` gives the differences between those costs, and leaves out no slot that saves anything.
+
+**Checked on every call:** a plan's instructions add up to the cost that it quotes, and the search's
+split points are in range. `plan` would panic if not.
+
+**Only tested:**
+- No plan is cheaper. The planner is compared with a search of every possible sequence of
+  instructions for up to 8 steps (7 with a slow store), and its shortcuts with plain versions for
+  some tens of steps.
+- Planners with different values of `max_slots` give the same plans.
+- Valid input gets a plan, without a panic or an overflow, and invalid costs are refused.
