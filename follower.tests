@@ -9,6 +9,8 @@ pub fn follow(
   slots: Int,
   slow_store: SlowStore? = none,
 ) -> Int? {
+  if not discards_only_after_restores(plan) or not fits_a_stack_file(plan) { return none }
+
   var current = 0, due = step_costs.size, cost = 0
   var in_slots = Map<Int, Int>(), in_slow_store = Set<Int>()
   for instruction in plan {
@@ -41,6 +43,33 @@ pub fn follow(
   if due == -1 and in_slots.is_empty() and in_slow_store.is_empty() { cost } else { none }
 }
 
+fn discards_only_after_restores(plan: [Instruction]) -> Bool {
+  for at, instruction in plan {
+    if instruction is :discard(state, place) and plan.get(at - 1) != :restore(state, place) {
+      return false
+    }
+  }
+
+  true
+}
+
+// The file is written before anything is restored or delivered, and is then read from its end.
+fn fits_a_stack_file(plan: [Instruction]) -> Bool {
+  var file = List<Int>(), has_turned_back = false
+  for instruction in plan {
+    match instruction {
+      :save(state, :slow_store) => if has_turned_back { return false } else { file.push(state) }
+      :restore(state, :slow_store) => if file.last() != state { return false }
+      :discard(state, :slow_store) => if file.pop() != state { return false }
+      else => {}
+    }
+
+    if instruction is :restore(_, _) | :deliver(_) { has_turned_back = true }
+  }
+
+  true
+}
+
 test "the follower prices a good plan, and refuses bad ones" {
   good: List<Instruction> = [
     :save(0, :slot(0)),
@@ -57,4 +86,47 @@ test "the follower prices a good plan, and refuses bad ones" {
   var incomplete = copy good
   _ = incomplete.remove(each(0..good.size))
   expect follow(incomplete, [7], 1) is none
+}
+
+test "the follower refuses a late discard" {
+  plan: List<Instruction> = [
+    :save(0, :slot(0)),
+    :advance(0, 1),
+    :deliver(1),
+    :restore(0, :slot(0)),
+    :deliver(0),
+    :discard(0, :slot(0)),
+  ]
+
+  expect follow(plan, [7], 1) is none
+}
+
+test "the follower refuses a slow store that isn't used as a stack" {
+  store = SlowStore { save_cost: 2, restore_cost: 1 }
+  var plan: List<Instruction> = [
+    :save(0, :slow_store),
+    :advance(0, 1),
+    :save(1, :slow_store),
+    :advance(1, 2),
+    :deliver(2),
+    :restore(1, :slow_store),
+    :discard(1, :slow_store),
+    :deliver(1),
+    :restore(0, :slow_store),
+    :discard(0, :slow_store),
+    :deliver(0),
+  ]
+
+  expect follow(plan, [5, 5], 0, store) == 16
+
+  late_save: List<Instruction> = [
+    :save(0, :slow_store),
+    :restore(0, :slow_store),
+    :discard(0, :slow_store),
+  ]
+  expect follow(plan + late_save, [5, 5], 0, store) is none
+
+  // State 0 is still under state 1 here.
+  plan.insert(5, :restore(0, :slow_store))
+  expect follow(plan, [5, 5], 0, store) is none
 }

@@ -54,6 +54,35 @@ pub spec fn has_room(done: [Instruction], state: Int, place: Place, setup: Setup
   }
 }
 
+// What our plans promise beyond being correct, so that a caller's storage can be simple.
+pub spec fn is_orderly(plan: [Instruction]) -> Bool {
+  last = plan.last() else return true
+  before = plan[..plan.size - 1]
+  is_orderly(before) and discards_promptly(before, last) and stacks_slow_saves(before, last)
+}
+
+// A state is discarded only right after it's restored, so a caller can move it instead of copying.
+pub spec fn discards_promptly(done: [Instruction], next: Instruction) -> Bool {
+  :discard(state, place) = next else return true
+  done.last() is some(:restore(which, site)) and which == state and site == place
+}
+
+// The slow store is written only on the first run forward, and only its latest state is read or
+// discarded.
+pub spec fn stacks_slow_saves(done: [Instruction], next: Instruction) -> Bool {
+  match next {
+    :save(_, :slow_store) => is_first_run(done)
+    :restore(state, :slow_store) | :discard(state, :slow_store) => every other: Int {
+      if is_saved(done, other, :slow_store) { other <= state }
+    }
+    else => true
+  }
+}
+
+pub spec fn is_first_run(done: [Instruction]) -> Bool {
+  every instruction in done { instruction is :advance(_, _) | :save(_, _) }
+}
+
 pub spec fn current_state(done: [Instruction]) -> Int {
   last = done.last() else return 0
   match last {

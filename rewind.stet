@@ -7,7 +7,7 @@ pub module
 
 import ./costs { Costs }
 import ./fast_slots { FastSlots, SplitRule }
-import ./instructions { Setup, is_correct }
+import ./instructions { Setup, is_correct, is_orderly }
 import ./problem
 import ./schedule { Route, write_plan }
 import ./slow_search { Choice, cheapest_route }
@@ -113,7 +113,14 @@ pub fn Planner.plan(self, slots: Int) -> Plan fails Problem {
     result.slots <= slots and is_correct(result.instructions, @setup(result.slots))
   }
 
-  claim if succeeds { result.cost == @cost(slots) }
+  claim if succeeds {
+    is_orderly(result.instructions) and result.cost == @cost(slots)
+  }
+
+  // With any fewer slots than the plan asks for, the cost would be higher.
+  claim if succeeds {
+    every fewer in @fewest_slots..result.slots { @cost(fewer) > result.cost }
+  }
 
   cost = @cost(slots)
   extra_slots = @cheapest.find(cost) else panic("the cost came from this list")

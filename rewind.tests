@@ -57,6 +57,19 @@ test "no sequence of instructions is cheaper" (size: u8, seed: u64) {
   }
 }
 
+test "no sequence of instructions is as cheap with fewer slots" (size: u8, seed: u64) {
+  step_costs = step_costs_for(1 + size % 6, seed)
+  store: SlowStore? = each(none, slow_store_for(seed))
+  planner = Planner(step_costs, 7, store)
+  for slots in planner.fewest_slots..=7 {
+    plan = planner.plan(slots)
+    if plan.slots > planner.fewest_slots {
+      expect cheapest_of_all_plans(step_costs, plan.slots - 1, store) is some(cost)
+        and cost > plan.cost
+    }
+  }
+}
+
 test "every plan can be followed, at the cost that it quotes" (size: u8, seed: u64) {
   step_costs = step_costs_for(size % 100, seed)
   store: SlowStore? = each(none, slow_store_for(seed))

@@ -1,11 +1,12 @@
 // Turns a search's split points into instructions. The proofs here hold whichever are chosen. So a
 // mistake in a search may cause a panic, but can't lead to a plan that breaks a rule.
-import ./instructions { Instruction, Setup, is_correct }
+import ./instructions { Instruction, Setup, is_correct, is_first_run, is_orderly }
 import ./writer { Writer, is_rising }
 
 // How a plan uses the slow store. Its first run forward saves the states in `slow_saves`. It then
 // delivers the segments from last to first with the fast slots, and reaches the start of each from
-// the nearest of those saves. Both lists are in rising order.
+// the nearest of those saves. Both lists are in rising order. The last segment starts after the
+// last save, which would otherwise never be restored.
 pub data Route { slow_saves: List<Int>, segment_starts: List<Int> }
 
 pub fn Route.without_slow_store() -> Route { Route { slow_saves: [], segment_starts: [0] } }
@@ -19,12 +20,14 @@ pub fn write_plan(
 ) -> List<Instruction> {
   require setup.last_state >= 0
   require route.slow_saves.is_empty() or (setup.has_slow_store and route.slow_saves[0] == 0)
-  claim is_correct(result, setup)
+  require route.slow_saves.last() != route.segment_starts.last()
+  claim is_correct(result, setup) and is_orderly(result)
 
   var writer = Writer(setup)
   for at, state in route.slow_saves {
     invariant (writer.in_slow_store.last() else 0) == writer.current
       and 0 <= writer.current <= writer.due
+    invariant is_first_run(writer.written) and writer.in_slow_store == route.slow_saves[..at]
 
     if at > 0 {
       if not (writer.current < state <= writer.due) { panic("the slow saves are out of order") }
@@ -34,9 +37,14 @@ pub fn write_plan(
     writer.save_in_slow_store()
   }
 
-  for first in reverse route.segment_starts {
+  for at, first in reverse route.segment_starts {
     invariant (writer.in_slow_store.first() else writer.current) == 0
     invariant (writer.in_slow_store.last() else 0) == writer.current
+    invariant if at == route.segment_starts.size {
+      writer.in_slow_store == route.slow_saves
+    } else {
+      writer.written.last() == :restore(writer.current, :slow_store)
+    }
 
     if not (writer.current <= first <= writer.due and (setup.slots >= 1 or first == writer.due)) {
       panic("a segment is outside its range")

@@ -62,6 +62,9 @@ test "any route gives a plan that can be followed" (roles: List<Role>) {
     if role is :slow_save { route.slow_saves.push(step + 1) }
   }
 
+  // The last segment is reached by the first run forward, so a route never saves its start.
+  if route.slow_saves.last() == route.segment_starts.last() { _ = route.slow_saves.pop() }
+
   setup = Setup { last_state: roles.size, slots: 2, has_slow_store: true }
   plan = write_plan(setup, route, (_, first, last) => (first + last + 1) / 2)
   slow_store = SlowStore { save_cost: 1, restore_cost: 1 }

@@ -1,7 +1,8 @@
 // Writes a plan one instruction at a time, and keeps track of what following it would do. Each
 // method's callers have to prove that its instruction can be followed at that point.
 import ./instructions {
-  Instruction, Setup, can_follow_all, current_state, delivered, is_correct, is_saved,
+  Instruction, Setup, can_follow_all, current_state, delivered, is_correct, is_first_run,
+  is_orderly, is_saved,
 }
 
 // Both stores are used as stacks. `due` is the next state to deliver, and is -1 at the end.
@@ -11,9 +12,9 @@ pub type Writer {
   pub readonly due: Int,
   pub readonly in_slots: List<Int> = [],
   pub readonly in_slow_store: List<Int> = [],
-  written: List<Instruction> = [],
+  pub readonly written: List<Instruction> = [],
 }
-  claim can_follow_all(@written, @setup)
+  claim can_follow_all(@written, @setup) and is_orderly(@written)
   claim @current == current_state(@written)
   claim @due == @setup.last_state - delivered(@written).size
   claim every turn, state in delivered(@written) { state == @setup.last_state - turn }
@@ -66,7 +67,8 @@ pub fn Writer.restore_from_slot(edit self) {
 }
 
 pub fn Writer.discard_from_slot(edit self) {
-  proved require not @in_slots.is_empty()
+  proved require @in_slots.last() is some(state)
+    and @written.last() == :restore(state, :slot(@in_slots.size - 1))
 
   slot = @in_slots.size - 1
   @written.push(:discard(@in_slots[slot], :slot(slot)))
@@ -75,6 +77,7 @@ pub fn Writer.discard_from_slot(edit self) {
 
 pub fn Writer.save_in_slow_store(edit self) {
   proved require @setup.has_slow_store and every state in @in_slow_store { state < @current }
+  proved require is_first_run(@written)
 
   @written.push(:save(@current, :slow_store))
   @in_slow_store.push(@current)
@@ -88,7 +91,8 @@ pub fn Writer.restore_from_slow_store(edit self) {
 }
 
 pub fn Writer.discard_from_slow_store(edit self) {
-  proved require not @in_slow_store.is_empty()
+  proved require @in_slow_store.last() is some(state)
+    and @written.last() == :restore(state, :slow_store)
 
   top = @in_slow_store.size - 1
   @written.push(:discard(@in_slow_store[top], :slow_store))
@@ -97,7 +101,7 @@ pub fn Writer.discard_from_slow_store(edit self) {
 
 pub fn Writer.finish(take self) -> List<Instruction> {
   proved require @due == -1 and @in_slots.is_empty() and @in_slow_store.is_empty()
-  claim is_correct(result, (old self).setup)
+  claim is_correct(result, (old self).setup) and is_orderly(result)
 
   take @written
 }
