@@ -1,6 +1,7 @@
 import ./exhaustive { cheapest_of_all_plans }
 import ./follower { follow }
 import ./samples { slow_store_for, step_costs_for }
+import ./test/model/plain { plain_costs }
 
 test "the state after a dear step is saved" {
   plan = Planner([1, 100, 1], 2).plan(2)
@@ -55,6 +56,57 @@ test "no sequence of instructions is cheaper" (size: u8, seed: u64) {
   for slots in 1..=4 {
     expect cheapest_of_all_plans(step_costs, slots) == planner.cost(slots)
   }
+}
+
+test "nor is any cheaper with a slow store" (size: u8, seed: u64) {
+  step_costs = step_costs_for(1 + size % 7, seed)
+
+  // Dearer charges would seldom pay on so few steps.
+  drawn = slow_store_for(seed)
+  limit = step_costs.sum() / 2 + 1
+  store = SlowStore { save_cost: drawn.save_cost % limit, restore_cost: drawn.restore_cost % limit }
+  planner = Planner(step_costs, 2, store)
+  for slots in 0..=2 {
+    expect cheapest_of_all_plans(step_costs, slots, store) == planner.cost(slots)
+  }
+}
+
+test "a plain planner agrees at every number of slots that could matter" (size: u8, seed: u64) {
+  step_costs = step_costs_for(size % 30, seed)
+  expect_agreement(step_costs, step_costs.size + 2, each(none, slow_store_for(seed)))
+}
+
+test "a plain planner agrees when the costs are as large as is accepted" (size: u8, seed: u64) {
+  steps = 1 + Int(size % 24)
+  shape = each(List.filled(steps, 1), step_costs_for(steps, seed))
+  limit = Int.max_value() / steps
+  expect_agreement(shape.map(cost => cost * (limit / max(shape.sum(), 1))), 4, none)
+
+  // The save's charge takes up what rounding leaves over, so this is exactly at the limit.
+  drawn = slow_store_for(seed)
+  scale = limit / max(shape.sum() + drawn.save_cost + drawn.restore_cost, 1)
+  step_costs = shape.map(cost => cost * scale)
+  restore_cost = drawn.restore_cost * scale
+  store = SlowStore { save_cost: limit - step_costs.sum() - restore_cost, restore_cost }
+  expect_agreement(step_costs, 4, store)
+}
+
+fn expect_agreement(step_costs: [Int], max_slots: Int, store: SlowStore?) {
+  planner = Planner(step_costs, max_slots, store)
+  least_costs = plain_costs(step_costs, max_slots, store)
+  expect least_costs.find_where(cost => cost is not none) == planner.fewest_slots
+
+  var savings = List<Saving>()
+  for slots in planner.fewest_slots..=max_slots {
+    plan = planner.plan(slots)
+    expect least_costs[slots] == plan.cost and least_costs.find(plan.cost) == plan.slots
+    expect follow(plan.instructions, step_costs, plan.slots, store) == plan.cost
+    if slots > 0 and least_costs[slots - 1] is some(before) and before > step_costs.sum() {
+      savings.push(Saving { slots, cost: plan.cost, saved: before - plan.cost })
+    }
+  }
+
+  expect planner.savings() == savings
 }
 
 test "no sequence of instructions is as cheap with fewer slots" (size: u8, seed: u64) {
