@@ -15,8 +15,48 @@ pub type Costs {
   pub readonly cost_of_every_step: Int?,
   pub readonly slow_store: SlowStore?,
 } where totals.size >= 1
+  claim @totals[0] == 0 and never_falls(@totals)
+  claim if @cost_of_every_step is some(cost) {
+    cost >= 0 and every state, total in @totals { total == state * cost }
+  }
+  claim has_valid_charges(@slow_store)
+  claim fits(@totals[@totals.size - 1] + round_trip(@slow_store), @totals.size - 1)
+
+pub spec fn never_falls(amounts: [Int]) -> Bool {
+  every later in 0..amounts.size {
+    every earlier in 0..later { amounts[earlier] <= amounts[later] }
+  }
+}
+
+pub spec fn are_valid(step_costs: [Int], slow_store: SlowStore?) -> Bool {
+  (every cost in step_costs { cost >= 0 })
+    and has_valid_charges(slow_store)
+    and fits(step_costs.sum() + round_trip(slow_store), step_costs.size)
+}
+
+pub spec fn has_valid_charges(slow_store: SlowStore?) -> Bool {
+  store = slow_store else return true
+  store.save_cost >= 0 and store.restore_cost >= 0
+}
+
+pub spec fn round_trip(slow_store: SlowStore?) -> Int {
+  store = slow_store else return 0
+  store.save_cost + store.restore_cost
+}
+
+pub spec fn fits(dearest_run: Int, steps: Int) -> Bool {
+  dearest_run <= Int.max_value() and dearest_run * steps <= Int.max_value()
+}
 
 pub fn Costs.new(step_costs: [Int], slow_store: SlowStore? = none) -> Costs fails Problem {
+  claim never panics
+  claim succeeds == are_valid(step_costs, slow_store)
+  claim if succeeds {
+    result.last_state() == step_costs.size
+      and result.slow_store == slow_store
+      and every state, total in result.totals { total == step_costs[..state].sum() }
+  }
+
   if step_costs.find_where(cost => cost < 0) is some(step) { fail :negative_step_cost(step) }
 
   var totals: List<Int> = [0], total = 0
@@ -59,4 +99,16 @@ pub fn Costs.of(self, instruction: Instruction) -> Int {
     :restore(_, :slow_store) => @slow_store?.restore_cost else panic("there's no slow store")
     :save(_, :slot(_)) | :restore(_, :slot(_)) | :discard(_, _) | :deliver(_) => 0
   }
+}
+
+// The cost of reaching a state from state 0. This and `distance` are for claims, so they take any
+// numbers.
+pub spec fn Costs.to_reach(self, state: Int) -> Int {
+  if state < 0 { 0 } else { @totals[min(state, @totals.size - 1)] }
+}
+
+pub spec fn Costs.distance(self, from: Int, to: Int) -> Int {
+  claim if from <= to { result >= 0 }
+
+  @to_reach(to) - @to_reach(from)
 }
