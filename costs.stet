@@ -104,6 +104,8 @@ pub fn Costs.of(self, instruction: Instruction) -> Int {
 // The cost of reaching a state from state 0. This and `distance` are for claims, so they take any
 // numbers.
 pub spec fn Costs.to_reach(self, state: Int) -> Int {
+  claim 0 <= result <= @totals[@totals.size - 1]
+
   if state < 0 { 0 } else { @totals[min(state, @totals.size - 1)] }
 }
 
@@ -111,4 +113,11 @@ pub spec fn Costs.distance(self, from: Int, to: Int) -> Int {
   claim if from <= to { result >= 0 }
 
   @to_reach(to) - @to_reach(from)
+}
+
+// The cost of running every step, and paying both charges, this many times.
+pub spec fn Costs.dearest_runs(self, count: Int) -> Int {
+  claim if count < @totals.size { result <= Int.max_value() }
+
+  count * (@totals[@totals.size - 1] + round_trip(@slow_store))
 }
