@@ -5,7 +5,7 @@ test "ten states and three slots take fifteen steps" {
   costs = Costs(List.filled(9, 1))
   var equal = EqualSteps(1)
   for _ in 1..=3 { equal.add_slot(costs) }
-  expect equal.cost(0, 9) == 15
+  expect equal.cost(0, 9, proof_only(costs)) == 15
 }
 
 test "the closed form gives the costs and split points that the search does" {
@@ -16,9 +16,10 @@ test "the closed form gives the costs and split points that the search does" {
     equal.add_slot(costs)
     search.add_slot(costs)
     for first in 0..=last {
-      expect equal.cost(first, last) == search.cost(first, last)
+      expect equal.cost(first, last, proof_only(costs)) == search.cost(first, last)
       if slots >= 2 and first < last {
-        expect split(slots, first, last) == search.splits.of_range(slots, first, last)
+        expect split(slots, first, last, proof_only(costs))
+          == search.splits.of_range(slots, first, last)
       }
     }
   }

@@ -1,47 +1,101 @@
-// Chooses between the two ways of finding what the fast slots can do.
+// Chooses between the ways of finding what the fast slots can do.
 import ./costs { Costs }
-import ./equal_steps { EqualSteps }
+import ./equal_steps { EqualSteps, has_equal_paid_steps }
+import ./recurrence { free_steps_cost_nothing, in_slots, is_best_split }
 import ./slot_search { SlotSearch, Splits }
 
-pub type FastSlots = equal(EqualSteps) | uneven(SlotSearch)
+// Free steps need no search. The limit on costs doesn't bound their number, so the closed form's
+// counts could overflow.
+type Method = free | equal(EqualSteps) | uneven(SlotSearch)
+
+pub type FastSlots { pub readonly costs: ProofOnly<Costs>, pub readonly slots: Int, method: Method }
+  claim 0 <= @slots < @costs.totals.size
+  claim match @method {
+    :free => @costs.cost_of_every_step == 0
+    :equal(steps) => steps.is_exact(@costs, @slots)
+    :uneven(search) => search.is_exact(@costs, @slots)
+  }
+
+type Source = anywhere | closed_form | searched(Splits)
 
 // What a plan still needs when the search is over.
-pub type SplitRule = closed_form | searched(Splits)
+pub type SplitRule {
+  pub readonly costs: ProofOnly<Costs>,
+  pub readonly max_slots: Int,
+  source: Source,
+}
+  claim @max_slots < @costs.totals.size
+  claim match @source {
+    :anywhere => @costs.cost_of_every_step == 0
+    :closed_form => has_equal_paid_steps(@costs)
+    :searched(splits) => splits.are_exact(@costs, @max_slots)
+  }
 
 // Starts with no slots.
 pub fn FastSlots.new(costs: Costs) -> FastSlots {
-  if costs.cost_of_every_step is some(cost) {
-    :equal(EqualSteps(cost))
-  } else {
-    :uneven(SlotSearch())
+  method: Method = match costs.cost_of_every_step {
+    some(0) => :free
+    some(cost) => :equal(EqualSteps(cost))
+    none => :uneven(SlotSearch())
   }
+
+  FastSlots { costs: proof_only(costs), slots: 0, method }
 }
 
 pub fn FastSlots.add_slot(edit self, costs: Costs) {
-  match edit self {
+  proved require identical(@costs, costs) and @slots < costs.last_state()
+  claim never panics
+  claim identical(@costs, costs) and @slots == old @slots + 1
+
+  match edit @method {
+    :free => {}
     :equal(steps) => steps.add_slot(costs)
     :uneven(search) => search.add_slot(costs)
   }
+
+  @slots += 1
 }
 
 // The cost of delivering `first..=last`, when `first` is the current state.
 pub fn FastSlots.cost(self, first: Int, last: Int) -> Int {
-  match self {
-    :equal(steps) => steps.cost(first, last)
+  proved require @slots >= 1 and 0 <= first <= last <= @costs.last_state()
+  claim never panics
+  claim result == in_slots(@costs, @slots, first, last)
+
+  match @method {
+    :free => {
+      proof free_steps_cost_nothing(@costs, @slots, first, last)
+      0
+    }
+    :equal(steps) => steps.cost(first, last, @costs)
     :uneven(search) => search.cost(first, last)
   }
 }
 
 pub fn FastSlots.into_split_rule(take self) -> SplitRule {
-  match take self {
+  claim identical(result.costs, @costs) and result.max_slots == @slots
+
+  source: Source = match take @method {
+    :free => :anywhere
     :equal(_) => :closed_form
     :uneven(search) => :searched(search.splits)
   }
+
+  SplitRule { costs: @costs, max_slots: @slots, source }
 }
 
 pub fn SplitRule.split(self, slots: Int, first: Int, last: Int) -> Int {
-  match self {
-    :closed_form => equal_steps.split(slots, first, last)
+  proved require 2 <= slots <= @max_slots and 0 <= first < last <= @costs.last_state()
+  claim never panics
+  claim is_best_split(@costs, slots, first, result, last)
+
+  match @source {
+    :anywhere => {
+      proof free_steps_cost_nothing(@costs, slots, first, last)
+      proof free_steps_cost_nothing(@costs, slots, first, last - 1)
+      last
+    }
+    :closed_form => equal_steps.split(slots, first, last, @costs)
     :searched(splits) => splits.of_range(slots, first, last)
   }
 }

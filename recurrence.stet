@@ -41,3 +41,8 @@ pub spec fn best_split(costs: Costs, slots: Int, first: Int, last: Int, latest: 
     with_split(costs, slots, first, latest, last) < with_split(costs, slots, first, earlier, last)
   if is_better { latest } else { earlier }
 }
+
+pub spec fn is_best_split(costs: Costs, slots: Int, first: Int, split: Int, last: Int) -> Bool {
+  first < split <= last
+    and with_split(costs, slots, first, split, last) == in_slots(costs, slots, first, last)
+}

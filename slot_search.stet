@@ -55,14 +55,10 @@ spec fn are_best_splits(splits: [Int], costs: Costs, slots: Int, last: Int) -> B
     and every first, split in splits { split == chosen_split(costs, slots, first, last) }
 }
 
-pub spec fn Splits.has_range(self, slots: Int, first: Int, last: Int) -> Bool {
-  @by_slots.get(slots - 2) is some(by_last)
+pub fn Splits.of_range(self, slots: Int, first: Int, last: Int) -> Int {
+  proved require @by_slots.get(slots - 2) is some(by_last)
     and by_last.get(last) is some(splits)
     and 0 <= first < splits.values.size
-}
-
-pub fn Splits.of_range(self, slots: Int, first: Int, last: Int) -> Int {
-  proved require @has_range(slots, first, last)
 
   @by_slots[slots - 2][last].item(first)
 }

@@ -179,3 +179,16 @@ pub proof fn split_fits(costs: Costs, slots: Int, first: Int, split: Int, last: 
   one_run_per_state_is_enough(costs, slots, first, split - 1)
   prove costs.to_reach(split) + tail + head <= costs.dearest_runs(last - first)
 }
+
+pub proof fn free_steps_cost_nothing(costs: Costs, slots: Int, first: Int, last: Int) {
+  require costs.cost_of_every_step == 0, first <= last
+  decreases last - first
+  claim in_slots(costs, slots, first, last) == 0
+
+  if first < last {
+    split = chosen_split(costs, slots, first, last)
+    takes_chosen_split(costs, slots, first, last)
+    free_steps_cost_nothing(costs, slots - 1, split, last)
+    free_steps_cost_nothing(costs, slots, first, split - 1)
+  }
+}
