@@ -88,6 +88,11 @@ pub fn Costs.new(step_costs: [Int], slow_store: SlowStore? = none) -> Costs fail
 // The number of the final state, which is also the number of steps.
 pub fn Costs.last_state(self) -> Int { @totals.size - 1 }
 
+// State 0 needs a slot, unless it can go in the slow store or is the only state.
+pub fn Costs.fewest_slots(self) -> Int {
+  if @last_state() == 0 or @slow_store is not none { 0 } else { 1 }
+}
+
 // The cost of advancing from one state to a later one.
 pub fn Costs.between(self, from: Int, to: Int) -> Int { @totals[to] - @totals[from] }
 
@@ -114,6 +119,9 @@ pub spec fn Costs.distance(self, from: Int, to: Int) -> Int {
 
   @to_reach(to) - @to_reach(from)
 }
+
+pub spec fn Costs.save_cost(self) -> Int { @slow_store?.save_cost else 0 }
+pub spec fn Costs.restore_cost(self) -> Int { @slow_store?.restore_cost else 0 }
 
 // The cost of running every step, and paying both charges, this many times.
 pub spec fn Costs.dearest_runs(self, count: Int) -> Int {

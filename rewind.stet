@@ -64,7 +64,7 @@ pub fn Planner.new(step_costs: [Int], max_slots: Int, slow_store: SlowStore? = n
   }
 
   costs = Costs(step_costs, slow_store)
-  fewest_slots = if step_costs.is_empty() or slow_store is not none { 0 } else { 1 }
+  fewest_slots = costs.fewest_slots()
   if max_slots < fewest_slots { fail :too_few_slots(fewest_slots) }
 
   var fast = FastSlots(costs), cheapest = List<Int>(), routes = List<Route>()

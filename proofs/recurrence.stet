@@ -192,3 +192,14 @@ pub proof fn free_steps_cost_nothing(costs: Costs, slots: Int, first: Int, last:
     free_steps_cost_nothing(costs, slots, first, split - 1)
   }
 }
+
+pub proof fn slot_for_each_step_is_enough(costs: Costs, slots: Int, first: Int, last: Int) {
+  require 0 <= last - first <= slots
+  decreases last - first
+  claim in_slots(costs, slots, first, last) <= costs.distance(first, last)
+
+  if first < last {
+    no_split_is_cheaper(costs, slots, first, first + 1, last)
+    slot_for_each_step_is_enough(costs, slots - 1, first + 1, last)
+  }
+}
