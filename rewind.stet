@@ -72,7 +72,7 @@ pub fn Planner.new(step_costs: [Int], max_slots: Int, slow_store: SlowStore? = n
     invariant never_rises(cheapest) and fewest_slots + cheapest.size == slots
 
     if slots > 0 { fast.add_slot(costs) }
-    Choice { cost, route } = best_choice(costs, slots, fast)
+    Choice { cost, route } = best_choice(costs, fast)
     routes.push(route)
 
     // A plan may leave the new slot empty, and does unless using it is cheaper.
@@ -83,10 +83,8 @@ pub fn Planner.new(step_costs: [Int], max_slots: Int, slow_store: SlowStore? = n
   Planner { fewest_slots, max_slots, costs, cheapest, routes, split_rule: fast.into_split_rule() }
 }
 
-fn best_choice(costs: Costs, slots: Int, fast: FastSlots) -> Choice {
-  if costs.slow_store is some(store) {
-    return cheapest_route(costs, store, slots > 0, (first, last) => fast.cost(first, last))
-  }
+fn best_choice(costs: Costs, fast: FastSlots) -> Choice {
+  if costs.slow_store is some(store) { return cheapest_route(costs, store, fast) }
 
   Choice { cost: fast.cost(0, costs.last_state()), route: Route.without_slow_store() }
 }

@@ -27,17 +27,18 @@ fn plain_cost(step_costs: [Int], store: SlowStore, in_slots: fn(Int, Int) -> Int
 
 test "with no slots, the state after a dear step goes to the slow store" {
   store = SlowStore { save_cost: 20, restore_cost: 1 }
-  choice = cheapest_route(Costs([1, 100, 1, 1]), store, false, (_, _) => panic("no slots"))
+  costs = Costs([1, 100, 1, 1], store)
+  choice = cheapest_route(costs, store, FastSlots(costs))
   expect choice.route == Route { slow_saves: [0, 2], segment_starts: [0, 1, 2, 3, 4] }
   expect choice.cost == 103 + 2 * 20 + 4 * 1 + 1 + 1
 }
 
 test "a store that saves nothing isn't used" {
-  costs = Costs([1, 1])
-  var search = SlotSearch()
-  search.add_slot(costs)
   store = SlowStore { save_cost: 1, restore_cost: 0 }
-  choice = cheapest_route(costs, store, true, (first, last) => search.cost(first, last))
+  costs = Costs([1, 1], store)
+  var fast = FastSlots(costs)
+  fast.add_slot(costs)
+  choice = cheapest_route(costs, store, fast)
   expect choice == Choice { cost: 3, route: Route.without_slow_store() }
 }
 
@@ -52,15 +53,17 @@ test "so does its shortcut for equal steps" (size: u8, save_cost: u8, restore_co
 
 fn expect_agreement(step_costs: [Int], store: SlowStore) {
   costs = Costs(step_costs, store)
+  var fast = FastSlots(costs)
 
-  no_slots = cheapest_route(costs, store, false, (_, _) => panic("no slots"))
+  no_slots = cheapest_route(costs, store, fast)
   expect plain_cost(step_costs, store, (first, last) => if first == last { 0 } else { none })
     == no_slots.cost
 
   var search = SlotSearch()
   for _ in 1..=3 {
     search.add_slot(costs)
-    choice = cheapest_route(costs, store, true, (first, last) => search.cost(first, last))
+    fast.add_slot(costs)
+    choice = cheapest_route(costs, store, fast)
     expect plain_cost(step_costs, store, (first, last) => search.cost(first, last)) == choice.cost
   }
 }
