@@ -21,6 +21,7 @@ data Candidate { start: Int, other_costs: Int, best_from: Int }
 pub spec fn is_block(block: Block, costs: Costs, slots: Int, base: Int) -> Bool {
   next = base + block.size
   base < next
+    and block.cost >= 0
     and block.cost == in_block(costs, slots, base, next) - costs.restore_cost()
     and block.last_segment_offset == chosen_start(costs, slots, base, next) - base
     and not is_too_long(costs, slots, base, next)
@@ -76,6 +77,7 @@ pub fn blocks_from(base: Int, costs: Costs, store: SlowStore, fast: FastSlots) -
     proof {
       prove start == chosen_start(costs, fast.slots, base, last + 1)
       unfold in_block(costs, fast.slots, base, last + 1)
+      block_is_bounded(costs, fast.slots, base, last + 1)
     }
 
     // It's no dearer to save that start than to recompute it, which makes two blocks of this one.

@@ -1,6 +1,6 @@
 // What a computation costs to run. Step i leads from state i to state i + 1, so a computation of n
 // steps has the states 0 to n.
-import ./instructions { Instruction }
+import ./instructions { Instruction, Setup }
 import ./problem { Problem }
 
 // A second store, which holds any number of states, and charges for each save and each restore.
@@ -91,6 +91,10 @@ pub fn Costs.last_state(self) -> Int { @totals.size - 1 }
 // State 0 needs a slot, unless it can go in the slow store or is the only state.
 pub fn Costs.fewest_slots(self) -> Int {
   if @last_state() == 0 or @slow_store is not none { 0 } else { 1 }
+}
+
+pub fn Costs.setup(self, slots: Int) -> Setup {
+  Setup { last_state: @last_state(), slots, has_slow_store: @slow_store is not none }
 }
 
 // The cost of advancing from one state to a later one.

@@ -9,7 +9,8 @@ import ./costs { Costs }
 import ./fast_slots { FastSlots, SplitRule }
 import ./instructions { Setup, is_correct, is_orderly }
 import ./problem
-import ./schedule { Route, write_plan }
+import ./route { Route }
+import ./schedule { write_plan }
 import ./slow_search { Choice, cheapest_route }
 
 pub type Instruction = instructions.Instruction

@@ -1,15 +1,8 @@
 // Turns a search's split points into instructions. The proofs here hold whichever are chosen. So a
 // mistake in a search may cause a panic, but can't lead to a plan that breaks a rule.
 import ./instructions { Instruction, Setup, is_correct, is_first_run, is_orderly }
+import ./route { Route }
 import ./writer { Writer, is_rising }
-
-// How a plan uses the slow store. Its first run forward saves the states in `slow_saves`. It then
-// delivers the segments from last to first with the fast slots, and reaches the start of each from
-// the nearest of those saves. Both lists are in rising order. The last segment starts after the
-// last save, which would otherwise never be restored.
-pub data Route { slow_saves: List<Int>, segment_starts: List<Int> }
-
-pub fn Route.without_slow_store() -> Route { Route { slow_saves: [], segment_starts: [0] } }
 
 // `split(slots, first, last)` says where to advance to from `first`, when the states `first..=last`
 // are still to be delivered. Its `slots` counts the one that holds `first`, and is at least 2.
