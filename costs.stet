@@ -51,11 +51,7 @@ pub spec fn fits(dearest_run: Int, steps: Int) -> Bool {
 pub fn Costs.new(step_costs: [Int], slow_store: SlowStore? = none) -> Costs fails Problem {
   claim never panics
   claim succeeds == are_valid(step_costs, slow_store)
-  claim if succeeds {
-    result.last_state() == step_costs.size
-      and result.slow_store == slow_store
-      and every state, total in result.totals { total == step_costs[..state].sum() }
-  }
+  claim if succeeds { result.are(step_costs, slow_store) }
 
   if step_costs.find_where(cost => cost < 0) is some(step) { fail :negative_step_cost(step) }
 
@@ -85,6 +81,15 @@ pub fn Costs.new(step_costs: [Int], slow_store: SlowStore? = none) -> Costs fail
   }
 }
 
+// These are the costs that the user gave.
+pub spec fn Costs.are(self, step_costs: [Int], slow_store: SlowStore?) -> Bool {
+  @totals.size == step_costs.size + 1
+    and @slow_store == slow_store
+    and (every state, total in @totals { total == step_costs[..state].sum() })
+    and @cost_of_every_step
+      == if step_costs.min() == step_costs.max() { step_costs.first() } else { none }
+}
+
 // The number of the final state, which is also the number of steps.
 pub fn Costs.last_state(self) -> Int { @totals.size - 1 }
 
@@ -100,12 +105,17 @@ pub fn Costs.setup(self, slots: Int) -> Setup {
 // The cost of advancing from one state to a later one.
 pub fn Costs.between(self, from: Int, to: Int) -> Int { @totals[to] - @totals[from] }
 
-// What it costs to follow one instruction. The fast slots are free to use.
-pub fn Costs.of(self, instruction: Instruction) -> Int {
+// What it costs to follow these instructions. The fast slots are free to use.
+pub spec fn Costs.of(self, plan: [Instruction]) -> Int {
+  last = plan.last() else return 0
+  @of(plan[..plan.size - 1]) + @price(last)
+}
+
+pub spec fn Costs.price(self, instruction: Instruction) -> Int {
   match instruction {
-    :advance(from, to) => @between(from, to)
-    :save(_, :slow_store) => @slow_store?.save_cost else panic("there's no slow store")
-    :restore(_, :slow_store) => @slow_store?.restore_cost else panic("there's no slow store")
+    :advance(from, to) => @distance(from, to)
+    :save(_, :slow_store) => @save_cost()
+    :restore(_, :slow_store) => @restore_cost()
     :save(_, :slot(_)) | :restore(_, :slot(_)) | :discard(_, _) | :deliver(_) => 0
   }
 }

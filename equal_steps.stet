@@ -66,7 +66,7 @@ pub fn EqualSteps.add_slot(edit self, costs: Costs) {
 // The cost of delivering `first..=last`, when `first` is the current state.
 pub fn EqualSteps.cost(self, first: Int, last: Int, costs: ProofOnly<Costs>) -> Int {
   proved require @is_exact(costs, @slots)
-    and @slots >= 1
+    and (@slots >= 1 or last == 0)
     and 0 <= first <= last <= costs.last_state()
   claim never panics
   claim result == in_slots(costs, @slots, first, last)

@@ -1,6 +1,7 @@
 // Chooses between the ways of finding what the fast slots can do.
 import ./costs { Costs }
 import ./equal_steps { EqualSteps, has_equal_paid_steps }
+import ./instructions { Setup }
 import ./recurrence { free_steps_cost_nothing, in_slots, is_best_split }
 import ./slot_search { SlotSearch, Splits }
 
@@ -58,7 +59,7 @@ pub fn FastSlots.add_slot(edit self, costs: Costs) {
 
 // The cost of delivering `first..=last`, when `first` is the current state.
 pub fn FastSlots.cost(self, first: Int, last: Int) -> Int {
-  proved require @slots >= 1 and 0 <= first <= last <= @costs.last_state()
+  proved require (@slots >= 1 or last == 0) and 0 <= first <= last <= @costs.last_state()
   claim never panics
   claim result == in_slots(@costs, @slots, first, last)
 
@@ -84,6 +85,12 @@ pub fn FastSlots.into_split_rule(take self) -> SplitRule {
   SplitRule { costs: @costs, max_slots: @slots, source }
 }
 
+pub spec fn SplitRule.covers(self, setup: Setup) -> Bool {
+  setup.slots <= @max_slots and setup.last_state == @costs.last_state()
+}
+
+// Where to advance to from `first`, when the states `first..=last` are still to be delivered.
+// `slots` counts the one that holds `first`.
 pub fn SplitRule.split(self, slots: Int, first: Int, last: Int) -> Int {
   proved require 2 <= slots <= @max_slots and 0 <= first < last <= @costs.last_state()
   claim never panics

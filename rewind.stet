@@ -5,12 +5,13 @@
 
 pub module
 
-import ./costs { Costs }
+import ./costs { Costs, are_valid }
 import ./fast_slots { FastSlots, SplitRule }
 import ./instructions { Setup, is_correct, is_orderly }
 import ./problem
 import ./route { Route }
 import ./schedule { write_plan }
+import ./slow_recurrence { cost_falls_to_one_run, least_cost }
 import ./slow_search { Choice, cheapest_route }
 
 pub type Instruction = instructions.Instruction
@@ -37,7 +38,7 @@ pub type Planner {
   // This is 1, for state 0, unless there's a slow store or there are no steps.
   pub readonly fewest_slots: Int,
   pub readonly max_slots: Int,
-  costs: Costs,
+  internal readonly costs: Costs,
 
   // The cost with `fewest_slots`, and then with each slot more, until there's nothing left to save.
   cheapest: List<Int>,
@@ -46,45 +47,65 @@ pub type Planner {
   routes: List<Route>,
   split_rule: SplitRule,
 }
-  claim not @cheapest.is_empty() and never_rises(@cheapest) and @routes.size == @cheapest.size
-  claim 0 <= @fewest_slots <= 1 and @fewest_slots + @cheapest.size - 1 <= @max_slots
+  claim not @cheapest.is_empty() and are_best(@cheapest, @routes, @costs)
+  claim @fewest_slots == @costs.fewest_slots() and identical(@split_rule.costs, @costs)
+  claim @split_rule.max_slots == @fewest_slots + @cheapest.size - 1 <= @max_slots
 
-spec fn never_rises(amounts: [Int]) -> Bool {
-  every later in 0..amounts.size {
-    every earlier in 0..later { amounts[later] <= amounts[earlier] }
+  // The search stops early only at the cost of running each step once.
+  claim @split_rule.max_slots == @max_slots
+    or @cheapest[@cheapest.size - 1] == @costs.distance(0, @costs.last_state())
+
+spec fn are_best(cheapest: [Int], routes: [Route], costs: Costs) -> Bool {
+  cheapest.size == routes.size and every at, cost in cheapest {
+    slots = costs.fewest_slots() + at
+    slots <= costs.last_state()
+      and cost == least_cost(costs, slots)
+      and routes[at].suits(costs.setup(slots))
+      and routes[at].cost(costs, slots) == cost
   }
 }
 
 // Finds the cheapest plans for a computation with these steps. Costs may be in any unit.
 pub fn Planner.new(step_costs: [Int], max_slots: Int, slow_store: SlowStore? = none) -> Planner
     fails Problem {
+  claim never panics
+  claim terminates
+  claim succeeds
+    == (are_valid(step_costs, slow_store)
+      and max_slots >= if step_costs.is_empty() or slow_store is not none { 0 } else { 1 })
   claim if succeeds {
-    result.last_state() == step_costs.size
-      and result.max_slots == max_slots
-      and result.has_slow_store() == (slow_store is not none)
+    result.costs.are(step_costs, slow_store) and result.max_slots == max_slots
   }
 
   costs = Costs(step_costs, slow_store)
   fewest_slots = costs.fewest_slots()
   if max_slots < fewest_slots { fail :too_few_slots(fewest_slots) }
 
+  one_run = costs.between(0, costs.last_state())
   var fast = FastSlots(costs), cheapest = List<Int>(), routes = List<Route>()
   for slots in fewest_slots..=max_slots {
-    invariant never_rises(cheapest) and fewest_slots + cheapest.size == slots
+    invariant are_best(cheapest, routes, costs)
+      and fewest_slots + cheapest.size == slots <= costs.last_state()
+    invariant identical(fast.costs, costs) and fast.slots == max(slots - 1, 0)
 
     if slots > 0 { fast.add_slot(costs) }
     Choice { cost, route } = best_choice(costs, fast)
+    cheapest.push(cost)
     routes.push(route)
-
-    // A plan may leave the new slot empty, and does unless using it is cheaper.
-    cheapest.push(min(cost, cheapest.last() else cost))
-    if cost == costs.between(0, costs.last_state()) { break }
+    proof cost_falls_to_one_run(costs, slots, slots)
+    if cost == one_run { break }
   }
 
   Planner { fewest_slots, max_slots, costs, cheapest, routes, split_rule: fast.into_split_rule() }
 }
 
 fn best_choice(costs: Costs, fast: FastSlots) -> Choice {
+  proved require identical(fast.costs, costs) and fast.slots >= costs.fewest_slots()
+  claim never panics
+  claim result.cost == least_cost(costs, fast.slots)
+  claim result.route.suits(costs.setup(fast.slots))
+    and result.route.cost(costs, fast.slots) == result.cost
+
   if costs.slow_store is some(store) { return cheapest_route(costs, store, fast) }
 
   Choice { cost: fast.cost(0, costs.last_state()), route: Route.without_slow_store() }
@@ -98,22 +119,28 @@ pub fn Planner.last_state(self) -> Int { @costs.last_state() }
 
 // The cost of the cheapest plan with this many slots.
 pub fn Planner.cost(self, slots: Int) -> Int fails Problem {
+  claim never panics
   claim succeeds == (@fewest_slots <= slots <= @max_slots)
+  claim if succeeds { result == least_cost(@costs, slots) }
 
   if slots < @fewest_slots { fail :too_few_slots(@fewest_slots) }
   if slots > @max_slots { fail :beyond_max_slots(@max_slots) }
+  proof cost_falls_to_one_run(@costs, min(slots, @split_rule.max_slots), slots)
   @cheapest[min(slots - @fewest_slots, @cheapest.size - 1)]
 }
 
 // The cheapest plan with this many slots.
 pub fn Planner.plan(self, slots: Int) -> Plan fails Problem {
+  claim never panics
+  claim terminates
   claim succeeds == (@fewest_slots <= slots <= @max_slots)
   claim if succeeds {
-    result.slots <= slots and is_correct(result.instructions, @setup(result.slots))
+    result.slots <= slots and is_correct(result.instructions, @costs.setup(result.slots))
   }
 
+  claim if succeeds { is_orderly(result.instructions) }
   claim if succeeds {
-    is_orderly(result.instructions) and result.cost == @cost(slots)
+    result.cost == @cost(slots) == @costs.of(result.instructions)
   }
 
   // With any fewer slots than the plan asks for, the cost would be higher.
@@ -124,20 +151,19 @@ pub fn Planner.plan(self, slots: Int) -> Plan fails Problem {
   cost = @cost(slots)
   extra_slots = @cheapest.find(cost) else panic("the cost came from this list")
   needed = @fewest_slots + extra_slots
-  written = write_plan(@setup(needed), @routes[extra_slots], (free, first, last) => {
-    @split_rule.split(free, first, last)
-  })
-
-  if written.sum(instruction => @costs.of(instruction)) != cost {
-    panic("the instructions don't cost what the search said")
+  prove every fewer in @fewest_slots..needed { least_cost(@costs, fewer) > cost } by {
+    cost_falls_to_one_run(@costs, fewer, needed)
+    prove @cheapest[fewer - @fewest_slots] == least_cost(@costs, fewer)
   }
 
+  written = write_plan(@costs.setup(needed), @routes[extra_slots], @split_rule)
   Plan { instructions: written, cost, slots: needed }
 }
 
 // What each slot after `fewest_slots` saves. The list ends at `max_slots`, or sooner if the cost is
 // down to that of running each step once, since no later slot can save anything.
 pub fn Planner.savings(self) -> List<Saving> {
+  claim never panics
   claim every at, row in result {
     row.slots == @fewest_slots + 1 + at
       and row.cost == @cost(row.slots)
@@ -148,12 +174,12 @@ pub fn Planner.savings(self) -> List<Saving> {
   // No slot that saves something is left out.
   claim @cost(@fewest_slots + result.size) == @cost(@max_slots)
 
+  prove every at in 1..@cheapest.size { 0 <= @cheapest[at] <= @cheapest[at - 1] } by {
+    cost_falls_to_one_run(@costs, @fewest_slots + at - 1, @fewest_slots + at)
+  }
+
   List.filled_by(@cheapest.size - 1, at => {
     cost = @cheapest[at + 1]
     Saving { slots: @fewest_slots + 1 + at, cost, saved: @cheapest[at] - cost }
   })
-}
-
-fn Planner.setup(self, slots: Int) -> Setup {
-  Setup { last_state: @last_state(), slots, has_slow_store: @has_slow_store() }
 }

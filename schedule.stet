@@ -1,73 +1,113 @@
-// Turns a search's split points into instructions. The proofs here hold whichever are chosen. So a
-// mistake in a search may cause a panic, but can't lead to a plan that breaks a rule.
+// Turns a search's route and split points into instructions.
+import ./costs { Costs }
+import ./fast_slots { SplitRule }
 import ./instructions { Instruction, Setup, is_correct, is_first_run, is_orderly }
-import ./route { Route }
+import ./recurrence { in_slots, takes_chosen_split }
+import ./route { Route, all_but_last, cost_back, is_segment, leads_back }
 import ./writer { Writer, is_rising }
 
-// `split(slots, first, last)` says where to advance to from `first`, when the states `first..=last`
-// are still to be delivered. Its `slots` counts the one that holds `first`, and is at least 2.
-pub fn write_plan(
-  setup: Setup,
-  route: Route,
-  split: fn(Int, Int, Int) -> Int,
-) -> List<Instruction> {
-  require setup.last_state >= 0
-  require route.slow_saves.is_empty() or (setup.has_slow_store and route.slow_saves[0] == 0)
+pub fn write_plan(setup: Setup, route: Route, rule: SplitRule) -> List<Instruction> {
+  spec costs = rule.costs
   require route.slow_saves.last() != route.segment_starts.last()
+  proved require route.suits(setup) and rule.covers(setup)
+  claim never panics
   claim is_correct(result, setup) and is_orderly(result)
+  claim costs.of(result) == route.cost(costs, setup.slots)
 
   var writer = Writer(setup)
   for at, state in route.slow_saves {
     invariant (writer.in_slow_store.last() else 0) == writer.current
-      and 0 <= writer.current <= writer.due
     invariant is_first_run(writer.written) and writer.in_slow_store == route.slow_saves[..at]
+    invariant costs.of(writer.written) == costs.distance(0, writer.current) + at * costs.save_cost()
 
-    if at > 0 {
-      if not (writer.current < state <= writer.due) { panic("the slow saves are out of order") }
-      writer.advance(state)
-    }
-
+    if at > 0 { writer.advance(state) }
     writer.save_in_slow_store()
   }
 
-  for at, first in reverse route.segment_starts {
-    invariant (writer.in_slow_store.first() else writer.current) == 0
-    invariant (writer.in_slow_store.last() else 0) == writer.current
-    invariant if at == route.segment_starts.size {
-      writer.in_slow_store == route.slow_saves
-    } else {
-      writer.written.last() == :restore(writer.current, :slow_store)
-    }
+  starts = route.segment_starts
+  last_start = starts[starts.size - 1]
+  if last_start > 0 { writer.advance(last_start) }
+  deliver_segment(edit writer, rule)
 
-    if not (writer.current <= first <= writer.due and (setup.slots >= 1 or first == writer.due)) {
-      panic("a segment is outside its range")
-    }
+  for at in reverse 0..starts.size - 1 {
+    spec saves = writer.in_slow_store
 
-    if first > writer.current {
-      writer.advance(first)
-    } else if not writer.in_slow_store.is_empty() {
-      writer.discard_from_slow_store()
-    }
+    invariant writer.setup == setup
+      and writer.in_slots.is_empty()
+      and writer.due <= setup.last_state
+    invariant leads_back(setup.slots, saves, starts[..at], writer.due + 1)
 
-    deliver_segment(edit writer, split)
-    if first == 0 { return writer.finish() }
-    if writer.in_slow_store.is_empty() { break }
-    writer.restore_from_slow_store()
+    // The saves that remain are in both terms on the left.
+    invariant costs.of(writer.written)
+        + cost_back(costs, setup.slots, saves, starts[..at], writer.due + 1)
+      == route.cost(costs, setup.slots) + saves.size * costs.save_cost()
+
+    prove all_but_last(starts[..at + 1]) == starts[..at] and starts[..at + 1].last() == starts[at]
+    proof unfold cost_back(
+      costs,
+      setup.slots,
+      writer.in_slow_store,
+      starts[..at + 1],
+      writer.due + 1,
+    )
+    go_back(edit writer, starts[at], rule.costs)
+    deliver_segment(edit writer, rule)
   }
 
-  panic("the route doesn't lead back to state 0")
+  writer.finish()
+}
+
+// Reaches a state from the latest slow save, which isn't needed again if it's that very state.
+fn go_back(edit writer: Writer, to: Int, costs: ProofOnly<Costs>) {
+  spec saves = old writer.in_slow_store
+  spec base = saves[saves.size - 1]
+  proved require not saves.is_empty() and base <= to <= writer.due
+  claim never panics
+  claim writer.current == to
+    and writer.in_slow_store == if to == base { all_but_last(saves) } else { saves }
+  claim costs.of(writer.written)
+    == costs.of(old writer.written) + costs.restore_cost() + costs.distance(base, to)
+
+  writer.restore_from_slow_store()
+  if to > writer.current { writer.advance(to) } else { writer.discard_from_slow_store() }
+}
+
+// The cost of delivering the states before `end`, back to the first of these, which fill the lowest
+// slots.
+spec fn cost_from_slots(costs: Costs, slots: Int, saved: [Int], end: Int) -> Int {
+  decreases saved.size
+
+  top = saved.last() else return 0
+  cost_from_slots(costs, slots, all_but_last(saved), top)
+    + in_slots(costs, slots - saved.size + 1, top, end - 1)
+}
+
+spec fn cost_to_finish_segment(writer: Writer, costs: Costs) -> Int {
+  slots = writer.setup.slots
+  if writer.in_slots.last() == writer.current {
+    return cost_from_slots(costs, slots, writer.in_slots, writer.due + 1)
+  }
+
+  cost_from_slots(costs, slots, writer.in_slots, writer.current)
+    + in_slots(costs, slots - writer.in_slots.size, writer.current, writer.due)
 }
 
 // Delivers the states from the one that's due back to the current one, using only the fast slots.
-fn deliver_segment(edit writer: Writer, split: fn(Int, Int, Int) -> Int) {
-  proved require writer.in_slots.is_empty() and 0 <= writer.current <= writer.due
-  proved require writer.setup.slots >= 1 or writer.current == writer.due
+fn deliver_segment(edit writer: Writer, rule: SplitRule) {
+  spec costs = rule.costs
+  spec setup = old writer.setup
+  spec total =
+    costs.of(old writer.written) + in_slots(costs, setup.slots, old writer.current, old writer.due)
+  proved require writer.in_slots.is_empty() and is_segment(setup.slots, writer.current, writer.due)
+  proved require rule.covers(setup)
+  claim never panics
   claim writer.due == old writer.current - 1 and writer.in_slots.is_empty()
-  claim writer.setup == old writer.setup and writer.in_slow_store == old writer.in_slow_store
+  claim writer.setup == setup and writer.in_slow_store == old writer.in_slow_store
+  claim costs.of(writer.written) == total
 
   spec first = writer.current
   loop {
-    invariant writer.current <= writer.due
+    invariant first <= writer.current <= writer.due
       and (writer.in_slots.first() else writer.current) == first
     invariant is_rising(writer.in_slots)
     invariant every state in writer.in_slots { state <= writer.current and state < writer.due }
@@ -78,12 +118,15 @@ fn deliver_segment(edit writer: Writer, split: fn(Int, Int, Int) -> Int) {
     invariant writer.in_slots.size < writer.setup.slots
       or writer.in_slots.last() == writer.current
       or writer.current == writer.due
+    invariant costs.of(writer.written) + cost_to_finish_segment(writer, costs) == total
+
+    decreases (writer.due, writer.due - writer.current)
 
     if writer.current < writer.due {
       if writer.in_slots.last() != writer.current { writer.save_in_slot() }
       slots = writer.setup.slots - writer.in_slots.size + 1
-      to = if slots == 1 { writer.due } else { split(slots, writer.current, writer.due) }
-      if not (writer.current < to <= writer.due) { panic("a split point is outside its range") }
+      to = if slots == 1 { writer.due } else { rule.split(slots, writer.current, writer.due) }
+      proof takes_chosen_split(costs, slots, writer.current, writer.due)
       writer.advance(to)
     } else {
       writer.deliver()
