@@ -1,6 +1,8 @@
 // Rules about several calls. This file is only here for its proofs.
-import ./instructions { Setup, is_correct }
+import ./costs { Costs, are_valid }
+import ./instructions { Instruction, Setup, is_correct, is_orderly }
 import ./rewind { Plan, Planner, SlowStore }
+import ./slow_recurrence { cost_falls_to_one_run }
 
 pub proof fn adding_slots_never_raises_the_cost(planner: Planner, fewer: Int, more: Int) {
   require planner.fewest_slots <= fewer <= more <= planner.max_slots
@@ -9,6 +11,28 @@ pub proof fn adding_slots_never_raises_the_cost(planner: Planner, fewer: Int, mo
   claim if planner.plan(fewer) returns before and planner.plan(more) returns after {
     after.cost <= before.cost
   }
+
+  cost_falls_to_one_run(planner.costs, fewer, more)
+}
+
+// That holds between two planners too, whatever their `max_slots`. So they quote the same cost for
+// the same slots.
+pub fn planners_agree(
+  step_costs: [Int],
+  slow_store: SlowStore?,
+  max_slots: (Int, Int),
+  fewer: Int,
+  more: Int,
+) -> Bool {
+  require fewer <= more
+  claim if succeeds { result }
+
+  first = Planner(step_costs, max_slots.0, slow_store)
+  second = Planner(step_costs, max_slots.1, slow_store)
+  before = first.plan(fewer)
+  prove identical(first.costs, second.costs)
+  proof cost_falls_to_one_run(first.costs, fewer, more)
+  second.plan(more).cost <= before.cost
 }
 
 // The rules hold for the very steps, slots and store that the user gave.
@@ -18,16 +42,45 @@ pub fn plan_from_scratch(
   slots: Int,
   slow_store: SlowStore?,
 ) -> Plan {
-  spec given = Setup {
-    last_state: step_costs.size,
-    slots: 0,
-    has_slow_store: slow_store is not none,
-  }
+  spec given = Setup { last_state: step_costs.size, slots, has_slow_store: slow_store is not none }
+  spec fewest_slots = if step_costs.is_empty() or given.has_slow_store { 0 } else { 1 }
 
+  claim never panics
+  claim terminates
+  claim succeeds == (are_valid(step_costs, slow_store) and fewest_slots <= slots <= max_slots)
   claim if succeeds {
     result.slots <= slots
       and is_correct(result.instructions, Setup { ..given, slots: result.slots })
+      and is_orderly(result.instructions)
+      and result.cost == bill(result.instructions, step_costs, slow_store)
   }
 
-  Planner(step_costs, max_slots, slow_store).plan(slots)
+  planner = Planner(step_costs, max_slots, slow_store)
+  plan = planner.plan(slots)
+  proof bills_agree(planner.costs, plan.instructions, step_costs, slow_store)
+  plan
+}
+
+// What a user pays to follow a plan, worked out from their own numbers.
+pub spec fn bill(plan: [Instruction], step_costs: [Int], slow_store: SlowStore?) -> Int {
+  last = plan.last() else return 0
+  bill(plan[..plan.size - 1], step_costs, slow_store) + match last {
+    :advance(from, to) => cost_to_reach(to, step_costs) - cost_to_reach(from, step_costs)
+    :save(_, :slow_store) => slow_store?.save_cost else 0
+    :restore(_, :slow_store) => slow_store?.restore_cost else 0
+    else => 0
+  }
+}
+
+pub spec fn cost_to_reach(state: Int, step_costs: [Int]) -> Int {
+  step_costs[..max(min(state, step_costs.size), 0)].sum()
+}
+
+proof fn bills_agree(costs: Costs, plan: [Instruction], step_costs: [Int], slow_store: SlowStore?) {
+  require costs.are(step_costs, slow_store)
+  claim costs.of(plan) == bill(plan, step_costs, slow_store)
+
+  if not plan.is_empty() {
+    bills_agree(costs, plan[..plan.size - 1], step_costs, slow_store)
+  }
 }
