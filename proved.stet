@@ -1,6 +1,7 @@
 // Rules about several calls. This file is only here for its proofs.
 import ./costs { Costs, are_valid }
 import ./instructions { Instruction, Setup, is_correct, is_orderly }
+import ./optimality { no_plan_has_fewer_slots, no_plan_is_cheaper }
 import ./rewind { Plan, Planner, SlowStore }
 import ./slow_recurrence { cost_falls_to_one_run }
 
@@ -59,6 +60,39 @@ pub fn plan_from_scratch(
   plan = planner.plan(slots)
   proof bills_agree(planner.costs, plan.instructions, step_costs, slow_store)
   plan
+}
+
+// No correct plan is cheaper than ours, and none that needs fewer slots is as cheap.
+pub fn plan_against_rival(
+  step_costs: [Int],
+  max_slots: Int,
+  slots: Int,
+  slow_store: SlowStore?,
+  rival: ProofOnly<List<Instruction>>,
+  rival_slots: Int,
+) -> Plan {
+  spec setup = Setup {
+    last_state: step_costs.size,
+    slots: rival_slots,
+    has_slow_store: slow_store is not none,
+  }
+
+  spec rival_cost = bill(rival, step_costs, slow_store)
+
+  require 0 <= rival_slots <= slots
+  claim if succeeds and is_correct(rival, setup) {
+    result.cost < rival_cost or (result.cost == rival_cost and result.slots <= rival_slots)
+  }
+
+  planner = Planner(step_costs, max_slots, slow_store)
+  proof if is_correct(rival, setup) {
+    no_plan_is_cheaper(planner.costs, setup, rival)
+    no_plan_has_fewer_slots(planner.costs, setup, rival)
+    cost_falls_to_one_run(planner.costs, rival_slots, slots)
+    bills_agree(planner.costs, rival, step_costs, slow_store)
+  }
+
+  planner.plan(slots)
 }
 
 // What a user pays to follow a plan, worked out from their own numbers.

@@ -145,7 +145,7 @@ pub fn Planner.plan(self, slots: Int) -> Plan fails Problem {
 
   // With any fewer slots than the plan asks for, the cost would be higher.
   claim if succeeds {
-    every fewer in @fewest_slots..result.slots { @cost(fewer) > result.cost }
+    every fewer in @fewest_slots..result.slots { least_cost(@costs, fewer) > result.cost }
   }
 
   cost = @cost(slots)
@@ -173,6 +173,8 @@ pub fn Planner.savings(self) -> List<Saving> {
 
   // No slot that saves something is left out.
   claim @cost(@fewest_slots + result.size) == @cost(@max_slots)
+  claim @fewest_slots + result.size == @max_slots
+    or @cost(@max_slots) == @costs.distance(0, @last_state())
 
   prove every at in 1..@cheapest.size { 0 <= @cheapest[at] <= @cheapest[at - 1] } by {
     cost_falls_to_one_run(@costs, @fewest_slots + at - 1, @fewest_slots + at)
