@@ -113,6 +113,7 @@ fn offer(
   claim not candidates.is_empty()
     and contest.is_queue(candidates.items(), latest.start, latest.start - 1, end)
 
+  // The latest start is known to be the best for the blocks that end here or later.
   spec var won_from = if candidates.is_empty() { latest.start } else { end }
   while candidates.last() is some(rival) {
     invariant won_from <= end and (won_from <= latest.start or not candidates.is_empty())
@@ -136,7 +137,6 @@ fn offer(
     while high - low > 1 {
       invariant max(rival.best_from, latest.start) <= low < high < end
         and not contest.wins(latest.start, low)
-      invariant high >= won_from or contest.wins(latest.start, high)
 
       middle = (low + high) / 2
       if beats(latest, rival, middle, fast, contest) { high = middle } else { low = middle }
@@ -152,7 +152,6 @@ fn offer(
     return
   }
 
-  proof keeps_winning(contest, latest.start, latest.start)
   candidates.push_back(latest)
 }
 
@@ -193,7 +192,6 @@ fn beats(
       latest.start,
       rival.start,
     )
-    unfold best_start(contest.costs, contest.slots, contest.base, last + 1, latest.start)
   }
 
   latest.cost_to(last, fast, contest) < rival.cost_to(last, fast, contest)

@@ -56,7 +56,6 @@ pub fn EqualSteps.add_slot(edit self, costs: Costs) {
     decreases costs.last_state() - runs
 
     proof ratio_of_reaches(@slots, runs + 1)
-    proof unfold reaches_before(@slots, runs + 1)
     @earlier_reaches.push(@earlier_reaches[runs] + @reaches[runs])
     @reaches.push(next_reach(@reaches[runs], @slots, runs + 1))
     runs += 1
@@ -104,7 +103,6 @@ pub fn split(slots: Int, first: Int, last: Int, costs: ProofOnly<Costs>) -> Int 
     (reach, one_fewer, two_fewer) = (next_reach(reach, slots, runs), reach, one_fewer)
   }
 
-  proof pascals_rule(slots, runs)
   proof closed_form_is_exact(costs, costs.cost_of_every_step else never, slots, runs, first, last)
 
   // The states from the split on have a slot fewer, which by Pascal's rule leaves them this reach.

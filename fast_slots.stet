@@ -99,7 +99,6 @@ pub fn SplitRule.split(self, slots: Int, first: Int, last: Int) -> Int {
   match @source {
     :anywhere => {
       proof free_steps_cost_nothing(@costs, slots, first, last)
-      proof free_steps_cost_nothing(@costs, slots, first, last - 1)
       last
     }
     :closed_form => equal_steps.split(slots, first, last, @costs)

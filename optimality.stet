@@ -32,8 +32,5 @@ pub proof fn no_plan_has_fewer_slots(costs: Costs, setup: Setup, plan: [Instruct
   require setup == costs.setup(setup.slots), setup.slots >= 0, is_correct(plan, setup)
   claim setup.slots >= costs.fewest_slots()
 
-  if setup.slots < costs.fewest_slots() {
-    no_way_back_without_storage(plan, setup)
-    prove delivered(plan)[0] <= delivered(plan)[1]
-  }
+  if setup.slots < costs.fewest_slots() { no_way_back_without_storage(plan, setup) }
 }

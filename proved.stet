@@ -31,7 +31,6 @@ pub fn planners_agree(
   first = Planner(step_costs, max_slots.0, slow_store)
   second = Planner(step_costs, max_slots.1, slow_store)
   before = first.plan(fewer)
-  prove identical(first.costs, second.costs)
   proof cost_falls_to_one_run(first.costs, fewer, more)
   second.plan(more).cost <= before.cost
 }

@@ -153,7 +153,6 @@ pub fn Planner.plan(self, slots: Int) -> Plan fails Problem {
   needed = @fewest_slots + extra_slots
   prove every fewer in @fewest_slots..needed { least_cost(@costs, fewer) > cost } by {
     cost_falls_to_one_run(@costs, fewer, needed)
-    prove @cheapest[fewer - @fewest_slots] == least_cost(@costs, fewer)
   }
 
   written = write_plan(@costs.setup(needed), @routes[extra_slots], @split_rule)

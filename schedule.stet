@@ -32,9 +32,6 @@ pub fn write_plan(setup: Setup, route: Route, rule: SplitRule) -> List<Instructi
   for at in reverse 0..starts.size - 1 {
     spec saves = writer.in_slow_store
 
-    invariant writer.setup == setup
-      and writer.in_slots.is_empty()
-      and writer.due <= setup.last_state
     invariant leads_back(setup.slots, saves, starts[..at], writer.due + 1)
 
     // The saves that remain are in both terms on the left.
@@ -42,14 +39,6 @@ pub fn write_plan(setup: Setup, route: Route, rule: SplitRule) -> List<Instructi
         + cost_back(costs, setup.slots, saves, starts[..at], writer.due + 1)
       == route.cost(costs, setup.slots) + saves.size * costs.save_cost()
 
-    prove all_but_last(starts[..at + 1]) == starts[..at] and starts[..at + 1].last() == starts[at]
-    proof unfold cost_back(
-      costs,
-      setup.slots,
-      writer.in_slow_store,
-      starts[..at + 1],
-      writer.due + 1,
-    )
     go_back(edit writer, starts[at], rule.costs)
     deliver_segment(edit writer, rule)
   }

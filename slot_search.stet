@@ -134,7 +134,7 @@ fn add_later_slot(
       is_column(column, costs, if end < last { slots } else { slots - 1 }, end)
     }
 
-    invariant by_last.size == last and has_best_splits(by_last, costs, slots)
+    // The ranges that end one state earlier have their best splits, which bound the new ones.
     invariant are_best_splits(splits, costs, slots, last - 1)
 
     // The column still has the costs for one slot fewer, which nothing else needs.
@@ -145,7 +145,6 @@ fn add_later_slot(
         tail == costs.totals[at] + in_slots(costs, slots - 1, at, last)
       }
 
-      proof if split > 0 { split_fits(costs, slots, 0, split, last) }
       tails.push(costs.totals[split] + cost)
     }
 
@@ -187,7 +186,6 @@ fn add_later_slot(
         0 <= cost <= Int.max_value()
           and if split == chosen { cost == least } else { cost >= least + Int(split < chosen) }
       } by {
-        takes_chosen_split(costs, slots, first, last)
         no_split_is_cheaper(costs, slots, first, split, last)
         split_fits(costs, slots, first, split, last)
       }

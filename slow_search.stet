@@ -37,7 +37,6 @@ pub fn cheapest_route(costs: Costs, store: SlowStore, fast: FastSlots) -> Choice
   // Any use of the store costs at least this much on top of running each step once.
   if fast.slots > 0 and fast.cost(0, last) <= costs.between(0, last) + round_trip {
     proof store_is_not_free(costs, fast.slots, 0, last)
-    proof unfold with_store(costs, fast.slots, 0, last)
     return Choice { cost: fast.cost(0, last), route: Route.without_slow_store() }
   }
 
@@ -128,7 +127,6 @@ inline fn best_block(
     best_size = block.size
   }
 
-  prove is_tried(costs, fast.slots, base, 1)
   (best else panic("a block of one state is always possible"), best_size)
 }
 
@@ -144,9 +142,6 @@ fn corners_of(blocks: [Block]) -> List<Block> {
   for at, block in blocks {
     invariant are_in_order(corners)
       and every corner in corners { 1 <= corner.size <= at and blocks[corner.size - 1] == corner }
-    invariant every earlier in 0..at {
-      if turns_upward(blocks, earlier) { corners.has(blocks[earlier]) }
-    }
 
     is_end = at == 0 or at == blocks.size - 1
     if is_end or blocks[at + 1].cost - block.cost > block.cost - blocks[at - 1].cost {
@@ -173,6 +168,7 @@ fn Onward.route(
   is_uneven = costs.cost_of_every_step is none
   var saves = List<Int>(), starts = List<Int>(), blocks = List<Block>(), base = 0
   while @block_sizes[base] is some(size) {
+    // The route so far delivers all the states before `base`.
     invariant 0 <= base <= costs.last_state() and leads_back(fast.slots, saves, starts, base)
     invariant cost_back(costs, fast.slots, saves, starts, base)
       == @cheapest[0] - @cheapest[base] - costs.distance(0, base)
@@ -188,7 +184,6 @@ fn Onward.route(
     base += size
   }
 
-  prove all_but_last(starts + [base]) == starts
   starts.push(base)
   Route { slow_saves: saves, segment_starts: starts }
 }
@@ -201,7 +196,6 @@ fn segment_starts(base: Int, blocks: [Block]) -> List<Int> {
 
   var starts = List<Int>(), size = blocks.size
   while size > 0 {
-    invariant 0 <= size <= blocks.size
     invariant starts_in(base, blocks, size) + starts.reversed()
       == starts_in(base, blocks, blocks.size)
     decreases size

@@ -34,7 +34,6 @@ pub fn Staircase.new(values: [Int]) -> Staircase {
     invariant every index, word in words { marks(word, index, values, 0, at) }
 
     position = value + at
-    proof marks_next_item(words, values, at)
     words[position >> 6] |= u64(1) << (position & 63)
   }
 
@@ -52,11 +51,11 @@ pub fn Staircase.item(self, at: Size) -> Int {
     invariant 0 <= ones_to_skip <= at and starts_word(at - ones_to_skip, index, @values)
 
     spec from = at - ones_to_skip
-    proof skips_earlier_items(word, index, @values, from)
     proof counts_items(word, index, @values, from)
     if ones_to_skip < word.count_ones() {
       var rest = word
       for skipped in 0..ones_to_skip {
+        // Clearing the lowest one drops the earliest item.
         invariant from + skipped <= at and marks(rest, index, @values, from + skipped, @values.size)
         invariant rest.count_ones() == word.count_ones() - skipped
 

@@ -181,7 +181,6 @@ proof fn undo_to_first_delivery(rival: Rival, done: [Instruction], cover: [Segme
   }
 
   end = costs.last_state()
-  prove rival.states_left(done) == end and current_state(done) == end
   reaching_was_paid_for(costs, rival.setup, done, end, :slow_store)
   kept_states_fit(costs, slots, cover, end, false, slot_contents(done, slots))
   kept_states_fit(costs, slots, cover, end, true, rival.stored)

@@ -46,8 +46,6 @@ proof fn segment_fits(contest: Contest, candidate: Candidate, last: Int) {
   if candidate.start > contest.base {
     block_is_bounded(contest.costs, contest.slots, contest.base, candidate.start)
   }
-
-  prove candidate.other_costs + segment <= contest.costs.dearest_runs(last - contest.base)
 }
 
 proof fn keeps_winning(contest: Contest, latest: Int, from: Int) {
@@ -66,7 +64,6 @@ proof fn keeps_earlier_ends(contest: Contest, queue: [Candidate], latest: Int, l
     contest.winner(latest, last) == contest.winner(latest - 1, last)
   } by {
     start_follows_next(contest.costs, contest.slots, contest.base, latest, last + 1, lost + 1)
-    unfold best_start(contest.costs, contest.slots, contest.base, last + 1, latest)
   }
 }
 
@@ -81,19 +78,6 @@ proof fn takes_later_ends(contest: Contest, queue: [Candidate], added: Candidate
 
   claim contest.is_queue(queue + [added], latest, latest - 1, end)
 
-  prove every at in 0..queue.size { queue[at].best_from < added.best_from } by {
-    ends_rise(queue, at)
-  }
-
   keeps_earlier_ends(contest, queue, latest, added.best_from - 1)
   keeps_winning(contest, latest, added.best_from)
-}
-
-proof fn ends_rise(queue: [Candidate], from: Int) {
-  require 0 <= from < queue.size
-  require every at in 0..queue.size - 1 { queue[at].best_from < queue[at + 1].best_from }
-  decreases queue.size - from
-  claim queue[from].best_from <= queue[queue.size - 1].best_from
-
-  if from + 1 < queue.size { ends_rise(queue, from + 1) }
 }

@@ -44,7 +44,6 @@ proof fn ranges_match(costs: Costs, slots: Int, a: Int, b: Int, steps: Int) {
 
   if steps > 0 {
     head = chosen_split(costs, slots, b, b + steps) - b
-    takes_chosen_split(costs, slots, b, b + steps)
     no_split_is_cheaper(costs, slots, a, a + head, a + steps)
     distances_match(costs, a, b, head)
     ranges_match(costs, slots, a, b, head - 1)
@@ -58,7 +57,6 @@ proof fn segments_match(costs: Costs, slots: Int, base: Int, offset: Int, size: 
   claim with_segment(costs, slots, base, base + offset, base + size)
     == with_segment(costs, slots, 0, offset, size)
 
-  distances_match(costs, 0, base, offset)
   ranges_match(costs, slots, offset, base + offset, size - offset - 1)
   ranges_match(costs, slots, base + offset, offset, size - offset - 1)
   if offset > 0 { blocks_match(costs, slots, base, offset) }
@@ -76,13 +74,8 @@ proof fn blocks_match(costs: Costs, slots: Int, base: Int, size: Int) {
   claim is_too_long(costs, slots, base, next) == is_too_long(costs, slots, 0, size)
 
   segments_match(costs, slots, base, here, size)
-  segments_match(costs, slots, base, at_zero, size)
   best_start_is_best(costs, slots, 0, size, size - 1, here)
   best_start_is_best(costs, slots, base, next, next - 1, base + at_zero)
-  prove here == at_zero
-  unfold in_block(costs, slots, base, next)
-  unfold in_block(costs, slots, 0, size)
-  distances_match(costs, 0, base, here)
   distances_match(costs, 0, base, size)
 }
 
@@ -113,11 +106,6 @@ proof fn corners_do_anywhere(
   claim are_worth_trying(corners, costs, slots, base)
 
   blocks_do_anywhere(blocks, costs, slots, base)
-  prove every size in 1..=costs.last_state() {
-    if is_tried(costs, slots, base, size) {
-      size <= blocks.size and turns_upward(blocks, size - 1) and corners.has(blocks[size - 1])
-    }
-  }
 }
 
 // No block from `base` leads to a cost below this, if the table is followed from there on.
@@ -151,8 +139,6 @@ proof fn corner_goes_second(
 
   blocks_match(costs, slots, base, a)
   blocks_match(costs, slots, base + a, b)
-  prove is_usable(costs, slots, base, a) and is_tried(costs, slots, base + a, b)
-  prove floor <= cost_onward(onward.cheapest, costs, slots, base, a)
   prove onward.cheapest[base + a] <= cost_onward(onward.cheapest, costs, slots, base + a, b)
 }
 
@@ -191,7 +177,6 @@ proof fn slide_to_corner(
   }
 
   if is_too_long(costs, slots, 0, b - 1) { longer_blocks_are_too_long(costs, slots, 0, b - 1, b) }
-  distances_match(costs, a, b - 1, 1)
   slide_to_corner(floor, onward, costs, slots, base, a + 1, b - 1)
 }
 
@@ -209,22 +194,12 @@ proof fn one_free_choice_is_enough(
 
   claim floor <= with_store(costs, slots, base, last)
 
-  prove is_entry(
-    onward.cheapest[base],
-    onward.block_sizes[base],
-    onward.cheapest,
-    costs,
-    slots,
-    base,
-  )
   if base == last { return }
 
   next = best_next(costs, slots, base, last, last)
   a = next - base
   rest = floor - block_cost(costs, slots, base, next)
   best_block_is_not_too_long(costs, slots, base, last)
-  prove is_usable(costs, slots, base, a)
-    and floor <= cost_onward(onward.cheapest, costs, slots, base, a)
   prove every b in 1..=last {
     if is_usable(costs, slots, next, b) {
       rest <= cost_onward(onward.cheapest, costs, slots, next, b)
@@ -242,5 +217,4 @@ proof fn one_free_choice_is_enough(
   }
 
   one_free_choice_is_enough(onward, costs, slots, next, rest)
-  unfold with_store(costs, slots, base, last)
 }

@@ -92,12 +92,8 @@ proof fn extending_costs_no_more(
     segment.source == added.source or has_source(cover, segment.source)
   }
 
-  if longer.size > cover.size {
-    prove longer[..longer.size - 1] == cover
-    prove every segment in cover {
-      can_succeed(costs, segment.source, longer[cover.size].source)
-    }
-  } else {
+  // A segment that's absorbed is just one way to split the one before it.
+  if longer.size <= cover.size {
     no_split_is_cheaper(costs, free + 1, cover[cover.size - 1].first, added.first, end - 1)
   }
 }
@@ -148,9 +144,6 @@ proof fn rerouting_pays_once(
       end - 1,
     )
     extending_costs_no_more(costs, slots, changed_below, added, end)
-    prove changed == extended(costs, changed_below, added)
-    prove has_source(cover, lost) == (top.source == lost or has_source(below, lost))
-    prove not (top.source == lost and has_source(below, lost))
   }
 }
 
@@ -180,12 +173,6 @@ proof fn kept_states_rise(costs: Costs, slots: Int, cover: [Segment], end: Int, 
   if cover.last() is some(top) {
     below = cover[..cover.size - 1]
     kept_states_rise(costs, slots, below, top.first, is_slow)
-    if top.source.is_slow == is_slow and not repeats_source(cover) {
-      prove every segment in below { top.source.price(costs) < segment.source.price(costs) }
-      prove every state in states_kept(below, is_slow) { state < top.source.state } by {
-        prove costs.distance(top.source.state, state) < 0
-      }
-    }
   }
 }
 

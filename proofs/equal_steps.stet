@@ -46,36 +46,12 @@ spec fn head_size(slots: Int, runs: Int, states: Int) -> Int {
   max(max(states - reach_of(slots - 1, runs), reach_of(slots, runs - 2)), 1)
 }
 
-proof fn pascals_rule(slots: Int, runs: Int) {
-  require slots >= 1
-  claim reach_of(slots, runs) == reach_of(slots - 1, runs) + reach_of(slots, runs - 1)
-
-  unfold reach_of(slots, runs)
-}
-
-proof fn pascals_rule_for_sums(slots: Int, runs: Int) {
-  require slots >= 1, runs >= 0
-  decreases runs
-  claim reaches_before(slots, runs)
-    == reaches_before(slots - 1, runs) + reaches_before(slots, runs - 1)
-
-  if runs >= 2 {
-    pascals_rule_for_sums(slots, runs - 1)
-    pascals_rule(slots, runs - 1)
-    unfold reaches_before(slots, runs)
-    unfold reaches_before(slots - 1, runs)
-    unfold reaches_before(slots, runs - 1)
-  }
-}
-
 proof fn ratio_of_reaches(slots: Int, runs: Int) {
   require slots >= 0, runs >= 1
   decreases slots + runs
   claim reach_of(slots, runs) * runs == reach_of(slots, runs - 1) * (slots + runs)
 
   if slots >= 1 {
-    pascals_rule(slots, runs)
-    pascals_rule(slots, runs - 1)
     ratio_of_reaches(slots - 1, runs)
     if runs >= 2 { ratio_of_reaches(slots, runs - 1) }
   }
@@ -87,8 +63,6 @@ proof fn steps_add_up(slots: Int, runs: Int, head: Int, tail: Int, step_cost: In
     == head * step_cost
       + steps_run(slots - 1, runs, tail) * step_cost
       + steps_run(slots, runs - 1, head) * step_cost
-
-  pascals_rule_for_sums(slots, runs)
 }
 
 proof fn closed_form_is_lower_bound(
@@ -104,16 +78,12 @@ proof fn closed_form_is_lower_bound(
   decreases last - first
   claim in_slots(costs, slots, first, last) >= steps_run(slots, runs, last - first + 1) * step_cost
 
-  every_step_is_run(costs, slots, first, last)
   if first < last and runs >= 1 {
     to = chosen_split(costs, slots, first, last)
     takes_chosen_split(costs, slots, first, last)
     closed_form_is_lower_bound(costs, step_cost, slots - 1, runs, to, last)
     closed_form_is_lower_bound(costs, step_cost, slots, runs - 1, first, to - 1)
     steps_add_up(slots, runs, to - first, last - to + 1, step_cost)
-    prove costs.distance(first, to) == (to - first) * step_cost
-  } else {
-    prove steps_run(slots, runs, last - first + 1) <= 0
   }
 }
 
@@ -135,15 +105,11 @@ proof fn closed_form_is_exact(
 
   closed_form_is_lower_bound(costs, step_cost, slots, runs, first, last)
   if first < last {
-    pascals_rule(slots, runs)
-    pascals_rule(slots, runs - 1)
     no_split_is_cheaper(costs, slots, first, to, last)
     closed_form_is_exact(costs, step_cost, slots - 1, runs, to, last)
     closed_form_is_exact(costs, step_cost, slots, runs - 1, first, to - 1)
     steps_add_up(slots, runs, to - first, last - to + 1, step_cost)
     prove costs.distance(first, to) == (to - first) * step_cost
-  } else {
-    prove steps_run(slots, runs, 1) == 0
   }
 }
 
@@ -151,7 +117,4 @@ proof fn closed_form_is_exact(
 proof fn few_enough_steps(costs: Costs) {
   require has_equal_paid_steps(costs)
   claim costs.last_state() <= 3_037_000_499
-
-  steps = costs.last_state()
-  prove costs.totals[steps] >= steps
 }

@@ -19,9 +19,6 @@ pub proof fn takes_chosen_split(costs: Costs, slots: Int, first: Int, last: Int)
   require first < last
   claim in_slots(costs, slots, first, last)
     == with_split(costs, slots, first, chosen_split(costs, slots, first, last), last)
-
-  unfold in_slots(costs, slots, first, last)
-  unfold chosen_split(costs, slots, first, last)
 }
 
 proof fn best_split_is_best(
@@ -39,7 +36,6 @@ proof fn best_split_is_best(
   claim with_split(costs, slots, first, best, last) + Int(split < best)
     <= with_split(costs, slots, first, split, last)
 
-  unfold best_split(costs, slots, first, last, latest)
   if split < latest {
     best_split_is_best(costs, slots, first, last, latest - 1, split)
   }
@@ -51,8 +47,6 @@ pub proof fn no_split_is_cheaper(costs: Costs, slots: Int, first: Int, split: In
   claim in_slots(costs, slots, first, last) + Int(split < chosen_split(costs, slots, first, last))
     <= with_split(costs, slots, first, split, last)
 
-  takes_chosen_split(costs, slots, first, last)
-  unfold chosen_split(costs, slots, first, last)
   if slots > 1 { best_split_is_best(costs, slots, first, last, last, split) }
 }
 
@@ -63,7 +57,6 @@ pub proof fn every_step_is_run(costs: Costs, slots: Int, first: Int, last: Int) 
 
   if first < last {
     split = chosen_split(costs, slots, first, last)
-    takes_chosen_split(costs, slots, first, last)
     every_step_is_run(costs, slots - 1, split, last)
     every_step_is_run(costs, slots, first, split - 1)
   }
@@ -76,7 +69,6 @@ pub proof fn more_slots_cost_no_more(costs: Costs, fewer: Int, more: Int, first:
 
   if first < last {
     split = chosen_split(costs, fewer, first, last)
-    takes_chosen_split(costs, fewer, first, last)
     no_split_is_cheaper(costs, more, first, split, last)
     more_slots_cost_no_more(costs, fewer - 1, more - 1, split, last)
     more_slots_cost_no_more(costs, fewer, more, first, split - 1)
@@ -93,11 +85,9 @@ pub proof fn quadrangle_inequality(costs: Costs, slots: Int, a: Int, b: Int, c: 
 
   if a == b or c == d { return }
   outer = chosen_split(costs, slots, a, d)
-  takes_chosen_split(costs, slots, a, d)
   if outer > c {
     no_split_is_cheaper(costs, slots, b, outer, d)
     quadrangle_inequality(costs, slots, a, b, c, outer - 1)
-    prove costs.distance(a, b) >= 0
     return
   }
 
@@ -110,7 +100,6 @@ pub proof fn quadrangle_inequality(costs: Costs, slots: Int, a: Int, b: Int, c: 
 
   // The left range takes the earlier of the two splits, and the right range takes the later.
   inner = chosen_split(costs, slots, b, c)
-  takes_chosen_split(costs, slots, b, c)
   no_split_is_cheaper(costs, slots, a, min(inner, outer), c)
   no_split_is_cheaper(costs, slots, b, max(inner, outer), d)
   if outer <= inner {
@@ -129,8 +118,6 @@ pub proof fn split_follows_last(costs: Costs, slots: Int, first: Int, last: Int)
   claim shorter <= split
 
   if split < shorter {
-    takes_chosen_split(costs, slots, first, last - 1)
-    takes_chosen_split(costs, slots, first, last)
     no_split_is_cheaper(costs, slots, first, split, last - 1)
     no_split_is_cheaper(costs, slots, first, shorter, last)
     quadrangle_inequality(costs, slots - 1, split, shorter, last - 1, last)
@@ -145,8 +132,6 @@ pub proof fn split_follows_first(costs: Costs, slots: Int, first: Int, last: Int
   claim split <= shorter
 
   if shorter < split {
-    takes_chosen_split(costs, slots, first + 1, last)
-    takes_chosen_split(costs, slots, first, last)
     no_split_is_cheaper(costs, slots, first + 1, split, last)
     no_split_is_cheaper(costs, slots, first, shorter, last)
     quadrangle_inequality(costs, slots, first, first + 1, shorter - 1, split - 1)
@@ -161,7 +146,6 @@ pub proof fn one_run_per_state_is_enough(costs: Costs, slots: Int, first: Int, l
 
   if first < last {
     split = chosen_split(costs, slots, first, last)
-    takes_chosen_split(costs, slots, first, last)
     one_run_per_state_is_enough(costs, slots - 1, split, last)
     one_run_per_state_is_enough(costs, slots, first, split - 1)
   }
@@ -176,8 +160,6 @@ pub proof fn split_fits(costs: Costs, slots: Int, first: Int, split: Int, last: 
   claim tail >= 0 and head >= 0 and costs.to_reach(split) + tail + head <= Int.max_value()
 
   one_run_per_state_is_enough(costs, slots - 1, split, last)
-  one_run_per_state_is_enough(costs, slots, first, split - 1)
-  prove costs.to_reach(split) + tail + head <= costs.dearest_runs(last - first)
 }
 
 pub proof fn free_steps_cost_nothing(costs: Costs, slots: Int, first: Int, last: Int) {
@@ -187,7 +169,6 @@ pub proof fn free_steps_cost_nothing(costs: Costs, slots: Int, first: Int, last:
 
   if first < last {
     split = chosen_split(costs, slots, first, last)
-    takes_chosen_split(costs, slots, first, last)
     free_steps_cost_nothing(costs, slots - 1, split, last)
     free_steps_cost_nothing(costs, slots, first, split - 1)
   }

@@ -17,7 +17,6 @@ proof fn slot_can_replace_slow_save(costs: Costs, slots: Int, base: Int, next: I
     <= in_block(costs, slots - 1, base, next)
 
   start = chosen_start(costs, slots - 1, base, next)
-  unfold in_block(costs, slots - 1, base, next)
   more_slots_cost_no_more(costs, slots - 1, slots, start, next - 1)
   if start > base {
     slot_can_replace_slow_save(costs, slots, base, start)
@@ -35,13 +34,11 @@ proof fn slow_saves_go_first(costs: Costs, slots: Int, first: Int, split: Int, l
     <= costs.distance(first, split) + tail + in_slots(costs, slots, first, split - 1)
 
   if split == last or (slots > 1 and tail == in_slots(costs, slots - 1, split, last)) {
-    unfold with_store(costs, slots, first, last)
     no_split_is_cheaper(costs, slots, first, split, last)
     return
   }
 
   next = best_next(costs, slots - 1, split, last, last)
-  unfold with_store(costs, slots - 1, split, last)
   slot_can_replace_slow_save(costs, slots, split, next)
   slow_saves_go_first(costs, slots, split, next, last)
   no_start_is_cheaper(costs, slots, first, first, split)
@@ -97,11 +94,9 @@ proof fn no_cover_is_cheaper(costs: Costs, slots: Int, cover: [Segment], end: In
   if top.source.is_slow {
     no_start_is_cheaper(costs, free, base, top.first, end)
     no_block_is_cheaper(costs, free, base, end, costs.last_state())
-    prove costs.distance(top.source.state, base) >= 0
     return
   }
 
-  prove costs.distance(top.source.state, top.first) >= 0
   if costs.slow_store is none {
     no_split_is_cheaper(costs, free + 1, top.first, end, costs.last_state())
   } else {

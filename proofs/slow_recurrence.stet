@@ -25,7 +25,6 @@ pub proof fn best_start_is_best(
   claim with_segment(costs, slots, base, best, next) + Int(start < best)
     <= with_segment(costs, slots, base, start, next)
 
-  unfold best_start(costs, slots, base, next, latest)
   if start < latest {
     best_start_is_best(costs, slots, base, next, latest - 1, start)
   }
@@ -35,7 +34,6 @@ pub proof fn no_start_is_cheaper(costs: Costs, slots: Int, base: Int, start: Int
   require base <= start < next, slots >= 1 or start == next - 1
   claim in_block(costs, slots, base, next) <= with_segment(costs, slots, base, start, next)
 
-  unfold in_block(costs, slots, base, next)
   best_start_is_best(costs, slots, base, next, next - 1, start)
 }
 
@@ -47,7 +45,6 @@ proof fn best_next_is_best(costs: Costs, slots: Int, base: Int, last: Int, lates
   claim with_block(costs, slots, base, best, last) + Int(next < best)
     <= with_block(costs, slots, base, next, last)
 
-  unfold best_next(costs, slots, base, last, latest)
   if next < latest {
     best_next_is_best(costs, slots, base, last, latest - 1, next)
   }
@@ -57,7 +54,6 @@ pub proof fn no_block_is_cheaper(costs: Costs, slots: Int, base: Int, next: Int,
   require base < next <= last
   claim with_store(costs, slots, base, last) <= with_block(costs, slots, base, next, last)
 
-  unfold with_store(costs, slots, base, last)
   best_next_is_best(costs, slots, base, last, last, next)
 }
 
@@ -78,7 +74,6 @@ pub proof fn start_follows_next(
 
   if far < near {
     best_start_is_best(costs, slots, base, next, latest, far)
-    best_start_is_best(costs, slots, base, later, latest, near)
     quadrangle_inequality(costs, slots, far, near, next - 1, later - 1)
   }
 }
@@ -107,8 +102,6 @@ pub proof fn longer_blocks_are_too_long(
     best_start_is_best(costs, slots, base, later, later - 1, near)
     quadrangle_inequality(costs, slots, far, near, next - 1, later - 1)
   }
-
-  prove near <= far and costs.distance(near, far) >= 0
 }
 
 pub proof fn best_block_is_not_too_long(costs: Costs, slots: Int, base: Int, last: Int) {
@@ -119,7 +112,6 @@ pub proof fn best_block_is_not_too_long(costs: Costs, slots: Int, base: Int, las
 
   start = chosen_start(costs, slots, base, next)
   if start > base {
-    unfold in_block(costs, slots, base, next)
     best_next_is_best(costs, slots, base, last, last, start)
     no_block_is_cheaper(costs, slots, start, next, last)
     no_start_is_cheaper(costs, slots, start, start, next)
@@ -134,7 +126,6 @@ pub proof fn block_is_bounded(costs: Costs, slots: Int, base: Int, next: Int) {
     <= costs.dearest_runs(next - base - 1)
 
   start = chosen_start(costs, slots, base, next)
-  unfold in_block(costs, slots, base, next)
   one_run_per_state_is_enough(costs, slots, start, next - 1)
   if start > base { block_is_bounded(costs, slots, base, start) }
 }
@@ -152,7 +143,6 @@ pub proof fn store_is_not_free(costs: Costs, slots: Int, base: Int, last: Int) {
   if base < last {
     next = best_next(costs, slots, base, last, last)
     unfold with_store(costs, slots, base, last)
-    every_step_is_run(costs, slots, base, last)
     block_is_bounded(costs, slots, base, next)
     store_is_not_free(costs, slots, next, last)
   }
@@ -165,7 +155,6 @@ pub proof fn more_slots_in_block(costs: Costs, fewer: Int, more: Int, base: Int,
 
   if base < next {
     start = chosen_start(costs, fewer, base, next)
-    unfold in_block(costs, fewer, base, next)
     no_start_is_cheaper(costs, more, base, start, next)
     more_slots_cost_no_more(costs, fewer, more, start, next - 1)
     more_slots_in_block(costs, fewer, more, base, start)
@@ -179,8 +168,6 @@ pub proof fn more_slots_with_store(costs: Costs, fewer: Int, more: Int, base: In
 
   if base < last {
     next = best_next(costs, fewer, base, last, last)
-    unfold with_store(costs, fewer, base, last)
-    unfold with_store(costs, more, base, last)
     no_block_is_cheaper(costs, more, base, next, last)
     more_slots_in_block(costs, fewer, more, base, next)
     more_slots_with_store(costs, fewer, more, next, last)
@@ -197,10 +184,8 @@ pub proof fn cost_falls_to_one_run(costs: Costs, fewer: Int, more: Int) {
   claim costs.distance(0, last) <= least_cost(costs, more) <= least_cost(costs, fewer)
   claim if more >= last { least_cost(costs, more) == costs.distance(0, last) }
 
-  every_step_is_run(costs, more, 0, last)
   store_is_not_free(costs, more, 0, last)
   more_slots_with_store(costs, fewer, more, 0, last)
-  unfold with_store(costs, more, 0, last)
   if fewer >= 1 { more_slots_cost_no_more(costs, fewer, more, 0, last) }
   if more >= last { slot_for_each_step_is_enough(costs, more, 0, last) }
 }

@@ -117,7 +117,6 @@ proof fn table_is_exact(onward: Onward, costs: Costs, slots: Int) {
   claim onward.cheapest[0] == with_store(costs, slots, 0, costs.last_state())
 
   table_is_attained(onward, costs, slots, 0)
-  prove is_entry(onward.cheapest[0], onward.block_sizes[0], onward.cheapest, costs, slots, 0)
   one_free_choice_is_enough(onward, costs, slots, 0, onward.cheapest[0])
 }
 
@@ -129,19 +128,9 @@ proof fn table_is_attained(onward: Onward, costs: Costs, slots: Int, base: Int) 
 
   claim onward.cheapest[base] >= with_store(costs, slots, base, last)
 
-  prove is_attained(
-    onward.cheapest[base],
-    onward.block_sizes[base],
-    onward.cheapest,
-    costs,
-    slots,
-    base,
-  )
   if onward.block_sizes[base] is some(size) {
     no_block_is_cheaper(costs, slots, base, base + size, last)
     table_is_attained(onward, costs, slots, base + size)
-  } else {
-    unfold with_store(costs, slots, base, last)
   }
 }
 
@@ -180,10 +169,6 @@ proof fn route_gains_block(
       + in_block(costs, slots, base, base + size)
 
   offset = blocks[size - 1].last_segment_offset
-  unfold in_block(costs, slots, base, base + size)
-  prove all_but_last(saves + [base]) == saves
-  prove longer.last() == base + offset
-    and all_but_last(longer) == starts + starts_in(base, blocks, offset)
   if offset > 0 {
     route_gains_block(saves, starts, blocks, costs, slots, base, offset)
   }

@@ -5,33 +5,6 @@ spec fn starts_word(from: Int, index: Int, values: [Int]) -> Bool {
   every at, value in values { (at < from) == (value + at < index * 64) }
 }
 
-proof fn marks_next_item(words: [u64], values: [Int], at: Int) {
-  require 0 <= at < values.size, values[at] >= 0
-  require every index, word in words { marks(word, index, values, 0, at) }
-
-  position = values[at] + at
-  claim every index, word in words {
-    marks(
-      if index == position / 64 { word | (u64(1) <<% (position % 64)) } else { word },
-      index,
-      values,
-      0,
-      at + 1,
-    )
-  } by {
-    set_bit_if(word, position % 64, true)
-    prove every bit in 0..64 {
-      is_position(index * 64 + bit, values, 0, at + 1)
-        == (is_position(index * 64 + bit, values, 0, at) or index * 64 + bit == position)
-    }
-  }
-}
-
-proof fn skips_earlier_items(word: u64, index: Int, values: [Int], from: Int) {
-  require marks(word, index, values, 0, values.size), starts_word(from, index, values)
-  claim marks(word, index, values, from, values.size)
-}
-
 proof fn lowest_one(word: u64) {
   require word != 0
 
@@ -57,11 +30,8 @@ proof fn lowest_one_is_next_item(word: u64, index: Int, values: [Int], from: Int
 
   lowest_one(word)
   prove is_position(index * 64 + word.trailing_zeros(), values, from, values.size)
-  prove from < values.size
   bit = values[from] + from - index * 64
-  prove bit <= word.trailing_zeros()
   prove is_position(index * 64 + bit, values, from, values.size)
-  prove has_bit(word, bit)
 }
 
 proof fn counts_items(word: u64, index: Int, values: [Int], from: Int) {
@@ -76,11 +46,5 @@ proof fn counts_items(word: u64, index: Int, values: [Int], from: Int) {
   if word != 0 {
     lowest_one_is_next_item(word, index, values, from)
     counts_items(word & (word -% 1), index, values, from + 1)
-  } else {
-    if from < values.size {
-      bit = values[from] + from - index * 64
-      prove is_position(index * 64 + bit, values, from, values.size) and not has_bit(word, bit)
-      prove bit >= 64
-    }
   }
 }
