@@ -77,6 +77,10 @@ pub fn Planner.new(step_costs: [Int], max_slots: Int, slow_store: SlowStore? = n
     result.costs.are(step_costs, slow_store) and result.max_slots == max_slots
   }
 
+  claim if succeeds {
+    result.last_state() == step_costs.size and result.has_slow_store() == (slow_store is not none)
+  }
+
   costs = Costs(step_costs, slow_store)
   fewest_slots = costs.fewest_slots()
   if max_slots < fewest_slots { fail :too_few_slots(fewest_slots) }

@@ -197,6 +197,11 @@ test "steps that are all free need only the fewest slots" {
   expect plan.cost == 0 and plan.slots == 1
 }
 
+test "free steps are recomputed, so as not to pay for the slow store" {
+  store = SlowStore { save_cost: each(0, 3), restore_cost: each(0, 2) }
+  expect_agreement(List.filled(20, 0), 3, store)
+}
+
 test "a long run of equal steps needs no table of ranges" {
   step_costs = List.filled(50_000, 2)
   store: SlowStore? = each(none, SlowStore { save_cost: 30, restore_cost: 10 })

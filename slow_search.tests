@@ -62,7 +62,9 @@ fn expect_agreement(step_costs: [Int], store: SlowStore) {
   var search = SlotSearch()
   for _ in 1..=3 {
     search.add_slot(costs)
-    fast.add_slot(costs)
+
+    // As in a planner, there's never more than a slot for each step.
+    if fast.slots < step_costs.size { fast.add_slot(costs) }
     choice = cheapest_route(costs, store, fast)
     expect plain_cost(step_costs, store, (first, last) => search.cost(first, last)) == choice.cost
   }
