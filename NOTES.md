@@ -13,13 +13,13 @@
 3. The plan never restores a state that isn't saved, or saves over one that is.
 4. Adding a slot never raises the planned cost.
 5. The cost that I'm quoted is what the instructions cost when I follow them.
-6. No other plan is cheaper.
+6. No other plan is cheaper, and none that needs fewer slots is as cheap.
+7. A saved state is discarded right after its last restore, so I can move it instead of copying.
+8. The slow store is written only on the first run forward, and only its latest state is restored or
+   discarded, so one file can hold its states as a stack.
+9. If my input is valid, I get a plan, and never a panic or an overflow.
 
 ## Other rules that a user would notice
-- Of the plans that cost least, the one that's returned needs the fewest slots.
 - Steps that cost 0 may be run again any number of times, since that's free.
-- A saved state is discarded right after its last restore, so a caller can move it instead of copying.
-- The slow store is written only on the first run forward, and its states are discarded from last to
-  first, so one file can hold them as a stack.
-- Costs are refused as too large if (all the steps' costs + both charges) × the number of steps
-  doesn't fit in an Int.
+- Costs are refused as too large if (all the steps' costs + both charges), or that × the number of
+  steps, doesn't fit in an Int.

@@ -74,22 +74,48 @@ bench/main.stet times other cases.
 
 ## What's proved
 
-For every plan that's returned:
+These hold for any step costs, any number of slots, and with or without a slow store.
+
+**Every plan can be followed.**
 - States are delivered exactly once each, from last to first.
 - It uses no more slots than it was given, and the slow store only if there is one.
 - It never restores or discards a state that isn't saved, or saves into a slot that's in use. Each
   advance, save and delivery names the current state, and nothing is left saved at the end.
+- A saved state is discarded right after its last restore.
+- The slow store is written only on the first run forward, and is used as a stack: only its latest
+  state is restored or discarded.
 
-For every planner:
-- Adding a slot never raises the cost, whether it's read from `cost` or from `plan`.
-- `savings` gives the differences between those costs, and leaves out no slot that saves anything.
+**Every plan is the cheapest.**
+- Its instructions add up to the cost that it quotes, which is also what `cost` returns.
+- No other sequence of instructions that keeps the first three rules above is cheaper, and none with
+  fewer slots than the plan's `slots` is as cheap.
+- Adding a slot never raises the cost, even between planners with different values of `max_slots`.
+- `savings` gives the differences between those costs, and leaves out no slot up to `max_slots` that
+  saves anything.
 
-**Checked on every call:** a plan's instructions add up to the cost that it quotes, and the search's
-split points are in range. `plan` would panic if not.
+**Valid input gets a plan.** A call fails in just the cases that are listed under "Using it". Making
+a planner and asking for a plan always end, and no call panics or overflows.
+
+The proofs stop at time and memory, so a large search can still run out of either. They don't cover
+your code that follows a plan. None of these rules rests on a check at run time.
 
 **Only tested:**
-- No plan is cheaper. The planner is compared with a search of every possible sequence of
-  instructions for up to 8 steps (7 with a slow store), and its shortcuts with plain versions for
-  some tens of steps.
-- Planners with different values of `max_slots` give the same plans.
-- Valid input gets a plan, without a panic or an overflow, and invalid costs are refused.
+- Which `Problem` a refusal names, and its message.
+- Planners with different values of `max_slots` give the same instructions, and not just equal costs.
+- Long computations are practical: test/large.stet plans 3,000 uneven steps and a million equal ones.
+
+The proofs take their meaning from the definitions of a correct plan and of its cost. To catch a slip
+in those, the tests follow plans with separate code. They also compare the planner with a search of
+every sequence of instructions, for up to 8 steps (7 with a slow store), and with a plain planner,
+for up to 400 steps with 20 slots and for a few steps at the largest costs that are accepted.
+
+### Where the proofs are
+
+To judge what's proved, read the first row and the claims in rewind.stet. The prover checks the rest.
+
+| Files | What they say |
+|-|-|
+| proved.stet, instructions.stet, `are_valid` in costs.stet | The rules, in terms of the user's own arguments. |
+| recurrence.stet, slow_recurrence.stet | The least cost, by trying every choice. Each search claims to find it. |
+| optimality.stet | No plan of any other shape costs less than that. |
+| proofs/ | The lemmas, such as why each shortcut in a search loses nothing. |
