@@ -101,7 +101,8 @@ your code that follows a plan. None of these rules rests on a check at run time.
 
 **Only tested:**
 - Which `Problem` a refusal names, and its message.
-- Planners with different values of `max_slots` give the same instructions, and not just equal costs.
+- Planners with different values of `max_slots` give the same instructions, and not just equal
+  costs. That's tried with up to 6 slots.
 - Long computations are practical: test/large.stet plans 3,000 uneven steps and a million equal ones.
 
 The proofs take their meaning from the definitions of a correct plan and of its cost. To catch a slip
