@@ -56,11 +56,18 @@ are too few or more than `max_slots`.
 
 ## How long it takes
 
-The search is exact. If all steps cost the same, it uses a closed form, and millions of steps are
-fine. If not, it takes time in proportion to steps² × slots, and about steps² × (5 + slots / 8)
-bytes, so 100,000 uneven steps would run most machines out of memory. For such a computation, group
-the steps into a few thousand and plan each group as it's delivered, or give them all their average
-cost. Either may miss the very cheapest plan.
+The search is exact, and is done for every number of slots up to `max_slots`. So don't ask for more
+slots than you could have.
+
+| Steps | Time is in proportion to |
+|-|-|
+| Equal | steps |
+| Equal, with a slow store | steps × (`max_slots` + √charges), where both charges are counted in steps |
+| Uneven, even if only one differs | steps² × `max_slots` |
+
+Uneven steps also take about steps² × (5 + `max_slots` / 8) bytes, so 100,000 of them would run most
+machines out of memory. For such a computation, group the steps into a few thousand and plan each
+group as it's delivered, or give them all their average cost. Either may miss the very cheapest plan.
 
 | Steps | With 20 slots | And a slow store that charges 100 steps each way | Memory |
 |-|-|-|-|
