@@ -71,13 +71,14 @@ group as it's delivered, or give them all their average cost. Either may miss th
 
 | Steps | With 20 slots | And a slow store that charges 100 steps each way | Memory |
 |-|-|-|-|
-| 1,000, uneven | 0.1 s | 0.3 s | 8 MB |
-| 5,000, uneven | 4 s | 8 s | 170 MB |
-| 20,000, uneven | 1 min | not timed | 2.6 GB |
-| 1,000,000, equal | 0.1 s | 1 s | 110 MB |
+| 1,000, uneven | 0.05 s | 0.2 s | 8 MB |
+| 5,000, uneven | 1.5 s | 4 s | 170 MB |
+| 20,000, uneven | 30 s | 1 min | 2.6 GB |
+| 1,000,000, equal | 0.05 s | 0.6 s | 110 MB |
 
-A dearer slow store takes longer to search: the last row takes 43 s if it charges 10,000 steps.
-bench/main.stet times other cases.
+With a slow store, the last row takes 16 s for 1,000 slots, so it would take hours for a million.
+With 20 slots, it takes 3 s if the store charges 10,000 steps each way, and 25 s if it charges a
+million. bench/main.stet times other cases.
 
 ## What's proved
 
@@ -110,7 +111,8 @@ your code that follows a plan. None of these rules rests on a check at run time.
 - Which `Problem` a refusal names, and its message.
 - Planners with different values of `max_slots` give the same instructions, and not just equal
   costs. That's tried with up to 6 slots.
-- Long computations are practical: test/large.stet plans 3,000 uneven steps and a million equal ones.
+- Long computations are practical: test/large.stet plans 3,000 uneven steps and a million equal ones,
+  and test/growth.stet checks how the time grows with a slow store.
 
 The proofs take their meaning from the definitions of a correct plan and of its cost. To catch a slip
 in those, the tests follow plans with separate code. They also compare the planner with a search of

@@ -55,7 +55,7 @@ fn search_onward(first_blocks: [Block], costs: Costs, store: SlowStore, fast: Fa
   // If the steps are equal, the first blocks do for every state, and can be taken in any order. So
   // the one block that may not be a corner can be the first.
   is_uneven = costs.cost_of_every_step is none
-  corners = corners_of(first_blocks)
+  corners = corners_worth_trying(first_blocks, store)
 
   last = costs.last_state()
   var cheapest = List.filled(last + 1, 0), block_sizes = List<Int?>.filled(last + 1, none)
@@ -65,7 +65,7 @@ fn search_onward(first_blocks: [Block], costs: Costs, store: SlowStore, fast: Fa
 
     if is_uneven { blocks = blocks_from(base, costs, store, fast) }
     proof if not is_uneven and base > 0 {
-      corners_do_anywhere(first_blocks, corners, costs, fast.slots, base)
+      corners_do_anywhere(first_blocks, corners, costs, store, fast.slots, base)
     }
 
     worth_trying = if is_uneven {
@@ -130,19 +130,20 @@ inline fn best_block(
   (best else panic("a block of one state is always possible"), best_size)
 }
 
-// The smallest block, the largest, and those at which the cost of one more state goes up. Given two
-// equal-step blocks that aren't corners, states can move from one to the other for no extra cost
-// until one is. So some cheapest plan has at most one such block.
-fn corners_of(blocks: [Block]) -> List<Block> {
+// The corners are the smallest block, the largest, and those at which the cost of one more state
+// goes up. Given two equal-step blocks that aren't corners, states can move from one to the other
+// for no extra cost until one is. So some cheapest plan has at most one such block.
+fn corners_worth_trying(blocks: [Block], store: SlowStore) -> List<Block> {
   proved require every at, block in blocks { block.size == at + 1 and block.cost >= 0 }
   claim never panics
-  claim are_corners(result, blocks)
+  claim are_corners(result, blocks, store)
 
   var corners = List<Block>()
   for at, block in blocks {
     invariant are_in_order(corners)
       and every corner in corners { 1 <= corner.size <= at and blocks[corner.size - 1] == corner }
 
+    if has_cheaper_halves(blocks, at, store) { continue }
     is_end = at == 0 or at == blocks.size - 1
     if is_end or blocks[at + 1].cost - block.cost > block.cost - blocks[at - 1].cost {
       corners.push(block)
@@ -150,6 +151,14 @@ fn corners_of(blocks: [Block]) -> List<Block> {
   }
 
   corners
+}
+
+// No cheapest plan has such a block. With no slots every block is a corner, and leaving these out
+// cuts their number from the save's charge, counted in steps, to about twice its square root.
+fn has_cheaper_halves(blocks: [Block], at: Int, store: SlowStore) -> Bool {
+  if at == 0 { return false }
+  halves = i128(blocks[(at - 1) / 2].cost) + blocks[at / 2].cost
+  halves + store.save_cost + store.restore_cost < blocks[at].cost
 }
 
 fn Onward.route(

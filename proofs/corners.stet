@@ -1,4 +1,5 @@
-// Why, if the steps are equal, every block but the first may as well be a corner.
+// Why, if the steps are equal, every block but the first may as well be a corner that's no dearer
+// than its two halves.
 part of slow_search
 
 spec fn is_corner(costs: Costs, slots: Int, size: Int) -> Bool {
@@ -8,19 +9,26 @@ spec fn is_corner(costs: Costs, slots: Int, size: Int) -> Bool {
     or in_block(costs, slots, 0, size + 1) - cost > cost - in_block(costs, slots, 0, size - 1)
 }
 
+spec fn is_better_halved(costs: Costs, slots: Int, size: Int) -> Bool {
+  size >= 2
+    and pair_cost(costs, slots, size / 2, size - size / 2) < block_cost(costs, slots, 0, size)
+}
+
 spec fn turns_upward(blocks: [Block], at: Int) -> Bool {
   at <= 0
     or at >= blocks.size - 1
     or blocks[at + 1].cost - blocks[at].cost > blocks[at].cost - blocks[at - 1].cost
 }
 
-spec fn are_corners(corners: [Block], blocks: [Block]) -> Bool {
+spec fn are_corners(corners: [Block], blocks: [Block], store: SlowStore) -> Bool {
   are_in_order(corners)
     and (every corner in corners {
       1 <= corner.size <= blocks.size and blocks[corner.size - 1] == corner
     })
     and every at, block in blocks {
-      if turns_upward(blocks, at) { corners.has(block) }
+      if turns_upward(blocks, at) and not has_cheaper_halves(blocks, at, store) {
+        corners.has(block)
+      }
     }
 }
 
@@ -96,25 +104,35 @@ proof fn corners_do_anywhere(
   blocks: [Block],
   corners: [Block],
   costs: Costs,
+  store: SlowStore,
   slots: Int,
   base: Int,
 ) {
   require base > 0,
     are_alike(costs, 0, base, 0),
     are_first_blocks(blocks, costs, slots),
-    are_corners(corners, blocks)
+    costs.slow_store == store,
+    are_corners(corners, blocks, store)
   claim are_worth_trying(corners, costs, slots, base)
 
   blocks_do_anywhere(blocks, costs, slots, base)
 }
 
-// No block from `base` leads to a cost below this, if the table is followed from there on.
-spec fn is_floor(floor: Int, onward: Onward, costs: Costs, slots: Int, base: Int) -> Bool {
+// No block from `base` to a state before `end` leads to a cost below this, if the table is followed
+// from there on.
+spec fn is_floor(
+  floor: Int,
+  onward: Onward,
+  costs: Costs,
+  slots: Int,
+  base: Int,
+  end: Int,
+) -> Bool {
   is_table(onward.cheapest, onward.block_sizes, costs, slots, 0)
     and 0 <= base <= costs.last_state()
     and floor <= onward.cheapest[base]
     and every size in 1..=costs.last_state() {
-      if is_usable(costs, slots, base, size) {
+      if base + size < end and is_usable(costs, slots, base, size) {
         floor <= cost_onward(onward.cheapest, costs, slots, base, size)
       }
     }
@@ -133,13 +151,27 @@ proof fn corner_goes_second(
   a: Int,
   b: Int,
 ) {
-  require is_floor(floor, onward, costs, slots, base), are_alike(costs, 0, base, a + b)
+  require is_floor(floor, onward, costs, slots, base, base + a + b),
+    are_alike(costs, 0, base, a + b)
   require is_usable(costs, slots, 0, a), is_usable(costs, slots, 0, b), is_corner(costs, slots, b)
+  decreases (a + b, 1, 0)
   claim floor <= pair_cost(costs, slots, a, b) + onward.cheapest[base + a + b]
 
   blocks_match(costs, slots, base, a)
   blocks_match(costs, slots, base + a, b)
-  prove onward.cheapest[base + a] <= cost_onward(onward.cheapest, costs, slots, base + a, b)
+  if not is_better_halved(costs, slots, b) {
+    prove onward.cheapest[base + a] <= cost_onward(onward.cheapest, costs, slots, base + a, b)
+    return
+  }
+
+  // The search skips this corner, but its halves are a shorter pair of blocks.
+  small = b / 2
+  large = b - small
+  rest = floor - block_cost(costs, slots, base, base + a)
+  floor_carries_on(floor, onward, costs, slots, base, base + a, base + a + b)
+  if is_too_long(costs, slots, 0, small) { longer_blocks_are_too_long(costs, slots, 0, small, b) }
+  if is_too_long(costs, slots, 0, large) { longer_blocks_are_too_long(costs, slots, 0, large, b) }
+  no_pair_is_cheaper(rest, onward, costs, slots, base + a, small, large)
 }
 
 spec fn can_slide(costs: Costs, slots: Int, a: Int, b: Int) -> Bool {
@@ -159,11 +191,12 @@ proof fn slide_to_corner(
   a: Int,
   b: Int,
 ) {
-  require is_floor(floor, onward, costs, slots, base), are_alike(costs, 0, base, a + b)
+  require is_floor(floor, onward, costs, slots, base, base + a + b),
+    are_alike(costs, 0, base, a + b)
   require is_usable(costs, slots, 0, a),
     is_usable(costs, slots, 0, b),
     can_slide(costs, slots, a, b)
-  decreases b
+  decreases (a + b, 2, b)
   claim floor <= pair_cost(costs, slots, a, b) + onward.cheapest[base + a + b]
 
   if is_corner(costs, slots, b) {
@@ -180,6 +213,58 @@ proof fn slide_to_corner(
   slide_to_corner(floor, onward, costs, slots, base, a + 1, b - 1)
 }
 
+proof fn no_pair_is_cheaper(
+  floor: Int,
+  onward: Onward,
+  costs: Costs,
+  slots: Int,
+  base: Int,
+  a: Int,
+  b: Int,
+) {
+  require is_floor(floor, onward, costs, slots, base, base + a + b),
+    are_alike(costs, 0, base, a + b)
+  require is_usable(costs, slots, 0, a), is_usable(costs, slots, 0, b)
+  decreases (a + b, 3, 0)
+  claim floor <= pair_cost(costs, slots, a, b) + onward.cheapest[base + a + b]
+
+  if can_slide(costs, slots, a, b) {
+    slide_to_corner(floor, onward, costs, slots, base, a, b)
+  } else {
+    slide_to_corner(floor, onward, costs, slots, base, b, a)
+  }
+}
+
+proof fn floor_carries_on(
+  floor: Int,
+  onward: Onward,
+  costs: Costs,
+  slots: Int,
+  base: Int,
+  next: Int,
+  end: Int,
+) {
+  require is_floor(floor, onward, costs, slots, base, end)
+  require next < end, is_usable(costs, slots, base, next - base)
+  decreases (end - base, 0, 0)
+
+  rest = floor - block_cost(costs, slots, base, next)
+  claim is_floor(rest, onward, costs, slots, next, end)
+
+  a = next - base
+  prove every b in 1..=costs.last_state() {
+    if next + b < end and is_usable(costs, slots, next, b) {
+      rest <= cost_onward(onward.cheapest, costs, slots, next, b)
+    }
+  } by {
+    if not is_tried(costs, slots, next, b) {
+      blocks_match(costs, slots, base, a)
+      blocks_match(costs, slots, next, b)
+      no_pair_is_cheaper(floor, onward, costs, slots, base, a, b)
+    }
+  }
+}
+
 proof fn one_free_choice_is_enough(
   onward: Onward,
   costs: Costs,
@@ -189,7 +274,7 @@ proof fn one_free_choice_is_enough(
 ) {
   last = costs.last_state()
 
-  require is_floor(floor, onward, costs, slots, base)
+  require is_floor(floor, onward, costs, slots, base, last + 1)
   decreases last - base
 
   claim floor <= with_store(costs, slots, base, last)
@@ -197,24 +282,8 @@ proof fn one_free_choice_is_enough(
   if base == last { return }
 
   next = best_next(costs, slots, base, last, last)
-  a = next - base
   rest = floor - block_cost(costs, slots, base, next)
   best_block_is_not_too_long(costs, slots, base, last)
-  prove every b in 1..=last {
-    if is_usable(costs, slots, next, b) {
-      rest <= cost_onward(onward.cheapest, costs, slots, next, b)
-    }
-  } by {
-    if not is_tried(costs, slots, next, b) {
-      blocks_match(costs, slots, base, a)
-      blocks_match(costs, slots, next, b)
-      if can_slide(costs, slots, a, b) {
-        slide_to_corner(floor, onward, costs, slots, base, a, b)
-      } else {
-        slide_to_corner(floor, onward, costs, slots, base, b, a)
-      }
-    }
-  }
-
+  floor_carries_on(floor, onward, costs, slots, base, next, last + 1)
   one_free_choice_is_enough(onward, costs, slots, next, rest)
 }

@@ -10,7 +10,9 @@ spec fn is_usable(costs: Costs, slots: Int, base: Int, size: Int) -> Bool {
 
 spec fn is_tried(costs: Costs, slots: Int, base: Int, size: Int) -> Bool {
   is_usable(costs, slots, base, size)
-    and (costs.cost_of_every_step is none or base == 0 or is_corner(costs, slots, size))
+    and (costs.cost_of_every_step is none
+      or base == 0
+      or (is_corner(costs, slots, size) and not is_better_halved(costs, slots, size)))
 }
 
 spec fn are_in_order(blocks: [Block]) -> Bool {
