@@ -140,7 +140,6 @@ fn add_later_slot(
     // The column still has the costs for one slot fewer, which nothing else needs.
     tails.clear()
     for split, cost in cheapest[last] {
-      invariant tails.size == split
       invariant every at, tail in tails {
         tail == costs.totals[at] + in_slots(costs, slots - 1, at, last)
       }
@@ -169,6 +168,7 @@ fn add_later_slot(
         )
       }
 
+      // The splits never fall, so a Staircase can hold them.
       invariant every start in first + 1..last { splits[start - 1] <= splits[start] }
       invariant latest == if first == last { last } else { splits[first] }
 

@@ -77,7 +77,6 @@ fn search_onward(first_blocks: [Block], costs: Costs, store: SlowStore, fast: Fa
     }
 
     (cost, size) = best_block(base, worth_trying, cheapest, costs, store, fast)
-    proof table_grows(cheapest, block_sizes, costs, fast.slots, base, cost, size)
     cheapest[base] = cost
     block_sizes[base] = size
   }

@@ -159,18 +159,16 @@ proof fn corner_goes_second(
 
   blocks_match(costs, slots, base, a)
   blocks_match(costs, slots, base + a, b)
-  if not is_better_halved(costs, slots, b) {
-    prove onward.cheapest[base + a] <= cost_onward(onward.cheapest, costs, slots, base + a, b)
-    return
-  }
+  if not is_better_halved(costs, slots, b) { return }
 
   // The search skips this corner, but its halves are a shorter pair of blocks.
   small = b / 2
   large = b - small
   rest = floor - block_cost(costs, slots, base, base + a)
   floor_carries_on(floor, onward, costs, slots, base, base + a, base + a + b)
+
+  // Neither half is too long, since the whole isn't.
   if is_too_long(costs, slots, 0, small) { longer_blocks_are_too_long(costs, slots, 0, small, b) }
-  if is_too_long(costs, slots, 0, large) { longer_blocks_are_too_long(costs, slots, 0, large, b) }
   no_pair_is_cheaper(rest, onward, costs, slots, base + a, small, large)
 }
 

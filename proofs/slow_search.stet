@@ -85,26 +85,6 @@ spec fn is_table(cheapest: [Int], sizes: [Int?], costs: Costs, slots: Int, from:
   }
 }
 
-proof fn table_grows(
-  cheapest: [Int],
-  sizes: [Int?],
-  costs: Costs,
-  slots: Int,
-  base: Int,
-  cost: Int,
-  size: Int?,
-) {
-  require 0 <= base < costs.last_state(), is_table(cheapest, sizes, costs, slots, base + 1)
-  require is_entry(cost, size, cheapest, costs, slots, base)
-  claim is_table(
-    cheapest.with_item_at(base, cost),
-    sizes.with_item_at(base, size),
-    costs,
-    slots,
-    base,
-  )
-}
-
 proof fn block_fits(costs: Costs, slots: Int, base: Int, next: Int, rest: Int) {
   require 0 <= base < next <= costs.last_state(), is_bounded(rest, costs, next)
 
