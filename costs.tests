@@ -29,6 +29,11 @@ test "a slow store's charges are checked too" {
   expect Costs([0, 1], SlowStore { save_cost: 0, restore_cost: half }) fails :costs_too_large
 }
 
+test "a negative charge isn't mistaken for costs that are too large" {
+  store = SlowStore { save_cost: Int.max_value(), restore_cost: -1 }
+  expect Costs([1], store) fails :negative_slow_store_cost
+}
+
 test "equal steps are noticed" {
   expect Costs([4, 4, 4]).cost_of_every_step == 4
   expect Costs(each([4, 4, 5], [4, 3, 4], [0, 4, 4])).cost_of_every_step is none
