@@ -34,6 +34,16 @@ pub spec fn are_valid(step_costs: [Int], slow_store: SlowStore?) -> Bool {
     and fits(step_costs.sum() + round_trip(slow_store), step_costs.size)
 }
 
+// The problem is true of these costs.
+pub spec fn have_problem(step_costs: [Int], slow_store: SlowStore?, problem: Problem) -> Bool {
+  match problem {
+    :negative_step_cost(step) => step_costs.get(step) is some(cost) and cost < 0
+    :negative_slow_store_cost => not has_valid_charges(slow_store)
+    :costs_too_large => not fits(step_costs.sum() + round_trip(slow_store), step_costs.size)
+    :too_few_slots(_) | :beyond_max_slots(_) => false
+  }
+}
+
 pub spec fn has_valid_charges(slow_store: SlowStore?) -> Bool {
   store = slow_store else return true
   store.save_cost >= 0 and store.restore_cost >= 0
@@ -51,6 +61,7 @@ pub spec fn fits(dearest_run: Int, steps: Int) -> Bool {
 pub fn Costs.new(step_costs: [Int], slow_store: SlowStore? = none) -> Costs fails Problem {
   claim never panics
   claim succeeds == are_valid(step_costs, slow_store)
+  claim if fails Problem(problem) { have_problem(step_costs, slow_store, problem) }
   claim if succeeds { result.are(step_costs, slow_store) }
 
   if step_costs.find_where(cost => cost < 0) is some(step) { fail :negative_step_cost(step) }

@@ -5,7 +5,7 @@
 
 pub module
 
-import ./costs { Costs, are_valid }
+import ./costs { Costs, are_valid, have_problem }
 import ./fast_slots { FastSlots, SplitRule }
 import ./instructions { Setup, is_correct, is_orderly }
 import ./problem
@@ -68,11 +68,16 @@ spec fn are_best(cheapest: [Int], routes: [Route], costs: Costs) -> Bool {
 // Finds the cheapest plans for a computation with these steps. Costs may be in any unit.
 pub fn Planner.new(step_costs: [Int], max_slots: Int, slow_store: SlowStore? = none) -> Planner
     fails Problem {
+  spec needed = if step_costs.is_empty() or slow_store is not none { 0 } else { 1 }
+
   claim never panics
   claim terminates
-  claim succeeds
-    == (are_valid(step_costs, slow_store)
-      and max_slots >= if step_costs.is_empty() or slow_store is not none { 0 } else { 1 })
+  claim succeeds == (are_valid(step_costs, slow_store) and max_slots >= needed)
+  claim if fails Problem(reason) {
+    have_problem(step_costs, slow_store, reason)
+      or (max_slots < needed and reason == :too_few_slots(needed))
+  }
+
   claim if succeeds {
     result.costs.are(step_costs, slow_store) and result.max_slots == max_slots
   }
@@ -121,10 +126,16 @@ pub fn Planner.has_slow_store(self) -> Bool { @costs.slow_store is not none }
 // The first state that's delivered, which is also the number of steps.
 pub fn Planner.last_state(self) -> Int { @costs.last_state() }
 
+// What's wrong with a number of slots that's out of range.
+spec fn Planner.refusal(self, slots: Int) -> Problem {
+  if slots < @fewest_slots { :too_few_slots(@fewest_slots) } else { :beyond_max_slots(@max_slots) }
+}
+
 // The cost of the cheapest plan with this many slots.
 pub fn Planner.cost(self, slots: Int) -> Int fails Problem {
   claim never panics
   claim succeeds == (@fewest_slots <= slots <= @max_slots)
+  claim if fails Problem(reason) { reason == @refusal(slots) }
   claim if succeeds { result == least_cost(@costs, slots) }
 
   if slots < @fewest_slots { fail :too_few_slots(@fewest_slots) }
@@ -138,6 +149,7 @@ pub fn Planner.plan(self, slots: Int) -> Plan fails Problem {
   claim never panics
   claim terminates
   claim succeeds == (@fewest_slots <= slots <= @max_slots)
+  claim if fails Problem(reason) { reason == @refusal(slots) }
   claim if succeeds {
     result.slots <= slots and is_correct(result.instructions, @costs.setup(result.slots))
   }
