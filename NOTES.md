@@ -17,7 +17,8 @@
 7. A saved state is discarded right after its last restore, so I can move it instead of copying.
 8. The slow store is written only on the first run forward, and only its latest state is restored or
    discarded, so one file can hold its states as a stack.
-9. If my input is valid, I get a plan, and never a panic or an overflow.
+9. If my input is valid, I get a plan, and never a panic or an overflow. If it's refused, I'm told
+   something that's really wrong with it.
 
 ## Other rules that a user would notice
 - Steps that cost 0 may be run again any number of times, since that's free.

@@ -101,14 +101,15 @@ These hold for any step costs, any number of slots, and with or without a slow s
 - `savings` gives the differences between those costs, and leaves out no slot up to `max_slots` that
   saves anything.
 
-**Valid input gets a plan.** A call fails in just the cases that are listed under "Using it". Making
-a planner and asking for a plan always end, and no call panics or overflows.
+**Valid input gets a plan.** A call fails in just the cases that are listed under "Using it", and its
+`Problem` names one that applies. Making a planner and asking for a plan always end, and no call
+panics or overflows.
 
 The proofs stop at time and memory, so a large search can still run out of either. They don't cover
 your code that follows a plan. None of these rules rests on a check at run time.
 
 **Only tested:**
-- Which `Problem` a refusal names, and its message.
+- The message of each `Problem`.
 - Planners with different values of `max_slots` give the same instructions, and not just equal
   costs. That's tried with up to 6 slots.
 - Long computations are practical: test/large.stet plans 3,000 uneven steps and a million equal ones,

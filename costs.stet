@@ -65,6 +65,9 @@ pub fn Costs.new(step_costs: [Int], slow_store: SlowStore? = none) -> Costs fail
   claim if succeeds { result.are(step_costs, slow_store) }
 
   if step_costs.find_where(cost => cost < 0) is some(step) { fail :negative_step_cost(step) }
+  if slow_store is some(store) and (store.save_cost < 0 or store.restore_cost < 0) {
+    fail :negative_slow_store_cost
+  }
 
   var totals: List<Int> = [0], total = 0
   for cost in step_costs {
@@ -75,7 +78,6 @@ pub fn Costs.new(step_costs: [Int], slow_store: SlowStore? = none) -> Costs fail
   var dearest_run = total
   if slow_store is some(store) {
     for charge in [store.save_cost, store.restore_cost] {
-      if charge < 0 { fail :negative_slow_store_cost }
       dearest_run = dearest_run.checked_add(charge) else fail :costs_too_large
     }
   }

@@ -32,6 +32,10 @@ test "a slow store's charges are checked too" {
 test "a negative charge isn't mistaken for costs that are too large" {
   store = SlowStore { save_cost: Int.max_value(), restore_cost: -1 }
   expect Costs([1], store) fails :negative_slow_store_cost
+  expect Costs([Int.max_value(), 1], SlowStore {
+    ..store,
+    save_cost: 0,
+  }) fails :negative_slow_store_cost
 }
 
 test "equal steps are noticed" {
