@@ -99,11 +99,10 @@ These hold for any step costs, any number of slots, and with or without a slow s
   fewer slots than the plan's `slots` is as cheap.
 - Adding a slot never raises the cost, even between planners with different values of `max_slots`.
 - `savings` gives the differences between those costs, and leaves out no slot up to `max_slots` that
-  saves anything.
+  saves anything. It ends as soon as the cost is that of running each step once.
 
 **Valid input gets a plan.** A call fails in just the cases that are listed under "Using it", and its
-`Problem` names one that applies. Making a planner and asking for a plan always end, and no call
-panics or overflows.
+`Problem` names one that applies. Every call ends, and none panics or overflows.
 
 The proofs stop at time and memory, so a large search can still run out of either. They don't cover
 your code that follows a plan. None of these rules rests on a check at run time.

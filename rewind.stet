@@ -51,7 +51,10 @@ pub type Planner {
   claim @fewest_slots == @costs.fewest_slots() and identical(@split_rule.costs, @costs)
   claim @split_rule.max_slots == @fewest_slots + @cheapest.size - 1 <= @max_slots
 
-  // The search stops early only at the cost of running each step once.
+  // The search stops early just when it reaches the cost of running each step once.
+  claim every at in 0..@cheapest.size - 1 {
+    @cheapest[at] > @costs.distance(0, @costs.last_state())
+  }
   claim @split_rule.max_slots == @max_slots
     or @cheapest[@cheapest.size - 1] == @costs.distance(0, @costs.last_state())
 
@@ -95,6 +98,7 @@ pub fn Planner.new(step_costs: [Int], max_slots: Int, slow_store: SlowStore? = n
   for slots in fewest_slots..=max_slots {
     invariant are_best(cheapest, routes, costs)
       and fewest_slots + cheapest.size == slots <= costs.last_state()
+    invariant every cost in cheapest { cost > one_run }
     invariant identical(fast.costs, costs) and fast.slots == max(slots - 1, 0)
 
     if slots > 0 { fast.add_slot(costs) }
@@ -134,6 +138,7 @@ spec fn Planner.refusal(self, slots: Int) -> Problem {
 // The cost of the cheapest plan with this many slots.
 pub fn Planner.cost(self, slots: Int) -> Int fails Problem {
   claim never panics
+  claim terminates
   claim succeeds == (@fewest_slots <= slots <= @max_slots)
   claim if fails Problem(reason) { reason == @refusal(slots) }
   claim if succeeds { result == least_cost(@costs, slots) }
@@ -179,6 +184,7 @@ pub fn Planner.plan(self, slots: Int) -> Plan fails Problem {
 // down to that of running each step once, since no later slot can save anything.
 pub fn Planner.savings(self) -> List<Saving> {
   claim never panics
+  claim terminates
   claim every at, row in result {
     row.slots == @fewest_slots + 1 + at
       and row.cost == @cost(row.slots)
@@ -190,6 +196,9 @@ pub fn Planner.savings(self) -> List<Saving> {
   claim @cost(@fewest_slots + result.size) == @cost(@max_slots)
   claim @fewest_slots + result.size == @max_slots
     or @cost(@max_slots) == @costs.distance(0, @last_state())
+
+  // No slot is listed once there's nothing left to save.
+  claim every row in result { row.cost + row.saved > @costs.distance(0, @last_state()) }
 
   prove every at in 1..@cheapest.size { 0 <= @cheapest[at] <= @cheapest[at - 1] } by {
     cost_falls_to_one_run(@costs, @fewest_slots + at - 1, @fewest_slots + at)
