@@ -110,7 +110,8 @@ your code that follows a plan. None of these rules rests on a check at run time.
 **Only tested:**
 - The message of each `Problem`.
 - Planners with different values of `max_slots` give the same instructions, and not just equal
-  costs. That's tried with up to 6 slots.
+  costs. That's tried for every number of slots with up to 29 steps, and up to 6 slots with 59.
+- A plan restores just once for each step, though more copies from the slots would be free.
 - Long computations are practical: test/large.stet plans 3,000 uneven steps and a million equal ones,
   and test/growth.stet checks how the time grows with a slow store.
 

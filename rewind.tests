@@ -160,6 +160,27 @@ test "a planner with one more slot never quotes more, and agrees on the rest" (
   }
 }
 
+test "the instructions are the same whatever the planner's max_slots" (size: u8, seed: u64) {
+  step_costs = step_costs_for(size % 30, seed)
+  store: SlowStore? = each(none, slow_store_for(seed))
+  unlimited = Planner(step_costs, Int.max_value(), store)
+  for slots in unlimited.fewest_slots..=step_costs.size + 1 {
+    expect Planner(step_costs, slots, store).plan(slots) == unlimited.plan(slots)
+  }
+}
+
+// The slots are free, so no claim about cost would notice needless copies. Every save is restored,
+// so this limits the saves too.
+test "a plan restores just once for each step" (size: u8, seed: u64) {
+  step_costs = step_costs_for(size % 100, seed)
+  store: SlowStore? = each(none, slow_store_for(seed))
+  planner = Planner(step_costs, 8, store)
+  for slots in planner.fewest_slots..=8 {
+    plan = planner.plan(slots)
+    expect plan.instructions.count(instruction => instruction is :restore(_, _)) == step_costs.size
+  }
+}
+
 test "a slow store is enough without any slots" {
   planner = Planner([5, 5], 0, SlowStore { save_cost: 2, restore_cost: 1 })
   expect planner.plan(-1) fails :too_few_slots(0)
