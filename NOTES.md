@@ -6,6 +6,17 @@
 - **Does the starting state need a slot?** The spec says that a plan never restores a state that
   isn't saved, so state 0 is saved like any other. Without a slow store it's always in slot 0, so a
   caller who can rebuild it for nothing can ask for one more slot, and keep nothing in that one.
+- **How long can an uneven computation be?** The spec says "long" and "cheapest". The exact search
+  takes 2.6 GB for 20,000 uneven steps. With 100,000 the caller's program runs out of memory, and
+  gets no `Problem`. The alternatives are a memory limit that the caller sets, or a plan that's only
+  nearly the cheapest.
+- **Should a caller who wants one plan wait for all the savings?** A planner searches every number
+  of slots up to `max_slots`. With a million equal steps and a slow store, that takes hours if
+  `max_slots` is a million too, and minutes if the store charges 100 times the whole computation.
+  The alternative is to search the store when a plan or a saving is asked for, which slows those.
+- **Which of two equally cheap plans is better?** The one with fewer slots is chosen. So a free slow
+  store is used in place of slots, and n steps that cost 0 take about n² / 2 runs while slots stand
+  empty. The alternative is to choose the plan that runs the fewest steps.
 
 ## Rules that must always hold
 1. I'm given every state exactly once, from the last to the first.
@@ -21,6 +32,5 @@
    something that's really wrong with it.
 
 ## Other rules that a user would notice
-- Steps that cost 0 may be run again any number of times, since that's free.
 - Costs are refused as too large if (all the steps' costs + both charges), or that × the number of
   steps, doesn't fit in an Int.

@@ -51,6 +51,9 @@ Costs are whole numbers from 0 up, in any one unit. A plan's cost counts every s
 including the first run through, and the slow store's charges. Fast slots are free to use, and the
 slow store holds any number of states. Without a slow store, state 0 needs a slot.
 
+Round small costs up to 1. A step that costs 0 is taken to be free, so a plan may run it again for
+every later state, even with slots to spare.
+
 A call fails with a `Problem` if a cost is negative, the costs could overflow an Int, or the slots
 are too few or more than `max_slots`.
 

@@ -124,7 +124,7 @@ fn best_choice(costs: Costs, fast: FastSlots) -> Choice {
   Choice { cost: fast.cost(0, costs.last_state()), route: Route.without_slow_store() }
 }
 
-// Whether the planner was given a slow store. A plan uses it only where that pays.
+// Whether the planner was given a slow store. A plan needn't use it.
 pub fn Planner.has_slow_store(self) -> Bool { @costs.slow_store is not none }
 
 // The first state that's delivered, which is also the number of steps.

@@ -203,6 +203,11 @@ test "a slow store is enough without any slots" {
   }
 }
 
+test "a free slow store is used in place of the slots" {
+  plan = Planner([1, 1, 1], 3, SlowStore { save_cost: 0, restore_cost: 0 }).plan(3)
+  expect plan.cost == Planner([1, 1, 1], 3).cost(3) and plan.slots == 0
+}
+
 test "the largest slow store charges that are accepted don't overflow" {
   step_costs = [1, 2, 1, 1]
   most = Int.max_value() / 4 - 5
