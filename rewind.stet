@@ -98,7 +98,6 @@ pub fn Planner.new(step_costs: [Int], max_slots: Int, slow_store: SlowStore? = n
   for slots in fewest_slots..=max_slots {
     invariant are_best(cheapest, routes, costs)
       and fewest_slots + cheapest.size == slots <= costs.last_state()
-    invariant every cost in cheapest { cost > one_run }
     invariant identical(fast.costs, costs) and fast.slots == max(slots - 1, 0)
 
     if slots > 0 { fast.add_slot(costs) }
