@@ -70,7 +70,8 @@ slots than you could have.
 
 Uneven steps also take about steps² × (5 + `max_slots` / 8) bytes, so 100,000 of them would run most
 machines out of memory. For such a computation, group the steps into a few thousand and plan each
-group as it's delivered, or give them all their average cost. Either may miss the very cheapest plan.
+group as it's delivered, or give them all their average cost. Either may miss the very cheapest
+plan.
 
 | Steps | With 20 slots | And a slow store that charges 100 steps each way | Memory |
 |-|-|-|-|
@@ -104,8 +105,8 @@ These hold for any step costs, any number of slots, and with or without a slow s
 - `savings` gives the differences between those costs, and leaves out no slot up to `max_slots` that
   saves anything. It ends as soon as the cost is that of running each step once.
 
-**Valid input gets a plan.** A call fails in just the cases that are listed under "Using it", and its
-`Problem` names one that applies. Every call ends, and none panics or overflows.
+**Valid input gets a plan.** A call fails in just the cases that are listed under "Using it", and
+its `Problem` names one that applies. Every call ends, and none panics or overflows.
 
 The proofs stop at time and memory, so a large search can still run out of either. They don't cover
 your code that follows a plan. None of these rules rests on a check at run time.
@@ -115,8 +116,8 @@ your code that follows a plan. None of these rules rests on a check at run time.
 - Planners with different values of `max_slots` give the same instructions, and not just equal
   costs. That's tried for every number of slots with up to 29 steps, and up to 6 slots with 59.
 - A plan restores just once for each step, though more copies from the slots would be free.
-- Long computations are practical: test/large.stet plans 3,000 uneven steps and a million equal ones,
-  and test/growth.stet checks how the time grows with a slow store.
+- Long computations are practical: test/large.stet plans 3,000 uneven steps and a million equal
+  ones, and test/growth.stet checks how the time grows with a slow store.
 
 The proofs take their meaning from the definitions of a correct plan and of its cost. To catch a slip
 in those, the tests follow plans with separate code. They also compare the planner with a search of
