@@ -30,6 +30,7 @@
    discarded, so one file can hold its states as a stack.
 9. If my input is valid, I get a plan, and never a panic or an overflow. If it's refused, I'm told
    something that's really wrong with it.
+10. The plan never uses a state after giving it to me, so I can change it or give it away.
 
 ## Other rules that a user would notice
 - Costs are refused as too large if (all the steps' costs + both charges), or that × the number of

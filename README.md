@@ -93,6 +93,8 @@ These hold for any step costs, any number of slots, and with or without a slow s
 - It uses no more slots than it was given, and the slow store only if there is one.
 - It never restores or discards a state that isn't saved, or saves into a slot that's in use. Each
   advance, save and delivery names the current state, and nothing is left saved at the end.
+- Each delivery but the last is followed by a restore, and there are no other restores. So you can
+  change a state that's delivered, or give it away.
 - A saved state is discarded right after its last restore.
 - The slow store is written only on the first run forward, and is used as a stack: only its latest
   state is restored or discarded.
@@ -115,7 +117,6 @@ your code that follows a plan. None of these rules rests on a check at run time.
 - The message of each `Problem`.
 - Planners with different values of `max_slots` give the same instructions, and not just equal
   costs. That's tried for every number of slots with up to 29 steps, and up to 6 slots with 59.
-- A plan restores just once for each step, though more copies from the slots would be free.
 - Long computations are practical: test/large.stet plans 3,000 uneven steps and a million equal
   ones, and test/growth.stet checks how the time grows with a slow store.
 

@@ -11,7 +11,7 @@ pub fn follow(
 ) -> Int? {
   if not discards_only_after_restores(plan) or not fits_a_stack_file(plan) { return none }
 
-  var current = 0, due = step_costs.size, cost = 0
+  var current: Int? = 0, due = step_costs.size, cost = 0
   var in_slots = Map<Int, Int>(), in_slow_store = Set<Int>()
   for instruction in plan {
     match instruction {
@@ -35,7 +35,10 @@ pub fn follow(
       :discard(state, :slot(slot)) if in_slots.get(slot) == state => _ = in_slots.swap_remove(slot)
       :discard(state, :slow_store) if in_slow_store.has(state) =>
         _ = in_slow_store.swap_remove(state)
-      :deliver(state) if state == current and state == due => due -= 1
+      :deliver(state) if state == current and state == due => {
+        current = none  // A user may change the state that they're handed, or give it away.
+        due -= 1
+      }
       else => return none
     }
   }
@@ -101,6 +104,18 @@ test "the follower refuses a late discard" {
   expect follow(plan, [7], 1) is none
 }
 
+test "the follower refuses a plan that uses a state after delivering it" {
+  plan: List<Instruction> = [
+    :deliver(0),
+    :save(0, :slot(0)),
+    :restore(0, :slot(0)),
+    :discard(0, :slot(0)),
+  ]
+
+  expect follow(plan[..1], [], 1) == 0
+  expect follow(plan, [], 1) is none
+}
+
 test "the follower refuses a slow store that isn't used as a stack" {
   store = SlowStore { save_cost: 2, restore_cost: 1 }
   var plan: List<Instruction> = [
@@ -124,7 +139,8 @@ test "the follower refuses a slow store that isn't used as a stack" {
     :restore(0, :slow_store),
     :discard(0, :slow_store),
   ]
-  expect follow(plan + late_save, [5, 5], 0, store) is none
+  end = plan.size - 1
+  expect follow(plan[..end] + late_save + plan[end..], [5, 5], 0, store) is none
 
   // State 0 is still under state 1 here.
   plan.insert(5, :restore(0, :slow_store))

@@ -58,8 +58,19 @@ pub spec fn has_room(done: [Instruction], state: Int, place: Place, setup: Setup
 pub spec fn is_orderly(plan: [Instruction]) -> Bool {
   last = plan.last() else return true
   before = plan[..plan.size - 1]
-  is_orderly(before) and discards_promptly(before, last) and stacks_slow_saves(before, last)
+  is_orderly(before)
+    and restores_after_deliveries(before, last)
+    and discards_promptly(before, last)
+    and stacks_slow_saves(before, last)
 }
+
+// Only a restore follows a delivery, so a caller can use up the state that it's handed. There's no
+// other restore, even from a slot, where it would cost nothing.
+pub spec fn restores_after_deliveries(done: [Instruction], next: Instruction) -> Bool {
+  (next is :restore(_, _)) == has_just_delivered(done)
+}
+
+pub spec fn has_just_delivered(done: [Instruction]) -> Bool { done.last() is some(:deliver(_)) }
 
 // A state is discarded only right after it's restored, so a caller can move it instead of copying.
 pub spec fn discards_promptly(done: [Instruction], next: Instruction) -> Bool {

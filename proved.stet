@@ -1,6 +1,6 @@
 // Rules about several calls. This file is only here for its proofs.
 import ./costs { Costs, are_valid }
-import ./instructions { Instruction, Setup, is_correct, is_orderly }
+import ./instructions { Instruction, Setup, has_just_delivered, is_correct, is_orderly }
 import ./optimality { no_plan_has_fewer_slots, no_plan_is_cheaper }
 import ./rewind { Plan, Planner, SlowStore }
 import ./slow_recurrence { cost_falls_to_one_run }
@@ -52,6 +52,7 @@ pub fn plan_from_scratch(
     result.slots <= slots
       and is_correct(result.instructions, Setup { ..given, slots: result.slots })
       and is_orderly(result.instructions)
+      and has_just_delivered(result.instructions)
       and result.cost == bill(result.instructions, step_costs, slow_store)
   }
 

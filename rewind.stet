@@ -7,7 +7,7 @@ pub module
 
 import ./costs { Costs, are_valid, have_problem }
 import ./fast_slots { FastSlots, SplitRule }
-import ./instructions { Setup, is_correct, is_orderly }
+import ./instructions { Setup, has_just_delivered, is_correct, is_orderly }
 import ./problem
 import ./route { Route }
 import ./schedule { write_plan }
@@ -158,7 +158,10 @@ pub fn Planner.plan(self, slots: Int) -> Plan fails Problem {
     result.slots <= slots and is_correct(result.instructions, @costs.setup(result.slots))
   }
 
-  claim if succeeds { is_orderly(result.instructions) }
+  claim if succeeds {
+    is_orderly(result.instructions) and has_just_delivered(result.instructions)
+  }
+
   claim if succeeds {
     result.cost == @cost(slots) == @costs.of(result.instructions)
   }

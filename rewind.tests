@@ -169,8 +169,7 @@ test "the instructions are the same whatever the planner's max_slots" (size: u8,
   }
 }
 
-// The slots are free, so no claim about cost would notice needless copies. Every save is restored,
-// so this limits the saves too.
+// Every save is restored, so this limits the saves too.
 test "a plan restores just once for each step" (size: u8, seed: u64) {
   step_costs = step_costs_for(size % 100, seed)
   store: SlowStore? = each(none, slow_store_for(seed))

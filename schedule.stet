@@ -1,7 +1,9 @@
 // Turns a search's route and split points into instructions.
 import ./costs { Costs }
 import ./fast_slots { SplitRule }
-import ./instructions { Instruction, Setup, is_correct, is_first_run, is_orderly }
+import ./instructions {
+  Instruction, Setup, has_just_delivered, is_correct, is_first_run, is_orderly,
+}
 import ./recurrence { in_slots, takes_chosen_split }
 import ./route { Route, all_but_last, cost_back, is_segment, leads_back }
 import ./writer { Writer, is_rising }
@@ -11,7 +13,7 @@ pub fn write_plan(setup: Setup, route: Route, rule: SplitRule) -> List<Instructi
   require route.slow_saves.last() != route.segment_starts.last()
   proved require route.suits(setup) and rule.covers(setup)
   claim never panics
-  claim is_correct(result, setup) and is_orderly(result)
+  claim is_correct(result, setup) and is_orderly(result) and has_just_delivered(result)
   claim costs.of(result) == route.cost(costs, setup.slots)
 
   var writer = Writer(setup)
@@ -32,6 +34,7 @@ pub fn write_plan(setup: Setup, route: Route, rule: SplitRule) -> List<Instructi
   for at in reverse 0..starts.size - 1 {
     spec saves = writer.in_slow_store
 
+    invariant has_just_delivered(writer.written)
     invariant leads_back(setup.slots, saves, starts[..at], writer.due + 1)
 
     // The saves that remain are in both terms on the left.
@@ -51,7 +54,9 @@ fn go_back(edit writer: Writer, to: Int, costs: ProofOnly<Costs>) {
   spec saves = old writer.in_slow_store
   spec base = saves[saves.size - 1]
   proved require not saves.is_empty() and base <= to <= writer.due
+  proved require has_just_delivered(writer.written)
   claim never panics
+  claim not has_just_delivered(writer.written)
   claim writer.current == to
     and writer.in_slow_store == if to == base { all_but_last(saves) } else { saves }
   claim costs.of(writer.written)
@@ -88,17 +93,17 @@ fn deliver_segment(edit writer: Writer, rule: SplitRule) {
   spec total =
     costs.of(old writer.written) + in_slots(costs, setup.slots, old writer.current, old writer.due)
   proved require writer.in_slots.is_empty() and is_segment(setup.slots, writer.current, writer.due)
-  proved require rule.covers(setup)
+  proved require rule.covers(setup) and not has_just_delivered(writer.written)
   claim never panics
   claim writer.due == old writer.current - 1 and writer.in_slots.is_empty()
   claim writer.setup == setup and writer.in_slow_store == old writer.in_slow_store
-  claim costs.of(writer.written) == total
+  claim costs.of(writer.written) == total and has_just_delivered(writer.written)
 
   spec first = writer.current
   loop {
     invariant first <= writer.current <= writer.due
       and (writer.in_slots.first() else writer.current) == first
-    invariant is_rising(writer.in_slots)
+    invariant is_rising(writer.in_slots) and not has_just_delivered(writer.written)
     invariant every state in writer.in_slots { state <= writer.current and state < writer.due }
     invariant writer.in_slots.size <= max(writer.setup.slots, 0)
 

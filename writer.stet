@@ -1,8 +1,8 @@
 // Writes a plan one instruction at a time, and keeps track of what following it would do. Each
 // method's callers have to prove that its instruction can be followed at that point.
 import ./instructions {
-  Instruction, Setup, can_follow_all, current_state, delivered, is_correct, is_first_run,
-  is_orderly, is_saved,
+  Instruction, Setup, can_follow_all, current_state, delivered, has_just_delivered, is_correct,
+  is_first_run, is_orderly, is_saved,
 }
 
 // Both stores are used as stacks. `due` is the next state to deliver, and is -1 at the end.
@@ -38,28 +38,28 @@ pub spec fn is_rising(states: [Int]) -> Bool {
 pub fn Writer.new(setup: Setup) -> Writer { Writer { setup, due: setup.last_state } }
 
 pub fn Writer.advance(edit self, to: Int) {
-  proved require @current < to <= @due
+  proved require @current < to <= @due and not has_just_delivered(@written)
 
   @written.push(:advance(@current, to))
   @current = to
 }
 
 pub fn Writer.deliver(edit self) {
-  proved require @current == @due
+  proved require @current == @due and not has_just_delivered(@written)
 
   @written.push(:deliver(@current))
   @due -= 1
 }
 
 pub fn Writer.save_in_slot(edit self) {
-  proved require @in_slots.size < @setup.slots
+  proved require @in_slots.size < @setup.slots and not has_just_delivered(@written)
 
   @written.push(:save(@current, :slot(@in_slots.size)))
   @in_slots.push(@current)
 }
 
 pub fn Writer.restore_from_slot(edit self) {
-  proved require not @in_slots.is_empty()
+  proved require not @in_slots.is_empty() and has_just_delivered(@written)
 
   slot = @in_slots.size - 1
   @current = @in_slots[slot]
@@ -84,7 +84,7 @@ pub fn Writer.save_in_slow_store(edit self) {
 }
 
 pub fn Writer.restore_from_slow_store(edit self) {
-  proved require not @in_slow_store.is_empty()
+  proved require not @in_slow_store.is_empty() and has_just_delivered(@written)
 
   @current = @in_slow_store[@in_slow_store.size - 1]
   @written.push(:restore(@current, :slow_store))
