@@ -13,6 +13,7 @@
 - **Should a caller who wants one plan wait for all the savings?** A planner searches every number
   of slots up to `max_slots`. With a million equal steps and a slow store, that takes hours if
   `max_slots` is a million too, and minutes if the store charges 100 times the whole computation.
+  A store that's dearer still takes up to a quarter of an hour, though the plan doesn't use it.
   The alternative is to search the store when a plan or a saving is asked for, which slows those.
 - **Which of two equally cheap plans is better?** The one with fewer slots is chosen. So a free slow
   store is used in place of slots, and n steps that cost 0 take about n² / 2 runs while slots stand

@@ -84,6 +84,9 @@ With a slow store, the last row takes 16 s for 1,000 slots, so it would take hou
 With 20 slots, it takes 3 s if the store charges 10,000 steps each way, and 25 s if it charges a
 million. bench/main.stet times other cases.
 
+To do without the slow store, leave it out. A huge charge gives the same plan, but the time for
+equal steps can then grow to steps², so that 100,000 of them take 10 s.
+
 ## What's proved
 
 These hold for any step costs, any number of slots, and with or without a slow store.

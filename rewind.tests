@@ -234,7 +234,7 @@ test "a long run of equal steps needs no table of ranges" {
   expect follow(plan.instructions, step_costs, 6, store) == plan.cost
 }
 
-test "a store that's too dear to use doesn't stall the search" {
+test "a store that charges a few whole runs doesn't stall the search" {
   step_costs = List.filled(300_000, 1)
   store = SlowStore { save_cost: 1_000_000, restore_cost: 0 }
   expect Planner(step_costs, 20, store).plan(20) == Planner(step_costs, 20).plan(20)
