@@ -71,7 +71,8 @@ slots than you could have.
 Uneven steps also take about steps² × (5 + `max_slots` / 8) bytes, so 100,000 of them would run most
 machines out of memory. For such a computation, group the steps into a few thousand and plan each
 group as it's delivered, or give them all their average cost. Either may miss the very cheapest
-plan.
+plan. A group's plan needs slots of its own, since the outer plan's are still in use, so divide your
+slots between the two.
 
 | Steps | With 20 slots | And a slow store that charges 100 steps each way | Memory |
 |-|-|-|-|
