@@ -18,6 +18,10 @@
 - **Which of two equally cheap plans is better?** The one with fewer slots is chosen. So a free slow
   store is used in place of slots, and n steps that cost 0 take about n² / 2 runs while slots stand
   empty. The alternative is to choose the plan that runs the fewest steps.
+- **Should large costs be refused when the plan's own cost would fit?** The limit allows for the
+  dearest plan that a search looks at. So a million steps of 10 ms are refused if they're given in
+  nanoseconds, though the cost with 20 slots would fit 100,000 times over. The alternative is to
+  search with wider numbers, which doubles the table of costs for uneven steps.
 
 ## Rules that must always hold
 1. I'm given every state exactly once, from the last to the first.
@@ -32,7 +36,3 @@
 9. If my input is valid, I get a plan, and never a panic or an overflow. If it's refused, I'm told
    something that's really wrong with it.
 10. The plan never uses a state after giving it to me, so I can change it or give it away.
-
-## Other rules that a user would notice
-- Costs are refused as too large if (all the steps' costs + both charges), or that × the number of
-  steps, doesn't fit in an Int.

@@ -54,8 +54,9 @@ slow store holds any number of states. Without a slow store, state 0 needs a slo
 Round small costs up to 1. A step that costs 0 is taken to be free, so a plan may run it again for
 every later state, even with slots to spare.
 
-A call fails with a `Problem` if a cost is negative, the costs could overflow an Int, or the slots
-are too few or more than `max_slots`.
+A call fails with a `Problem` if a cost is negative, the costs are too large, or the slots are too
+few or more than `max_slots`. Costs are too large if (all the steps' costs + both charges), or that ×
+the number of steps, doesn't fit in an Int. So a million steps can average about 9 million each.
 
 ## How long it takes
 
