@@ -1,3 +1,4 @@
+import tasks
 import ./exhaustive { cheapest_of_all_plans }
 import ./follower { follow }
 import ./samples { slow_store_for, step_costs_for }
@@ -238,4 +239,19 @@ test "a store that charges a few whole runs doesn't stall the search" {
   step_costs = List.filled(300_000, 1)
   store = SlowStore { save_cost: 1_000_000, restore_cost: 0 }
   expect Planner(step_costs, 20, store).plan(20) == Planner(step_costs, 20).plan(20)
+}
+
+test "equal steps take memory for each step, and not again for each slot" (
+  step_cost: u8,
+  max_slots: u8,
+  seed: u64,
+) {
+  step_costs = List.filled(300, Int(step_cost))
+  store: SlowStore? = each(none, slow_store_for(seed))
+  slots = 1 + Int(max_slots)
+  limits = tasks.Limits { memory: 1000 * step_costs.size }
+  expect tasks.isolated(
+    limits,
+    f: () => Planner(step_costs, slots, store).plan(slots).cost,
+  ) succeeds
 }

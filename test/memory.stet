@@ -1,6 +1,6 @@
 // Plans under a cap on memory that the runtime enforces, as a caller who is short of it might.
-import tasks
 import rewind { Planner, SlowStore }
+import tasks
 
 fn cost_within(bytes: Int, step_costs: [Int], slots: Int, store: SlowStore?) -> Int {
   Console.print("{step_costs.size} steps and {slots} slots, in {bytes} bytes")
