@@ -43,11 +43,13 @@ pub type Planner {
   // The cost with `fewest_slots`, and then with each slot more, until there's nothing left to save.
   cheapest: List<Int>,
 
-  // How the slow store is used, for each of those.
+  // How the slow store is used, for each of those, if the steps are uneven. Equal steps have no
+  // table of ranges, so routes would be most of their memory, and one is quick to find again.
   routes: List<Route>,
   split_rule: SplitRule,
 }
-  claim not @cheapest.is_empty() and are_best(@cheapest, @routes, @costs)
+  claim not @cheapest.is_empty() and are_least(@cheapest, @costs) and are_best(@routes, @costs)
+  claim @routes.size == if @costs.cost_of_every_step is none { @cheapest.size } else { 0 }
   claim @fewest_slots == @costs.fewest_slots() and identical(@split_rule.costs, @costs)
   claim @split_rule.max_slots == @fewest_slots + @cheapest.size - 1 <= @max_slots
 
@@ -58,14 +60,19 @@ pub type Planner {
   claim @split_rule.max_slots == @max_slots
     or @cheapest[@cheapest.size - 1] == @costs.distance(0, @costs.last_state())
 
-spec fn are_best(cheapest: [Int], routes: [Route], costs: Costs) -> Bool {
-  cheapest.size == routes.size and every at, cost in cheapest {
+spec fn are_least(cheapest: [Int], costs: Costs) -> Bool {
+  every at, cost in cheapest {
     slots = costs.fewest_slots() + at
-    slots <= costs.last_state()
-      and cost == least_cost(costs, slots)
-      and routes[at].suits(costs.setup(slots))
-      and routes[at].cost(costs, slots) == cost
+    slots <= costs.last_state() and cost == least_cost(costs, slots)
   }
+}
+
+spec fn are_best(routes: [Route], costs: Costs) -> Bool {
+  every at, route in routes { is_best(route, costs, costs.fewest_slots() + at) }
+}
+
+spec fn is_best(route: Route, costs: Costs, slots: Int) -> Bool {
+  route.suits(costs.setup(slots)) and route.cost(costs, slots) == least_cost(costs, slots)
 }
 
 // Finds the cheapest plans for a computation with these steps. Costs may be in any unit.
@@ -96,14 +103,15 @@ pub fn Planner.new(step_costs: [Int], max_slots: Int, slow_store: SlowStore? = n
   one_run = costs.between(0, costs.last_state())
   var fast = FastSlots(costs), cheapest = List<Int>(), routes = List<Route>()
   for slots in fewest_slots..=max_slots {
-    invariant are_best(cheapest, routes, costs)
-      and fewest_slots + cheapest.size == slots <= costs.last_state()
+    invariant are_least(cheapest, costs) and are_best(routes, costs)
+    invariant routes.size == if costs.cost_of_every_step is none { cheapest.size } else { 0 }
+    invariant fewest_slots + cheapest.size == slots <= costs.last_state()
     invariant identical(fast.costs, costs) and fast.slots == max(slots - 1, 0)
 
     if slots > 0 { fast.add_slot(costs) }
     Choice { cost, route } = best_choice(costs, fast)
     cheapest.push(cost)
-    routes.push(route)
+    if costs.cost_of_every_step is none { routes.push(route) }
     proof cost_falls_to_one_run(costs, slots, slots)
     if cost == one_run { break }
   }
@@ -114,13 +122,30 @@ pub fn Planner.new(step_costs: [Int], max_slots: Int, slow_store: SlowStore? = n
 fn best_choice(costs: Costs, fast: FastSlots) -> Choice {
   proved require identical(fast.costs, costs) and fast.slots >= costs.fewest_slots()
   claim never panics
-  claim result.cost == least_cost(costs, fast.slots)
-  claim result.route.suits(costs.setup(fast.slots))
-    and result.route.cost(costs, fast.slots) == result.cost
+  claim result.cost == least_cost(costs, fast.slots) and is_best(result.route, costs, fast.slots)
 
   if costs.slow_store is some(store) { return cheapest_route(costs, store, fast) }
 
   Choice { cost: fast.cost(0, costs.last_state()), route: Route.without_slow_store() }
+}
+
+// Searches the slow store again, for just this number of slots.
+fn equal_steps_route(costs: Costs, slots: Int) -> Route {
+  proved require costs.cost_of_every_step is not none
+  proved require costs.fewest_slots() <= slots <= costs.last_state()
+  claim never panics
+  claim is_best(result, costs, slots)
+
+  if costs.slow_store is none { return Route.without_slow_store() }
+
+  var fast = FastSlots(costs)
+  for added in 0..slots {
+    invariant identical(fast.costs, costs) and fast.slots == added
+
+    fast.add_slot(costs)
+  }
+
+  best_choice(costs, fast).route
 }
 
 // Whether the planner was given a slow store. A plan needn't use it.
@@ -178,7 +203,13 @@ pub fn Planner.plan(self, slots: Int) -> Plan fails Problem {
     cost_falls_to_one_run(@costs, fewer, needed)
   }
 
-  written = write_plan(@costs.setup(needed), @routes[extra_slots], @split_rule)
+  setup = @costs.setup(needed)
+  written = if @costs.cost_of_every_step is none {
+    write_plan(setup, @routes[extra_slots], @split_rule)
+  } else {
+    write_plan(setup, equal_steps_route(@costs, needed), @split_rule)
+  }
+
   Plan { instructions: written, cost, slots: needed }
 }
 
