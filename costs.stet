@@ -70,6 +70,7 @@ pub fn Costs.new(step_costs: [Int], slow_store: SlowStore? = none) -> Costs fail
   }
 
   var totals: List<Int> = [0], total = 0
+  totals.reserve(step_costs.size)
   for cost in step_costs {
     total = total.checked_add(cost) else fail :costs_too_large
     totals.push(total)

@@ -181,6 +181,16 @@ test "a plan restores just once for each step" (size: u8, seed: u64) {
   }
 }
 
+// The writer makes room for this many.
+test "a plan has at most five instructions for each step, and one more" (size: u8, seed: u64) {
+  step_costs = step_costs_for(size % 100, seed)
+  store: SlowStore? = each(none, slow_store_for(seed))
+  planner = Planner(step_costs, 8, store)
+  for slots in planner.fewest_slots..=8 {
+    expect planner.plan(slots).instructions.size <= 5 * step_costs.size + 1
+  }
+}
+
 test "a slow store is enough without any slots" {
   planner = Planner([5, 5], 0, SlowStore { save_cost: 2, restore_cost: 1 })
   expect planner.plan(-1) fails :too_few_slots(0)

@@ -193,6 +193,8 @@ fn Onward.route(
   }
 
   starts.push(base)
+  saves.shrink_to_fit()
+  starts.shrink_to_fit()
   Route { slow_saves: saves, segment_starts: starts }
 }
 

@@ -37,6 +37,15 @@ pub spec fn is_rising(states: [Int]) -> Bool {
 
 pub fn Writer.new(setup: Setup) -> Writer { Writer { setup, due: setup.last_state } }
 
+// Makes room for a whole plan, since a list that grows by doubling can take three times as much.
+// Each step adds at most one instruction of each kind to the delivery of state 0.
+pub fn Writer.reserve(edit self, steps: Size, slow_saves: Size) {
+  claim identical(self, old self)
+
+  @written.reserve(5 * steps + 1)
+  @in_slow_store.reserve(slow_saves)
+}
+
 pub fn Writer.advance(edit self, to: Int) {
   proved require @current < to <= @due and not has_just_delivered(@written)
 
