@@ -58,25 +58,22 @@ pub spec fn fits(dearest_run: Int, steps: Int) -> Bool {
   dearest_run <= Int.max_value() and dearest_run * steps <= Int.max_value()
 }
 
-pub fn Costs.new(step_costs: [Int], slow_store: SlowStore? = none) -> Costs fails Problem {
+pub fn check_costs(step_costs: [Int], slow_store: SlowStore? = none) fails Problem {
   claim never panics
+  claim never allocates
   claim succeeds == are_valid(step_costs, slow_store)
   claim if fails Problem(problem) { have_problem(step_costs, slow_store, problem) }
-  claim if succeeds { result.are(step_costs, slow_store) }
 
   if step_costs.find_where(cost => cost < 0) is some(step) { fail :negative_step_cost(step) }
   if slow_store is some(store) and (store.save_cost < 0 or store.restore_cost < 0) {
     fail :negative_slow_store_cost
   }
 
-  var totals: List<Int> = [0], total = 0
-  totals.reserve(step_costs.size)
+  var dearest_run = 0
   for cost in step_costs {
-    total = total.checked_add(cost) else fail :costs_too_large
-    totals.push(total)
+    dearest_run = dearest_run.checked_add(cost) else fail :costs_too_large
   }
 
-  var dearest_run = total
   if slow_store is some(store) {
     for charge in [store.save_cost, store.restore_cost] {
       dearest_run = dearest_run.checked_add(charge) else fail :costs_too_large
@@ -86,13 +83,26 @@ pub fn Costs.new(step_costs: [Int], slow_store: SlowStore? = none) -> Costs fail
   // Even the worst plan that a search looks at has only one advance, one save and one restore for
   // each step. So if this fits, none of the search's sums can overflow.
   if dearest_run.checked_mul(step_costs.size) is none { fail :costs_too_large }
+}
 
-  are_equal = step_costs.min() == step_costs.max()
-  Costs {
-    totals,
-    cost_of_every_step: if are_equal { step_costs.first() } else { none },
-    slow_store,
+pub fn Costs.new(step_costs: [Int], slow_store: SlowStore? = none) -> Costs {
+  proved require are_valid(step_costs, slow_store)
+  claim never panics
+  claim result.are(step_costs, slow_store)
+
+  var totals: List<Int> = [0], total = 0
+  totals.reserve(step_costs.size)
+  for cost in step_costs {
+    total += cost
+    totals.push(total)
   }
+
+  Costs { totals, cost_of_every_step: common_cost(step_costs), slow_store }
+}
+
+// What every step costs, if there are steps and they all cost the same.
+pub fn common_cost(step_costs: [Int]) -> Int? {
+  if step_costs.min() == step_costs.max() { step_costs.first() } else { none }
 }
 
 // These are the costs that the user gave.
@@ -108,9 +118,11 @@ pub spec fn Costs.are(self, step_costs: [Int], slow_store: SlowStore?) -> Bool {
 pub fn Costs.last_state(self) -> Int { @totals.size - 1 }
 
 // State 0 needs a slot, unless it can go in the slow store or is the only state.
-pub fn Costs.fewest_slots(self) -> Int {
-  if @last_state() == 0 or @slow_store is not none { 0 } else { 1 }
+pub fn fewest_slots_for(steps: Int, slow_store: SlowStore?) -> Int {
+  if steps == 0 or slow_store is not none { 0 } else { 1 }
 }
+
+pub fn Costs.fewest_slots(self) -> Int { fewest_slots_for(@last_state(), @slow_store) }
 
 pub fn Costs.setup(self, slots: Int) -> Setup {
   Setup { last_state: @last_state(), slots, has_slow_store: @slow_store is not none }

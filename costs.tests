@@ -7,32 +7,39 @@ test "advancing costs the steps between the two states" {
 test "a computation may have no steps" { expect Costs([]).last_state() == 0 }
 
 test "a negative cost is refused, and its step is named" {
-  expect Costs([1, 0, -1, -2]) fails :negative_step_cost(2)
+  expect check_costs([1, 0, -1, -2]) fails :negative_step_cost(2)
 }
 
 test "costs that could overflow are refused" {
   largest = Int.max_value()
-  expect Costs([largest]) succeeds
-  expect Costs([largest, 1]) fails :costs_too_large
-  expect Costs([largest / 2, 0]) succeeds
-  expect Costs([largest / 2, 1]) fails :costs_too_large
+  expect check_costs([largest]) succeeds
+  expect check_costs([largest, 1]) fails :costs_too_large
+  expect check_costs([largest / 2, 0]) succeeds
+  expect check_costs([largest / 2, 1]) fails :costs_too_large
 }
 
 test "a slow store's charges are checked too" {
-  expect Costs([1], SlowStore { save_cost: 0, restore_cost: 0 }) succeeds
-  expect Costs([1], SlowStore { save_cost: -1, restore_cost: 0 }) fails :negative_slow_store_cost
-  expect Costs([1], SlowStore { save_cost: 0, restore_cost: -1 }) fails :negative_slow_store_cost
+  expect check_costs([1], SlowStore { save_cost: 0, restore_cost: 0 }) succeeds
+  expect check_costs([1], SlowStore {
+    save_cost: -1,
+    restore_cost: 0,
+  }) fails :negative_slow_store_cost
+
+  expect check_costs([1], SlowStore {
+    save_cost: 0,
+    restore_cost: -1,
+  }) fails :negative_slow_store_cost
 
   half = Int.max_value() / 2
-  expect Costs([1], SlowStore { save_cost: half, restore_cost: half }) succeeds
-  expect Costs([2], SlowStore { save_cost: half, restore_cost: half }) fails :costs_too_large
-  expect Costs([0, 1], SlowStore { save_cost: 0, restore_cost: half }) fails :costs_too_large
+  expect check_costs([1], SlowStore { save_cost: half, restore_cost: half }) succeeds
+  expect check_costs([2], SlowStore { save_cost: half, restore_cost: half }) fails :costs_too_large
+  expect check_costs([0, 1], SlowStore { save_cost: 0, restore_cost: half }) fails :costs_too_large
 }
 
 test "a negative charge isn't mistaken for costs that are too large" {
   store = SlowStore { save_cost: Int.max_value(), restore_cost: -1 }
-  expect Costs([1], store) fails :negative_slow_store_cost
-  expect Costs([Int.max_value(), 1], SlowStore {
+  expect check_costs([1], store) fails :negative_slow_store_cost
+  expect check_costs([Int.max_value(), 1], SlowStore {
     ..store,
     save_cost: 0,
   }) fails :negative_slow_store_cost

@@ -5,7 +5,7 @@
 
 pub module
 
-import ./costs { Costs, are_valid, have_problem }
+import ./costs { Costs, are_valid, check_costs, fewest_slots_for, have_problem }
 import ./fast_slots { FastSlots, SplitRule }
 import ./instructions { Setup, has_just_delivered, is_correct, is_orderly }
 import ./problem
@@ -96,10 +96,18 @@ pub fn Planner.new(step_costs: [Int], max_slots: Int, slow_store: SlowStore? = n
     result.last_state() == step_costs.size and result.has_slow_store() == (slow_store is not none)
   }
 
-  costs = Costs(step_costs, slow_store)
-  fewest_slots = costs.fewest_slots()
+  check_costs(step_costs, slow_store)
+  fewest_slots = fewest_slots_for(step_costs.size, slow_store)
   if max_slots < fewest_slots { fail :too_few_slots(fewest_slots) }
+  search(Costs(step_costs, slow_store), max_slots)
+}
 
+fn search(take costs: Costs, max_slots: Int) -> Planner {
+  proved require max_slots >= costs.fewest_slots()
+  claim never panics
+  claim identical(result.costs, old costs) and result.max_slots == max_slots
+
+  fewest_slots = costs.fewest_slots()
   one_run = costs.between(0, costs.last_state())
   var fast = FastSlots(costs), cheapest = List<Int>(), routes = List<Route>()
   for slots in fewest_slots..=max_slots {
