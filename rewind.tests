@@ -265,3 +265,17 @@ test "equal steps take memory for each step, and not again for each slot" (
     f: () => Planner(step_costs, slots, store).plan(slots).cost,
   ) succeeds
 }
+
+// Any of these would need over 4 GB for its table of ranges alone.
+test "a search that's too large is refused before it takes any memory" (
+  extra_steps: u16,
+  max_slots: u16,
+  seed: u64,
+) {
+  var step_costs = step_costs_for(32_000 + Int(extra_steps), seed)
+  step_costs[1 + Int(extra_steps)] = step_costs[0] + 1
+  store: SlowStore? = each(none, slow_store_for(seed))
+  expect tasks.isolated(limits: tasks.Limits { memory: 10_000 }, () => {
+    Planner(step_costs, 1 + Int(max_slots), store).max_slots
+  }) fails Problem(_)
+}
