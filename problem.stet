@@ -6,6 +6,8 @@ pub type Problem =
   | costs_too_large
   | too_few_slots(fewest: Int)
   | beyond_max_slots(max_slots: Int)
+  // Both are in bytes. An estimate that's too large for an Int is given as the largest one.
+  | over_memory_limit(estimate: Int, limit: Int)
 
 Problem is Shown {
   fn text(self) -> Text {
@@ -15,6 +17,13 @@ Problem is Shown {
       :costs_too_large => "a plan's cost might not fit in an Int, so give costs in a coarser unit"
       :too_few_slots(fewest) => "a plan needs at least {fewest.with_noun("slot", "slots")}"
       :beyond_max_slots(max_slots) => "the planner was made with a max_slots of only {max_slots}"
+      :over_memory_limit(estimate, _) if estimate == Int.max_value() => {
+        "planning needs more memory than any limit allows, so use fewer steps or slots"
+      }
+      :over_memory_limit(estimate, limit) => {
+        "planning may take {estimate.with_commas()} bytes, but the limit is {limit.with_commas()}, "
+          + "so raise memory_limit, or use fewer steps or slots"
+      }
     }
   }
 }

@@ -6,3 +6,11 @@ test "each problem says what's wrong" {
   expect "{Problem.too_few_slots(1)}" == "a plan needs at least 1 slot"
   expect "{Problem.beyond_max_slots(4)}" == "the planner was made with a max_slots of only 4"
 }
+
+test "a refusal for memory says what to do about it" {
+  expect "{Problem.over_memory_limit(9_000_000, 1000)}"
+    == "planning may take 9,000,000 bytes, but the limit is 1,000, "
+      + "so raise memory_limit, or use fewer steps or slots"
+  expect "{Problem.over_memory_limit(Int.max_value(), each(1000, Int.max_value()))}"
+    == "planning needs more memory than any limit allows, so use fewer steps or slots"
+}

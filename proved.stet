@@ -1,6 +1,7 @@
 // Rules about several calls. This file is only here for its proofs.
 import ./costs { Costs, are_valid }
 import ./instructions { Instruction, Setup, has_just_delivered, is_correct, is_orderly }
+import ./memory { estimate_bytes }
 import ./optimality { no_plan_has_fewer_slots, no_plan_is_cheaper }
 import ./rewind { Plan, Planner, SlowStore }
 import ./slow_recurrence { cost_falls_to_one_run }
@@ -22,14 +23,15 @@ pub fn planners_agree(
   step_costs: [Int],
   slow_store: SlowStore?,
   max_slots: (Int, Int),
+  memory_limits: (Int, Int),
   fewer: Int,
   more: Int,
 ) -> Bool {
   require fewer <= more
   claim if succeeds { result }
 
-  first = Planner(step_costs, max_slots.0, slow_store)
-  second = Planner(step_costs, max_slots.1, slow_store)
+  first = Planner(step_costs, max_slots.0, slow_store, memory_limits.0)
+  second = Planner(step_costs, max_slots.1, slow_store, memory_limits.1)
   before = first.plan(fewer)
   proof cost_falls_to_one_run(first.costs, fewer, more)
   second.plan(more).cost <= before.cost
@@ -41,13 +43,18 @@ pub fn plan_from_scratch(
   max_slots: Int,
   slots: Int,
   slow_store: SlowStore?,
+  memory_limit: Int,
 ) -> Plan {
   spec given = Setup { last_state: step_costs.size, slots, has_slow_store: slow_store is not none }
   spec fewest_slots = if step_costs.is_empty() or given.has_slow_store { 0 } else { 1 }
 
   claim never panics
   claim terminates
-  claim succeeds == (are_valid(step_costs, slow_store) and fewest_slots <= slots <= max_slots)
+  claim succeeds
+    == (are_valid(step_costs, slow_store)
+      and fewest_slots <= slots <= max_slots
+      and estimate_bytes(step_costs, max_slots, slow_store) is some(bytes)
+      and bytes <= memory_limit)
   claim if succeeds {
     result.slots <= slots
       and is_correct(result.instructions, Setup { ..given, slots: result.slots })
@@ -56,7 +63,7 @@ pub fn plan_from_scratch(
       and result.cost == bill(result.instructions, step_costs, slow_store)
   }
 
-  planner = Planner(step_costs, max_slots, slow_store)
+  planner = Planner(step_costs, max_slots, slow_store, memory_limit)
   plan = planner.plan(slots)
   proof bills_agree(planner.costs, plan.instructions, step_costs, slow_store)
   plan
@@ -68,6 +75,7 @@ pub fn plan_against_rival(
   max_slots: Int,
   slots: Int,
   slow_store: SlowStore?,
+  memory_limit: Int,
   rival: ProofOnly<List<Instruction>>,
   rival_slots: Int,
 ) -> Plan {
@@ -84,7 +92,7 @@ pub fn plan_against_rival(
     result.cost < rival_cost or (result.cost == rival_cost and result.slots <= rival_slots)
   }
 
-  planner = Planner(step_costs, max_slots, slow_store)
+  planner = Planner(step_costs, max_slots, slow_store, memory_limit)
   proof if is_correct(rival, setup) {
     no_plan_is_cheaper(planner.costs, setup, rival)
     no_plan_has_fewer_slots(planner.costs, setup, rival)

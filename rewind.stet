@@ -8,6 +8,7 @@ pub module
 import ./costs { Costs, are_valid, check_costs, fewest_slots_for, have_problem }
 import ./fast_slots { FastSlots, SplitRule }
 import ./instructions { Setup, has_just_delivered, is_correct, is_orderly }
+import ./memory { check_memory, estimate_bytes }
 import ./problem
 import ./route { Route }
 import ./schedule { write_plan }
@@ -18,6 +19,8 @@ pub type Instruction = instructions.Instruction
 pub type Place = instructions.Place
 pub type Problem = problem.Problem
 pub type SlowStore = costs.SlowStore
+
+pub const default_memory_limit = 4_000_000_000
 
 pub data Plan {
   instructions: List<Instruction>,
@@ -76,16 +79,29 @@ spec fn is_best(route: Route, costs: Costs, slots: Int) -> Bool {
 }
 
 // Finds the cheapest plans for a computation with these steps. Costs may be in any unit.
-pub fn Planner.new(step_costs: [Int], max_slots: Int, slow_store: SlowStore? = none) -> Planner
-    fails Problem {
+//
+// It refuses at once if the search and any one plan might take more than `memory_limit` bytes.
+pub fn Planner.new(
+  step_costs: [Int],
+  max_slots: Int,
+  slow_store: SlowStore? = none,
+  memory_limit: Int = default_memory_limit,
+) -> Planner fails Problem {
   spec needed = if step_costs.is_empty() or slow_store is not none { 0 } else { 1 }
+  spec is_valid = are_valid(step_costs, slow_store) and max_slots >= needed
+  spec estimate = estimate_bytes(step_costs, max(max_slots, 0), slow_store)
+  spec has_room = estimate is some(bytes) and bytes <= memory_limit
 
   claim never panics
   claim terminates
-  claim succeeds == (are_valid(step_costs, slow_store) and max_slots >= needed)
+  claim succeeds == (is_valid and has_room)
   claim if fails Problem(reason) {
-    have_problem(step_costs, slow_store, reason)
-      or (max_slots < needed and reason == :too_few_slots(needed))
+    if is_valid {
+      reason == :over_memory_limit(estimate else Int.max_value(), memory_limit)
+    } else {
+      have_problem(step_costs, slow_store, reason)
+        or (max_slots < needed and reason == :too_few_slots(needed))
+    }
   }
 
   claim if succeeds {
@@ -99,6 +115,7 @@ pub fn Planner.new(step_costs: [Int], max_slots: Int, slow_store: SlowStore? = n
   check_costs(step_costs, slow_store)
   fewest_slots = fewest_slots_for(step_costs.size, slow_store)
   if max_slots < fewest_slots { fail :too_few_slots(fewest_slots) }
+  check_memory(estimate_bytes(step_costs, max_slots, slow_store), memory_limit)
   search(Costs(step_costs, slow_store), max_slots)
 }
 

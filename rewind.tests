@@ -1,7 +1,7 @@
 import tasks
 import ./exhaustive { cheapest_of_all_plans }
 import ./follower { follow }
-import ./samples { slow_store_for, step_costs_for }
+import ./samples { sawtooth, slow_store_for, step_costs_for }
 import ./test/model/plain { plain_costs }
 
 test "the state after a dear step is saved" {
@@ -278,4 +278,56 @@ test "a search that's too large is refused before it takes any memory" (
   expect tasks.isolated(limits: tasks.Limits { memory: 10_000 }, () => {
     Planner(step_costs, 1 + Int(max_slots), store).max_slots
   }) fails Problem(_)
+}
+
+// The estimate, as a caller learns it.
+fn told_estimate(step_costs: [Int], max_slots: Int, store: SlowStore? = none) -> Int {
+  _ = Planner(step_costs, max_slots, store, memory_limit: 0) catch refusal {
+    if refusal is :over_memory_limit(estimate, 0) { return estimate }
+  }
+
+  panic("a limit of 0 is too small")
+}
+
+test "100,000 uneven steps are over the default limit, even if only one differs" {
+  step_costs = each(sawtooth(100_000), List.filled(99_999, 50) + [51])
+  estimate = told_estimate(step_costs, 20)
+  expect estimate > 4_000_000_000
+  expect Planner(step_costs, 20) fails :over_memory_limit(estimate, 4_000_000_000)
+}
+
+test "20,000 uneven steps are within it" {
+  store: SlowStore? = each(none, SlowStore { save_cost: 300, restore_cost: 200 })
+  expect told_estimate(sawtooth(20_000), 20, store) <= 4_000_000_000
+}
+
+test "a limit equal to the estimate is enough, and any less isn't" {
+  step_costs = sawtooth(1000)
+  estimate = told_estimate(step_costs, 20)
+  expect Planner(step_costs, 20, memory_limit: estimate).plan(20).cost == 131_390
+  for limit in [estimate - 1, 1000, 0, -1, Int.min_value()] {
+    expect Planner(step_costs, 20, memory_limit: limit) fails :over_memory_limit(estimate, limit)
+  }
+}
+
+test "the largest max_slots needs no more memory than a slot for each step" {
+  plan = Planner(sawtooth(300), Int.max_value()).plan(Int.max_value())
+  expect plan.cost == 15_150 and plan.slots == 300
+}
+
+test "an estimate that's too large to state is refused under any limit" {
+  largest = Int.max_value()
+  expect Planner(sawtooth(4_000_000), largest, memory_limit: largest) fails :over_memory_limit(
+    largest, largest,
+  )
+}
+
+test "any other problem comes before a lack of memory" {
+  step_costs = sawtooth(100_000)
+  expect Planner(step_costs[..99_999] + [-1], 20) fails :negative_step_cost(99_999)
+  expect Planner(step_costs + [Int.max_value()], 20) fails :costs_too_large
+  expect Planner(step_costs, 0, memory_limit: 0) fails :too_few_slots(1)
+
+  store = SlowStore { save_cost: -1, restore_cost: 0 }
+  expect Planner(step_costs, 20, store) fails :negative_slow_store_cost
 }

@@ -22,3 +22,5 @@ pub fn slow_store_for(seed: u64) -> SlowStore {
   var rng = random.new(~seed)
   SlowStore { save_cost: rng.below(1 << rng.below(11)), restore_cost: rng.below(1 << rng.below(9)) }
 }
+
+pub fn sawtooth(steps: Int) -> List<Int> { List.filled_by(steps, step => 1 + step % 100) }

@@ -1,0 +1,61 @@
+// Estimates the memory for a search and any one plan, from the caller's inputs alone. README.md
+// gives the same rule.
+//
+// The sizes are those of a development build, which are larger than an optimized build's.
+import ./costs { SlowStore, common_cost }
+import ./problem { Problem }
+
+// The allocator takes memory from the system in pages of up to 2 MB, for each long list.
+const fixed_bytes = 8_000_000
+
+// A running total of the costs, and five instructions of 32 bytes. The lists that a search of equal
+// steps works with are smaller, and are freed before a plan is written.
+const bytes_per_step = 168
+
+// Its cost, its row in the savings, and the state that a Writer notes in it.
+const bytes_per_slot = 64
+
+// Its place in both lists of a Route, and in a Writer's. Any other segment of a route leaves the
+// plan two instructions shorter, which more than makes up for its own place.
+const bytes_per_slow_save = 24
+
+// With uneven steps, each number of slots keeps a route, and a Staircase for each step. No slots
+// need no staircases, which leaves room for the blocks that the slow store's search works with.
+const bytes_per_step_and_slot = 150
+
+// Returns none if the estimate doesn't fit in an Int.
+pub fn estimate_bytes(step_costs: [Int], max_slots: Int, slow_store: SlowStore?) -> Int? {
+  require max_slots >= 0
+  claim never panics
+
+  steps = i128(step_costs.size)
+  slots = i128(min(max_slots, step_costs.size))
+  var bytes = fixed_bytes + bytes_per_step * steps + bytes_per_slot * slots
+  if common_cost(step_costs) is some(step_cost) {
+    if slow_store is some(store) {
+      bytes += bytes_per_slow_save * steps / steps_per_slow_save(step_cost, store)
+    }
+  } else {
+    bytes += bytes_per_step_and_slot * steps * (slots + 1)
+
+    // Each of the steps² / 2 ranges has an 8-byte cost, and two bits for each slot. That makes
+    // steps² × (4 + slots / 8), and the rest is for the allocator's rounding.
+    if slots > 0 {
+      squared = try Int.of(steps * steps)
+      bytes += squared * (30 + slots) / 6
+    }
+  }
+
+  Int.of(bytes)
+}
+
+// A cheapest plan's blocks are at least this long on average. Joining blocks of a and b equal steps
+// reruns at most a × b steps, so that has to cost as much as the save between them.
+fn steps_per_slow_save(step_cost: Int, store: SlowStore) -> Int {
+  max(store.save_cost / max(step_cost, 1), 1).isqrt()
+}
+
+pub fn check_memory(estimate: Int?, limit: Int) fails Problem {
+  bytes = estimate else fail :over_memory_limit(Int.max_value(), limit)
+  if bytes > limit { fail :over_memory_limit(bytes, limit) }
+}
