@@ -27,6 +27,7 @@ const bytes_per_step_and_slot = 150
 pub fn estimate_bytes(step_costs: [Int], max_slots: Int, slow_store: SlowStore?) -> Int? {
   require max_slots >= 0
   claim never panics
+  claim never allocates
 
   steps = i128(step_costs.size)
   slots = i128(min(max_slots, step_costs.size))
@@ -56,6 +57,8 @@ fn steps_per_slow_save(step_cost: Int, store: SlowStore) -> Int {
 }
 
 pub fn check_memory(estimate: Int?, limit: Int) fails Problem {
+  claim never allocates
+
   bytes = estimate else fail :over_memory_limit(Int.max_value(), limit)
   if bytes > limit { fail :over_memory_limit(bytes, limit) }
 }

@@ -37,6 +37,36 @@ pub fn planners_agree(
   second.plan(more).cost <= before.cost
 }
 
+// Any two limits that are enough give the very same planner.
+pub fn limits_change_nothing(
+  step_costs: [Int],
+  max_slots: Int,
+  slow_store: SlowStore?,
+  memory_limits: (Int, Int),
+) -> ProofOnly<Bool> {
+  claim if succeeds { result }
+
+  first = Planner(step_costs, max_slots, slow_store, memory_limits.0)
+  second = Planner(step_costs, max_slots, slow_store, memory_limits.1)
+  proof_only(identical(first, second))
+}
+
+// The estimate in a refusal is enough as a limit, unless it was too large to state.
+pub fn retry_with_estimate(
+  step_costs: [Int],
+  max_slots: Int,
+  slow_store: SlowStore?,
+  memory_limit: Int,
+) {
+  claim succeeds
+
+  _ = Planner(step_costs, max_slots, slow_store, memory_limit) catch refusal {
+    if refusal is :over_memory_limit(estimate, _) and estimate < Int.max_value() {
+      _ = Planner(step_costs, max_slots, slow_store, estimate)
+    }
+  }
+}
+
 // The rules hold for the very steps, slots and store that the user gave.
 pub fn plan_from_scratch(
   step_costs: [Int],

@@ -104,6 +104,12 @@ pub fn Planner.new(
     }
   }
 
+  // A refusal comes before the only calls that allocate, and the limit has no part in those.
+  claim if fails { Costs.new never called and search never called }
+  claim if succeeds {
+    identical(result, search(Costs(step_costs, slow_store), max_slots))
+  }
+
   claim if succeeds {
     result.costs.are(step_costs, slow_store) and result.max_slots == max_slots
   }
