@@ -1,4 +1,6 @@
-import ./samples { sawtooth }
+import tasks
+import ./rewind { Planner }
+import ./samples { sawtooth, slow_store_for, step_costs_for }
 
 test "equal steps have the README's estimate" {
   step_costs = List.filled(1000, 50)
@@ -21,4 +23,42 @@ test "slots beyond the number of steps don't count" {
   step_costs = each(sawtooth(300), List.filled(300, 1))
   expect estimate_bytes(step_costs, each(301, Int.max_value()), none)
     == estimate_bytes(step_costs, 300, none)
+}
+
+// The runtime's cap counts allocations and not pages. So most of the estimate's fixed part is left
+// out, since it would hide any slip at these sizes.
+fn expect_within_estimate(step_costs: [Int], max_slots: Int, store: SlowStore?) {
+  estimate = estimate_bytes(step_costs, max_slots, store) else panic("the case is small")
+  expect tasks.isolated(limits: tasks.Limits { memory: estimate - fixed_bytes + 30_000 }, () => {
+    planner = Planner(step_costs, max_slots, store, estimate)
+    savings = planner.savings()
+    for slots in [0, 1, 2, max_slots / 2, max_slots] {
+      if planner.fewest_slots <= slots <= max_slots { _ = planner.plan(slots) }
+    }
+
+    savings.size
+  }) succeeds
+}
+
+test "a search and its plans stay within the estimate" (size: u8, max_slots: u8, seed: u64) {
+  store: SlowStore? = each(none, slow_store_for(seed))
+  expect_within_estimate(step_costs_for(size, seed), 1 + Int(max_slots), store)
+}
+
+// A list has the most spare room just past a power of two.
+test "so do long ones, whatever the store charges" {
+  (step_costs, max_slots) = each(
+    (List.filled(4100, 0), 1),
+    (List.filled(4100, 1), 3),
+    (sawtooth(1030), 0),
+    (sawtooth(1030), 2),
+  )
+
+  save_cost = each(0, 1, 3, 4, 100, 10_000, 100_000_000)
+  restore_cost = each(0, 100, 1_000_000)
+  expect_within_estimate(step_costs, max_slots, SlowStore { save_cost, restore_cost })
+}
+
+test "and so do equal steps with a slot for each" {
+  expect_within_estimate(List.filled(66_000, 1), each(1, 66_000), none)
 }

@@ -181,7 +181,7 @@ test "a plan restores just once for each step" (size: u8, seed: u64) {
   }
 }
 
-// The writer makes room for this many.
+// The estimate of memory relies on this.
 test "a plan has at most five instructions for each step, and one more" (size: u8, seed: u64) {
   step_costs = step_costs_for(size % 100, seed)
   store: SlowStore? = each(none, slow_store_for(seed))

@@ -11,6 +11,14 @@ pub data Route { slow_saves: List<Int>, segment_starts: List<Int> }
 
 pub fn Route.without_slow_store() -> Route { Route { slow_saves: [], segment_starts: [0] } }
 
+// A plan has a delivery for each state, an advance and a restore for each step, and a discard for
+// each save. A state goes in a slot at most once, and the last of a segment never does.
+pub fn Route.most_instructions(self, steps: Size) -> Int {
+  states = steps + 1
+  most_saves = @slow_saves.size + states - @segment_starts.size
+  states + 2 * steps + 2 * most_saves
+}
+
 pub spec fn Route.suits(self, setup: Setup) -> Bool {
   first = @segment_starts.last() else return false
   (setup.has_slow_store or @slow_saves.is_empty())

@@ -17,7 +17,7 @@ pub fn write_plan(setup: Setup, route: Route, rule: SplitRule) -> List<Instructi
   claim costs.of(result) == route.cost(costs, setup.slots)
 
   var writer = Writer(setup)
-  writer.reserve(setup.last_state, route.slow_saves.size)
+  writer.reserve(route.most_instructions(setup.last_state), route.slow_saves.size)
   for at, state in route.slow_saves {
     invariant (writer.in_slow_store.last() else 0) == writer.current
     invariant is_first_run(writer.written) and writer.in_slow_store == route.slow_saves[..at]

@@ -67,5 +67,7 @@ test "any route gives a plan that can be followed" (roles: List<Role>, seed: u64
   if route.slow_saves.last() == route.segment_starts.last() { _ = route.slow_saves.pop() }
 
   step_costs = step_costs_for(roles.size, seed)
-  expect follow(plan_for(step_costs, 2, route), step_costs, 2, store) is not none
+  plan = plan_for(step_costs, 2, route)
+  expect follow(plan, step_costs, 2, store) is not none
+  expect plan.size <= route.most_instructions(step_costs.size)
 }

@@ -38,11 +38,10 @@ pub spec fn is_rising(states: [Int]) -> Bool {
 pub fn Writer.new(setup: Setup) -> Writer { Writer { setup, due: setup.last_state } }
 
 // Makes room for a whole plan, since a list that grows by doubling can take three times as much.
-// Each step adds at most one instruction of each kind to the delivery of state 0.
-pub fn Writer.reserve(edit self, steps: Size, slow_saves: Size) {
+pub fn Writer.reserve(edit self, instructions: Int, slow_saves: Int) {
   claim identical(self, old self)
 
-  @written.reserve(5 * steps + 1)
+  @written.reserve(instructions)
   @in_slow_store.reserve(slow_saves)
 }
 
