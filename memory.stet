@@ -15,12 +15,17 @@ const bytes_per_step = 168
 // Its cost, its row in the savings, and the state that a Writer notes in it.
 const bytes_per_slot = 64
 
-// Its place in both lists of a Route, and in a Writer's. Any other segment of a route leaves the
-// plan two instructions shorter, which more than makes up for its own place.
-const bytes_per_slow_save = 24
+// Its place in a Writer's list, and twice over in both of a Route's, since the allocator may keep
+// the blocks that those outgrew. Any other segment of a route leaves the plan two instructions
+// shorter, which more than makes up for its own place.
+const bytes_per_slow_save = 40
 
-// With uneven steps, each number of slots keeps a route, and a Staircase for each step. No slots
-// need no staircases, which leaves room for the blocks that the slow store's search works with.
+// The allocator may still hold a small plan that the caller has dropped, while the next one's route
+// is found. This covers what that was measured to add.
+const bytes_for_next_route = 8_000_000
+
+// With uneven steps, each number of slots keeps a route, and a Staircase for each step. With no
+// slots there are no staircases, which leaves room for the blocks of the slow store's search.
 const bytes_per_step_and_slot = 150
 
 // Returns none if the estimate doesn't fit in an Int.
@@ -34,6 +39,7 @@ pub fn estimate_bytes(step_costs: [Int], max_slots: Int, slow_store: SlowStore?)
   var bytes = fixed_bytes + bytes_per_step * steps + bytes_per_slot * slots
   if common_cost(step_costs) is some(step_cost) {
     if slow_store is some(store) {
+      bytes += bytes_for_next_route
       bytes += bytes_per_slow_save * steps / steps_per_slow_save(step_cost, store)
     }
   } else {

@@ -7,9 +7,9 @@ test "equal steps have the README's estimate" {
   expect estimate_bytes([], 20, none) == 8_000_000
   expect estimate_bytes(step_costs, 20, none) == 8_169_280
 
-  (save_cost, extra) = each((0, 24_000), (199, 24_000), (200, 12_000), (5000, 2400))
+  (save_cost, root) = each((0, 1), (199, 1), (200, 2), (5000, 10))
   store = SlowStore { save_cost, restore_cost: 7 }
-  expect estimate_bytes(step_costs, 20, store) == 8_169_280 + extra
+  expect estimate_bytes(step_costs, 20, store) == 16_169_280 + 40_000 / root
 }
 
 test "so do uneven ones, which have no table of ranges if there are no slots" {
@@ -25,11 +25,13 @@ test "slots beyond the number of steps don't count" {
     == estimate_bytes(step_costs, 300, none)
 }
 
-// The runtime's cap counts allocations and not pages. So most of the estimate's fixed part is left
-// out, since it would hide any slip at these sizes.
+// The runtime's cap counts allocations and not pages. So the estimate's fixed parts are left out,
+// apart from 30 KB, since they would hide any slip at these sizes.
 fn expect_within_estimate(step_costs: [Int], max_slots: Int, store: SlowStore?) {
   estimate = estimate_bytes(step_costs, max_slots, store) else panic("the case is small")
-  expect tasks.isolated(limits: tasks.Limits { memory: estimate - fixed_bytes + 30_000 }, () => {
+  var cap = estimate - fixed_bytes + 30_000
+  if common_cost(step_costs) is not none and store is not none { cap -= bytes_for_next_route }
+  expect tasks.isolated(limits: tasks.Limits { memory: cap }, () => {
     planner = Planner(step_costs, max_slots, store, estimate)
     savings = planner.savings()
     for slots in [0, 1, 2, max_slots / 2, max_slots] {

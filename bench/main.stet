@@ -1,6 +1,8 @@
-// Times one search and one plan. The uneven steps cost from 1 to 100 each, and the equal ones 50.
+// Measures the time and memory of one search and one plan. The uneven steps cost from 1 to 100
+// each, and the equal ones 50.
 import random
 import rewind { Planner, SlowStore }
+import unix { Process }
 
 fn main() -> u8 {
   args = Env.args()
@@ -22,7 +24,19 @@ fn main() -> u8 {
   plan = Planner(step_costs, slots, store).plan(slots)
   time = Clock.monotonic() - start
   Console.print("cost {plan.cost}, {plan.instructions.size} instructions, in {time}")
+
+  :ok(_, _, peak) = Process.resource_usage() else panic("the peak memory can't be read")
+  taken = peak - 8 * step_costs.size  // The list of costs is the caller's own.
+  Console.print("{taken} bytes taken, {estimate(step_costs, slots, store)} estimated")
   0
+}
+
+fn estimate(step_costs: [Int], slots: Int, store: SlowStore?) -> Int {
+  _ = Planner(step_costs, slots, store, memory_limit: 0) catch refusal {
+    if refusal is :over_memory_limit(bytes, _) { return bytes }
+  }
+
+  panic("a limit of 0 is too small")
 }
 
 fn usage() -> u8 {

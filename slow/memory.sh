@@ -1,0 +1,39 @@
+#!/bin/sh
+# Compares the estimate with the process's peak memory. It must never be below that, nor over twice
+# as much if that's over 100 MB. Run this from the project's top. It takes three minutes and 2.7 GB.
+set -eu
+mkdir -p tmp
+stet build bench/main.stet -o tmp/optimized
+stet build bench/main.stet --dev -o tmp/development
+
+check() {
+  echo "$@"
+  "$@" | awk '
+    { print "  " $0 }
+    /estimated/ { is_right = $1 <= $4 && ($1 <= 100000000 || $4 <= 2 * $1) }
+    END { exit !is_right }'
+}
+
+# The examples in README.md.
+for steps in 1000 5000 20000; do
+  check tmp/optimized uneven $steps 20
+  check tmp/optimized uneven $steps 20 5000 5000
+done
+
+check tmp/optimized equal 1000000 20
+check tmp/development equal 1000000 20
+for charge in 5000 500000 50000000; do
+  check tmp/optimized equal 1000000 20 $charge $charge
+done
+
+check tmp/optimized equal 1000000 1000 5000 5000
+
+# Many slots, and then a store that takes every state.
+check tmp/optimized uneven 2000 2000
+check tmp/development equal 1000000 1000000
+check tmp/optimized equal 1000000 2000 15 10
+
+# At these sizes the allocator keeps much of what a search has freed.
+check tmp/development equal 2242816 0 0 35
+check tmp/development equal 3317643 0 3 0
+echo passed
