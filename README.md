@@ -42,7 +42,7 @@ counting from 0, or `:slow_store`. demo/main.stet follows a plan to compute a de
 
 | Call | What it does |
 |-|-|
-| `Planner(step_costs, max_slots, slow_store)` | Searches once, for every number of slots up to `max_slots`. |
+| `Planner(step_costs, max_slots, slow_store, memory_limit)` | Searches once, for every number of slots up to `max_slots`. |
 | `plan(slots)` | Returns the cheapest plan: its `instructions`, its `cost` and the `slots` that it needs. |
 | `cost(slots)` | Returns just that plan's cost. |
 | `savings()` | Lists each slot after `fewest_slots`, with the `cost` it leads to and what it `saved`. It ends early once nothing is left to save. |
@@ -54,9 +54,35 @@ slow store holds any number of states. Without a slow store, state 0 needs a slo
 Round small costs up to 1. A step that costs 0 is taken to be free, so a plan may run it again for
 every later state, even with slots to spare.
 
-A call fails with a `Problem` if a cost is negative, the costs are too large, or the slots are too
-few or more than `max_slots`. Costs are too large if (all the steps' costs + both charges), or that ×
-the number of steps, doesn't fit in an Int. So a million steps can average about 9 million each.
+A call fails with a `Problem` if a cost is negative, the costs are too large, the slots are too few
+or more than `max_slots`, or the memory limit is too small. Costs are too large if (all the steps'
+costs + both charges), or that × the number of steps, doesn't fit in an Int. So a million steps can
+average about 9 million each.
+
+## The memory limit
+
+`memory_limit` is in bytes, and is 4,000,000,000 if you leave it out. Before it searches, a planner
+estimates the memory for the search and any one plan. If that's above the limit, and nothing else is
+wrong, it fails at once with `:over_memory_limit(estimate, limit)`. A limit equal to the estimate is
+enough. An estimate that's too large for an Int is given as the largest one, and is always refused.
+
+The estimate is the sum of the rows that apply. `slots` is `max_slots`, or the number of steps if
+that's fewer. Divisions and the root round down.
+
+| When | Bytes |
+|-|-|
+| Always | 8,000,000 + 168 × steps + 64 × slots |
+| Equal steps, with a slow store | 8,000,000 + 40 × steps / √(`save_cost` / a step's cost), taking each divisor as at least 1 |
+| Uneven steps, even if only one differs | 150 × steps × (slots + 1) |
+| Uneven steps, with any slots | steps² × (30 + slots) / 6 |
+
+It leaves out your own memory, such as the list of costs and any earlier plans that you keep. It
+allows for a development build, as `stet run` makes, whose plans take nearly twice the memory.
+
+With 20 slots, the default limit allows about 21,000 uneven steps. For a longer computation, raise
+it, group the steps into a few thousand and plan each group as it's delivered, or give them all
+their average cost. The last two may miss the very cheapest plan. A group's plan needs slots of its
+own, since the outer plan's are still in use, so divide your slots between the two.
 
 ## How long it takes
 
@@ -69,22 +95,18 @@ slots than you could have.
 | Equal, with a slow store | steps × (`max_slots` + √charges), where both charges are counted in steps |
 | Uneven, even if only one differs | steps² × `max_slots` |
 
-Uneven steps also take about steps² × (5 + `max_slots` / 8) bytes, so 100,000 of them would run most
-machines out of memory. For such a computation, group the steps into a few thousand and plan each
-group as it's delivered, or give them all their average cost. Either may miss the very cheapest
-plan. A group's plan needs slots of its own, since the outer plan's are still in use, so divide your
-slots between the two.
+With equal steps and a slow store, `plan` repeats the search for its own number of slots.
 
-| Steps | With 20 slots | And a slow store that charges 100 steps each way | Memory |
-|-|-|-|-|
-| 1,000, uneven | 0.05 s | 0.2 s | 8 MB |
-| 5,000, uneven | 1.5 s | 4 s | 170 MB |
-| 20,000, uneven | 30 s | 1 min | 2.6 GB |
-| 1,000,000, equal | 0.05 s | 0.6 s | 110 MB |
+| Steps | With 20 slots | And a slow store that charges 100 steps each way | Memory, with the store | Its estimate |
+|-|-|-|-|-|
+| 1,000, uneven | 0.05 s | 0.2 s | 8 MB | 20 MB |
+| 5,000, uneven | 1.5 s | 4 s | 175 MB | 233 MB |
+| 20,000, uneven | 30 s | 1 min | 2.6 GB | 3.4 GB |
+| 1,000,000, equal | 0.02 s | 0.6 s | 97 MB | 188 MB |
 
 With a slow store, the last row takes 16 s for 1,000 slots, so it would take hours for a million.
 With 20 slots, it takes 3 s if the store charges 10,000 steps each way, and 25 s if it charges a
-million. bench/main.stet times other cases.
+million. bench/main.stet measures other cases.
 
 To do without the slow store, leave it out. A huge charge gives the same plan, but the time for
 equal steps can then grow to steps², so that 100,000 of them take 10 s.
@@ -112,13 +134,24 @@ These hold for any step costs, any number of slots, and with or without a slow s
 - `savings` gives the differences between those costs, and leaves out no slot up to `max_slots` that
   saves anything. It ends as soon as the cost is that of running each step once.
 
-**Valid input gets a plan.** A call fails in just the cases that are listed under "Using it", and
-its `Problem` names one that applies. Every call ends, and none panics or overflows.
+**Valid input gets a plan, if the limit is enough.** A call fails in just the cases that are listed
+under "Using it", and its `Problem` names one that applies. Every call ends, and none panics or
+overflows.
 
-The proofs stop at time and memory, so a large search can still run out of either. They don't cover
-your code that follows a plan. None of these rules rests on a check at run time.
+**The memory limit only decides whether you're refused.**
+- Valid input is refused just when its estimate is above the limit or too large to state, and that's
+  before anything is allocated for the search. Invalid input is never refused for memory.
+- Trying again with the refusal's estimate as the limit succeeds, unless that's the largest Int.
+- Any two limits that are enough give the very same planner, and so the same plans, costs and savings.
+
+The proofs don't say how much time or memory a search takes, and don't cover your code that follows
+a plan. None of these rules rests on checking an answer at run time.
 
 **Only tested:**
+- The estimate follows the rule above, and planning stays within it. The tests plan under a cap that
+  the runtime enforces. slow/memory.sh, which is run by hand, checks the whole process's peak on the
+  examples above, and that the estimate is at most twice that where it's over 100 MB. Only native
+  builds on Linux have been measured.
 - The message of each `Problem`.
 - Planners with different values of `max_slots` give the same instructions, and not just equal
   costs. That's tried for every number of slots with up to 29 steps, and up to 6 slots with 59.
