@@ -134,6 +134,7 @@ fn search(take costs: Costs, max_slots: Int) -> Planner {
   one_run = costs.between(0, costs.last_state())
   var fast = FastSlots(costs), cheapest = List<Int>(), routes = List<Route>()
   for slots in fewest_slots..=max_slots {
+    // Each smaller number of slots has its answer.
     invariant are_least(cheapest, costs) and are_best(routes, costs)
     invariant routes.size == if costs.cost_of_every_step is none { cheapest.size } else { 0 }
     invariant fewest_slots + cheapest.size == slots <= costs.last_state()

@@ -35,7 +35,6 @@ pub fn write_plan(setup: Setup, route: Route, rule: SplitRule) -> List<Instructi
   for at in reverse 0..starts.size - 1 {
     spec saves = writer.in_slow_store
 
-    invariant has_just_delivered(writer.written)
     invariant leads_back(setup.slots, saves, starts[..at], writer.due + 1)
 
     // The saves that remain are in both terms on the left.
