@@ -22,7 +22,7 @@ None.
 13. A limit that's enough changes no plan, cost or saving.
 
 ## Other rules
-- Of two equally cheap plans, the one with fewer slots wins. So a free slow store is used in place of
-  slots.
+- Of two equally cheap plans, the one with fewer slots wins. So a free slow store is used in place
+  of slots.
 - The estimate assumes that every number of slots is searched. So a search that would have ended
   early, as one with a free slow store does, can still be refused.

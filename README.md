@@ -142,7 +142,8 @@ overflows.
 - Valid input is refused just when its estimate is above the limit or too large to state, and that's
   before anything is allocated for the search. Invalid input is never refused for memory.
 - Trying again with the refusal's estimate as the limit succeeds, unless that's the largest Int.
-- Any two limits that are enough give the very same planner, and so the same plans, costs and savings.
+- Any two limits that are enough give the very same planner, and so the same plans, costs and
+  savings.
 
 The proofs don't say how much time or memory a search takes, and don't cover your code that follows
 a plan. None of these rules rests on checking an answer at run time.
@@ -158,14 +159,16 @@ a plan. None of these rules rests on checking an answer at run time.
 - Long computations are practical: test/large.stet plans 3,000 uneven steps and a million equal
   ones, and test/growth.stet checks how the time grows with a slow store.
 
-The proofs take their meaning from the definitions of a correct plan and of its cost. To catch a slip
-in those, the tests follow plans with separate code. They also compare the planner with a search of
-every sequence of instructions, for up to 8 steps (7 with a slow store), and with a plain planner,
-for up to 400 steps with 20 slots and for a few steps at the largest costs that are accepted.
+The proofs take their meaning from the definitions of a correct plan and of its cost. To catch a
+slip in those, the tests follow plans with separate code. They also compare the planner with a
+search of every sequence of instructions, for up to 8 steps (7 with a slow store), and with a plain
+planner, for up to 400 steps with 20 slots and for a few steps at the largest costs that are
+accepted.
 
 ### Where the proofs are
 
-To judge what's proved, read the first row and the claims in rewind.stet. The prover checks the rest.
+To judge what's proved, read the first row and the claims in rewind.stet. The prover checks the
+rest.
 
 | Files | What they say |
 |-|-|
