@@ -9,7 +9,7 @@ None.
 3. The plan never restores a state that isn't saved, or saves over one that is.
 4. Adding a slot never raises the planned cost.
 5. The cost that I'm quoted is what the instructions cost when I follow them.
-6. No other plan is cheaper, and none that needs fewer slots is as cheap.
+6. With the exact search, no other plan is cheaper, and none that needs fewer slots is as cheap.
 7. A saved state is discarded right after its last restore, so I can move it instead of copying.
 8. The slow store is written only on the first run forward, and only its latest state is restored or
    discarded, so one file can hold its states as a stack.
@@ -19,7 +19,15 @@ None.
 11. Planning stays within my memory limit, or I'm refused before the memory is taken.
 12. If I try again with the estimate that I was told as my limit, I get my planner, unless the
     estimate was too large to state.
-13. A limit that's enough changes no plan, cost or saving.
+13. A limit that's enough changes no plan, cost, floor or saving.
+14. The cheapest possible plan costs no less than the floor, and no more than I'm quoted.
+15. The floor is at least the cost of running each step once, and adding a slot never raises it.
+16. The cost and the floor for a number of slots don't depend on the most slots that I asked for.
+17. I get the quick search only if I ask for it. With equal steps, or at most 1,000, it gives the
+    exact search's plans. For those, and for the exact search, the floor is the cost.
+18. A quick plan never costs more than the averaged plan, unless the averaged costs are too large.
+    With a slot for each step, it costs what running each step once does.
+19. A plan needs the fewest slots for which its planner quotes that cost.
 
 ## Other rules
 - Of two equally cheap plans, the one with fewer slots wins. So a free slow store is used in place
