@@ -205,6 +205,17 @@ pub fn Planner.cost(self, slots: Int) -> Int fails Problem {
   @cheapest[min(slots - @fewest_slots, @cheapest.size - 1)]
 }
 
+// A cost that no correct plan with this many slots can beat.
+pub fn Planner.floor(self, slots: Int) -> Int fails Problem {
+  claim never panics
+  claim terminates
+  claim succeeds == (@fewest_slots <= slots <= @max_slots)
+  claim if fails Problem(reason) { reason == @refusal(slots) }
+  claim if succeeds { result == least_cost(@costs, slots) }
+
+  @cost(slots)
+}
+
 // The cheapest plan with this many slots.
 pub fn Planner.plan(self, slots: Int) -> Plan fails Problem {
   claim never panics

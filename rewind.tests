@@ -331,3 +331,13 @@ test "any other problem comes before a lack of memory" {
   store = SlowStore { save_cost: -1, restore_cost: 0 }
   expect Planner(step_costs, 20, store) fails :negative_slow_store_cost
 }
+
+test "the exact search's floor is its cost, and is refused in the same way" {
+  planner = Planner([5, 40, 5, 5, 20, 5], 4, SlowStore { save_cost: 25, restore_cost: 10 })
+  for slots, cost in [235, 165, 130, 95, 90] {
+    expect planner.cost(slots) == cost and planner.floor(slots) == cost
+  }
+
+  expect planner.floor(5) fails :beyond_max_slots(4)
+  expect planner.floor(-1) fails :too_few_slots(0)
+}
