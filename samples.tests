@@ -24,3 +24,32 @@ pub fn slow_store_for(seed: u64) -> SlowStore {
 }
 
 pub fn sawtooth(steps: Int) -> List<Int> { List.filled_by(steps, step => 1 + step % 100) }
+pub fn ramp(steps: Int) -> List<Int> { List.filled_by(steps, step => 1 + step / 20) }
+
+pub fn burst(steps: Int) -> List<Int> {
+  List.filled_by(steps, step => if 9000 <= step < 10_000 { 1000 } else { 10 })
+}
+
+pub fn spikes(steps: Int) -> List<Int> {
+  List.filled_by(steps, step => if step % 500 == 250 { 5000 } else { 1 })
+}
+
+pub data Solved { step_costs: List<Int>, slots: Int, store: SlowStore?, least_cost: Int }
+
+// Long computations whose least costs are known. The exact search takes minutes for them.
+pub fn solved_cases() -> List<Solved> {
+  store = SlowStore { save_cost: 3000, restore_cost: 2000 }
+  var cases = List<Solved>()
+  for (step_costs, with_five, with_twenty, with_store) in [
+    (sawtooth(20_000), 12_523_643, 4_126_678, 4_823_393),
+    (ramp(20_000), 124_823_520, 40_995_931, 30_452_414),
+    (burst(20_000), 10_345_240, 3_790_750, 3_991_720),
+    (spikes(20_000), 1_022_745, 404_704, 512_440),
+  ] {
+    cases.push(Solved { step_costs, slots: 5, store: none, least_cost: with_five })
+    cases.push(Solved { step_costs, slots: 20, store: none, least_cost: with_twenty })
+    cases.push(Solved { step_costs, slots: 5, store, least_cost: with_store })
+  }
+
+  cases
+}
