@@ -1,0 +1,79 @@
+// Chooses the ranges of states that a quick search looks at. The longer a range is, the less it
+// matters just where it's split. So the first grid marks every state and has only short ranges, and
+// each later one has a quarter of the marks, and ranges that pass twice as many of them.
+import ./costs { Costs }
+
+// The first grid has 8 ranges for each state, the next 4, and so on. The last has 2.
+const cells_per_state = 18
+
+// Has the range `marks[row]..marks[row + width]`, for each width up to `span`. A table has a cell
+// for each range of each grid, and this grid's start at `first_cell`.
+pub data Grid { marks: List<Int>, span: Int, first_cell: Int }
+
+pub type Grids { pub readonly last_state: Int, pub readonly finest_first: List<Grid> }
+
+pub fn Grids.new(costs: Costs) -> Grids {
+  states = costs.totals.size
+  coarsest_marks = (2 * states).isqrt()
+  var grids = List<Grid>(), marks = List.filled_by(states, state => state)
+  var cells = 8 * states, first_cell = 0
+  while cells > 0 {
+    coarser = thinned(marks, max(marks.size / 4, coarsest_marks), costs)
+    grids.push(Grid { span: cells / marks.size, marks, first_cell })
+    first_cell += cells
+    cells /= 2
+    marks = coarser
+    if marks.size <= coarsest_marks { break }
+  }
+
+  // This one has every range, and enough marks for the lopsided splits that two slots need.
+  grids.push(Grid { span: 2 * states / marks.size, marks, first_cell })
+  Grids { last_state: costs.last_state(), finest_first: grids }
+}
+
+// Drops the marks at which a save would be worth least. A mark's worth depends on its neighbors, so
+// each round leaves every other one alone, and drops up to half of the rest.
+fn thinned(take marks: List<Int>, size: Int, costs: Costs) -> List<Int> {
+  for _ in 0..6 {
+    if marks.size <= size { break }
+    worths = List.filled_by((marks.size - 1) / 2, pair => {
+      at = 2 * pair + 1
+      F64(costs.between(marks[at - 1], marks[at])) * F64(marks[at + 1] - marks[at])
+    })
+
+    var order = List.filled_by(worths.size, pair => pair)
+    order.sort_by(pair => worths[pair])
+    var is_kept = List.filled(marks.size, true)
+    for pair in order.first_items(min(order.size.ceil_div(2), marks.size - size)) {
+      is_kept[2 * pair + 1] = false
+    }
+
+    var kept = List<Int>()
+    for at, mark in marks {
+      if is_kept[at] { kept.push(mark) }
+    }
+
+    marks = kept
+  }
+
+  marks
+}
+
+// The size of a table.
+pub fn Grids.cells(self) -> Int { cells_per_state * (@last_state + 1) }
+
+pub fn Grid.widest(self, row: Int) -> Int { min(@span, @marks.size - 1 - row) }
+
+pub fn Grid.cell(self, row: Int, width: Int) -> Int { @first_cell + row * @span + width - 1 }
+
+pub fn Grid.row_of(self, state: Int) -> Int? {
+  row = @marks.partition_point(mark => mark < state)
+  if @marks.get(row) == state { row } else { none }
+}
+
+// The width of the range from this row to `end`, if the grid has it.
+pub fn Grid.width_to(self, row: Int, end: Int) -> Int? {
+  ends = @marks[row + 1..row + 1 + @widest(row)]
+  at = ends.partition_point(mark => mark < end)
+  if ends.get(at) == end { at + 1 } else { none }
+}
