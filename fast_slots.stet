@@ -3,6 +3,7 @@ import ./costs { Costs }
 import ./equal_steps { EqualSteps, has_equal_paid_steps }
 import ./instructions { Setup }
 import ./recurrence { free_steps_cost_nothing, in_slots, is_best_split }
+import ./rough_search { RoughSplits }
 import ./slot_search { SlotSearch, Splits }
 
 // Free steps need no search. The limit on costs doesn't bound their number, so the closed form's
@@ -17,7 +18,7 @@ pub type FastSlots { pub readonly costs: ProofOnly<Costs>, pub readonly slots: I
     :uneven(search) => search.is_exact(@costs, @slots)
   }
 
-type Source = anywhere | closed_form | searched(Splits)
+type Source = anywhere | closed_form | searched(Splits) | rough(RoughSplits)
 
 // What a plan still needs when the search is over.
 pub type SplitRule {
@@ -30,6 +31,8 @@ pub type SplitRule {
     :anywhere => @costs.cost_of_every_step == 0
     :closed_form => has_equal_paid_steps(@costs)
     :searched(splits) => splits.are_exact(@costs, @max_slots)
+    :rough(splits) =>
+      splits.grids.last_state == @costs.last_state() and @max_slots <= splits.max_slots()
   }
 
 // Starts with no slots.
@@ -85,6 +88,10 @@ pub fn FastSlots.into_split_rule(take self) -> SplitRule {
   SplitRule { costs: @costs, max_slots: @slots, source }
 }
 
+pub fn SplitRule.rough(take splits: RoughSplits, max_slots: Int, costs: Costs) -> SplitRule {
+  SplitRule { costs: proof_only(costs), max_slots, source: :rough(splits) }
+}
+
 pub spec fn SplitRule.covers(self, setup: Setup) -> Bool {
   setup.slots <= @max_slots and setup.last_state == @costs.last_state()
 }
@@ -103,5 +110,6 @@ pub fn SplitRule.split(self, slots: Int, first: Int, last: Int) -> Int {
     }
     :closed_form => equal_steps.split(slots, first, last, @costs)
     :searched(splits) => splits.of_range(slots, first, last)
+    :rough(splits) => splits.of_range(slots, first, last)
   }
 }

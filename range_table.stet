@@ -1,0 +1,128 @@
+// Estimates the cost of delivering each of the grids' ranges, and finds where to split it. The
+// estimates only guide a search and are never quoted, so they're floats of half an Int's size.
+import ./costs { Costs }
+import ./grids { Grid, Grids }
+
+// Where a range's first state is kept while the range is delivered. `slots` counts that one.
+pub type Base = in_slot(slots: Int) | in_slow_store(restore_cost: Int)
+
+// `shifts` says how many marks later each range is split than the one that's a mark shorter.
+pub data RangeTable { estimates: List<F32>, shifts: List<u8> }
+
+// The estimates if every state of a range is recomputed from the first, after a restore.
+pub fn one_by_one(restore_cost: Int, grids: Grids, costs: Costs) -> List<F32> {
+  var estimates = List.filled(grids.cells(), F32(0))
+  for grid in grids.finest_first {
+    marks = grid.marks
+    for row in reverse 0..marks.size - 1 {
+      var cost = 0.0
+      for state in marks[row]..marks[row + 1] {
+        cost += F64(restore_cost) + F64(costs.between(marks[row], state))
+      }
+
+      for width in 1..=grid.widest(row) {
+        if width > 1 {
+          at = row + width - 1
+          cost += F64(marks[at + 1] - marks[at]) * F64(costs.between(marks[row], marks[at]))
+          cost += F64(estimates[grid.cell(at, 1)])
+        }
+
+        estimates[grid.cell(row, width)] = F32(cost)
+      }
+    }
+  }
+
+  estimates
+}
+
+// Finds each range's best split, given the estimates for the part from the split on.
+pub fn split_ranges(tails: [F32], base: Base, grids: Grids, costs: Costs) -> RangeTable {
+  var estimates = List.filled(grids.cells(), F32(0)), shifts = List.filled(grids.cells(), u8(0))
+  for level, grid in grids.finest_first {
+    var offsets = List.filled(grid.span + 1, 0)
+    for row in reverse 0..grid.marks.size - 1 {
+      known = if level == 0 {
+        0
+      } else {
+        copy_row(edit estimates, grids.finest_first[level - 1], grid, row)
+      }
+
+      split_row(edit estimates, edit shifts, edit offsets, tails, base, grid, row, known, costs)
+    }
+  }
+
+  RangeTable { estimates, shifts }
+}
+
+// A row's shortest ranges are in the finer grid too, which knows better. Returns how many there
+// are.
+fn copy_row(edit estimates: [F32], finer: Grid, grid: Grid, row: Int) -> Int {
+  finer_row = finer.row_of(grid.marks[row]) else return 0
+  for width in 1..=grid.widest(row) {
+    finer_width = finer.width_to(finer_row, grid.marks[row + width]) else return width - 1
+    estimates[grid.cell(row, width)] = estimates[finer.cell(finer_row, finer_width)]
+  }
+
+  grid.widest(row)
+}
+
+// As in slot_search.stet, a split lies between those of two shorter ranges. `offsets` has the next
+// row's splits, counted in marks from its start, and is left with this row's.
+fn split_row(
+  edit estimates: [F32],
+  edit shifts: [u8],
+  edit offsets: [Int],
+  tails: [F32],
+  base: Base,
+  grid: Grid,
+  row: Int,
+  known: Int,
+  costs: Costs,
+) {
+  first = grid.marks[row]
+  restore_cost = if base is :in_slow_store(charge) { F32(charge) } else { F32(0) }
+  var earliest = 0, in_next_row = 0
+  for width in 1..=grid.widest(row) {
+    // A block can be a single segment, but there's no point in a slot that splits nothing.
+    low = if base is :in_slot(_) and width > 1 { max(earliest, 1) } else { earliest }
+    high = min(min(in_next_row, width - 2) + 1, earliest + 255)
+    var best = F32.infinity(), best_offset = low
+    for offset in low..=max(low, high) {
+      head = if offset == 0 { F32(0) } else { estimates[grid.cell(row, offset)] }
+      advance = F32(costs.between(first, grid.marks[row + offset]))
+      cost = head + advance + tails[grid.cell(row + offset, width - offset)]
+      if cost < best { (best, best_offset) = (cost, offset) }
+    }
+
+    cell = grid.cell(row, width)
+    if width > known {
+      last = grid.marks[row + width] - 1
+      saves_every_state = base is :in_slot(slots) and 0 <= last - first <= slots
+      estimates[cell] = if saves_every_state {
+        F32(costs.between(first, last))
+      } else {
+        best + restore_cost
+      }
+    }
+
+    shifts[cell] = u8(best_offset - earliest)
+    earliest = best_offset
+    in_next_row = replace(edit offsets[width], best_offset)
+  }
+}
+
+// Where `first..end` is split in the finest grid that has it. Returns none if it's left whole.
+pub fn find_split(shifts: [u8], grids: Grids, first: Int, end: Int) -> Int? {
+  claim if result is some(split) { first < split < end }
+
+  for grid in grids.finest_first {
+    row = try grid.row_of(first)
+    width = grid.width_to(row, end) else continue
+    var at = row
+    for shorter in 1..=width { at += shifts[grid.cell(row, shorter)] }
+    split = try grid.marks.get(at)
+    return if first < split < end { split } else { none }
+  }
+
+  none
+}

@@ -1,0 +1,84 @@
+// Finds a good way to use the fast slots, adding one at a time. It's the search of
+// slot_search.stet, but only for the grids' ranges and for those that end at the final state.
+import ./costs { Costs }
+import ./grids { Grids }
+import ./range_table { RangeTable, find_split, one_by_one, split_ranges }
+
+pub type RoughSearch {
+  pub readonly slots: Int = 0,
+  pub readonly splits: RoughSplits,
+
+  // The cost of each range with all of the slots so far. This is empty while there are none.
+  pub readonly estimates: List<F32> = [],
+
+  // For each state, the cost of delivering it and all the later ones, beyond their first run.
+  pub readonly onward: List<F64>,
+}
+
+// The split points with 2 slots, and then with each slot more. A copy shares their tables.
+pub type RoughSplits { pub readonly grids: Frozen<Grids>, by_slots: List<Frozen<Layer>> }
+
+// `onward_splits` is for the ranges that end at the final state.
+data Layer { shifts: List<u8>, onward_splits: List<Int> }
+
+// Starts with no slots, which can deliver only the final state.
+pub fn RoughSearch.new(costs: Costs) -> RoughSearch {
+  last = costs.last_state()
+  RoughSearch {
+    splits: RoughSplits { grids: Frozen.of(Grids(costs)), by_slots: [] },
+    onward: List.filled_by(last + 1, state => if state == last { 0.0 } else { F64.infinity() }),
+  }
+}
+
+pub fn RoughSearch.with_another_slot(self, costs: Costs) -> RoughSearch {
+  grids = @splits.grids.value
+  last = costs.last_state()
+  slots = @slots + 1
+  var onward = List.filled(last + 1, 0.0), splits = @splits
+
+  // One slot leaves no choice: every state is recomputed from the first.
+  if slots == 1 {
+    for first in reverse 0..last {
+      onward[first] =
+        onward[first + 1] + F64(costs.between(first, first + 1)) * F64(last - first - 1)
+    }
+
+    return RoughSearch { slots, splits, estimates: one_by_one(0, grids, costs), onward }
+  }
+
+  RangeTable { estimates, shifts } = split_ranges(@estimates, :in_slot(slots), grids, costs)
+  var onward_splits = List.filled(last, last)
+  for first in 0..last {
+    (cost, split) = best_range_from(first, estimates, @onward, grids)
+    onward[first] = cost
+    onward_splits[first] = split
+  }
+
+  splits.by_slots.push(Frozen.of(Layer { shifts, onward_splits }))
+  RoughSearch { slots, splits, estimates, onward }
+}
+
+// The least total of a range that starts at `first` and all that follows, and that range's end.
+pub fn best_range_from(first: Int, estimates: [F32], onward: [F64], grids: Grids) -> (F64, Int) {
+  var best = F64.infinity(), best_end = grids.last_state
+  for grid in grids.finest_first {
+    row = grid.row_of(first) else break
+    for width in 1..=grid.widest(row) {
+      end = grid.marks[row + width]
+      cost = F64(estimates[grid.cell(row, width)]) + onward[end]
+      if cost < best { (best, best_end) = (cost, end) }
+    }
+  }
+
+  (best, best_end)
+}
+
+pub fn RoughSplits.max_slots(self) -> Int { @by_slots.size + 1 }
+
+// A range that lies between two marks has no split of its own, so it's treated as with one slot.
+pub fn RoughSplits.of_range(self, slots: Int, first: Int, last: Int) -> Int {
+  if last - first <= slots { return first + 1 }
+  layer = @by_slots[slots - 2]
+  if last == @grids.last_state { return layer.onward_splits[first] }
+  find_split(layer.shifts, @grids.value, first, last + 1) else last
+}
