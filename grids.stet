@@ -32,20 +32,24 @@ pub fn Grids.new(costs: Costs) -> Grids {
 }
 
 // Drops the marks at which a save would be worth least. A mark's worth depends on its neighbors, so
-// each round leaves every other one alone, and drops up to half of the rest.
+// each round drops only a quarter of the marks, and no two that are next to each other.
 fn thinned(take marks: List<Int>, size: Int, costs: Costs) -> List<Int> {
-  for _ in 0..6 {
-    if marks.size <= size { break }
-    worths = List.filled_by((marks.size - 1) / 2, pair => {
-      at = 2 * pair + 1
-      F64(costs.between(marks[at - 1], marks[at])) * F64(marks[at + 1] - marks[at])
-    })
+  for _ in 0..5 {
+    var to_drop = min(marks.size.ceil_div(4), marks.size - size)
+    if to_drop <= 0 { break }
+    var by_worth = List<(Int, Int)>()
+    by_worth.reserve(marks.size)
+    for at in 1..marks.size - 1 {
+      by_worth.push((costs.between(marks[at - 1], marks[at]) * (marks[at + 1] - marks[at]), at))
+    }
 
-    var order = List.filled_by(worths.size, pair => pair)
-    order.sort_by(pair => worths[pair])
+    by_worth.sort_by_int(((worth, _)) => worth)
     var is_kept = List.filled(marks.size, true)
-    for pair in order.first_items(min(order.size.ceil_div(2), marks.size - size)) {
-      is_kept[2 * pair + 1] = false
+    for (_, at) in by_worth {
+      if to_drop > 0 and is_kept[at - 1] and is_kept[at + 1] {
+        is_kept[at] = false
+        to_drop -= 1
+      }
     }
 
     var kept = List<Int>()

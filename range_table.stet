@@ -66,8 +66,8 @@ fn copy_row(edit estimates: [F32], finer: Grid, grid: Grid, row: Int) -> Int {
   grid.widest(row)
 }
 
-// As in slot_search.stet, a split lies between those of two shorter ranges. `offsets` has the next
-// row's splits, counted in marks from its start, and is left with this row's.
+// `offsets` has the next row's splits, counted in marks from its start, and is left with this
+// row's.
 fn split_row(
   edit estimates: [F32],
   edit shifts: [u8],
@@ -83,11 +83,9 @@ fn split_row(
   restore_cost = if base is :in_slow_store(charge) { F32(charge) } else { F32(0) }
   var earliest = 0, in_next_row = 0
   for width in 1..=grid.widest(row) {
-    // A block can be a single segment, but there's no point in a slot that splits nothing.
-    low = if base is :in_slot(_) and width > 1 { max(earliest, 1) } else { earliest }
-    high = min(min(in_next_row, width - 2) + 1, earliest + 255)
+    (low, high, stride) = base.offsets_to_try(width, earliest, in_next_row)
     var best = F32.infinity(), best_offset = low
-    for offset in low..=max(low, high) {
+    for offset in low..=high by stride {
       head = if offset == 0 { F32(0) } else { estimates[grid.cell(row, offset)] }
       advance = F32(costs.between(first, grid.marks[row + offset]))
       cost = head + advance + tails[grid.cell(row + offset, width - offset)]
@@ -108,6 +106,21 @@ fn split_row(
     shifts[cell] = u8(best_offset - earliest)
     earliest = best_offset
     in_next_row = replace(edit offsets[width], best_offset)
+  }
+}
+
+// The lowest and highest offsets, and the stride between them, given the splits of the two ranges
+// that are a mark shorter.
+fn Base.offsets_to_try(self, width: Int, earliest: Int, in_next_row: Int) -> (Int, Int, Int) {
+  latest = min(width - 1, earliest + Int(u8.max_value()))
+  match self {
+    // These are the bounds of slot_search.stet. Only a range of one mark is left whole.
+    :in_slot(_) => {
+      low = min(max(earliest, 1), latest)
+      (low, max(low, min(in_next_row, latest - 1) + 1), 1)
+    }
+    // A block has no such upper bound, since one more state can make another restore worthwhile.
+    :in_slow_store(_) => (earliest, latest, 1 + (latest - earliest) / 16)
   }
 }
 

@@ -1,0 +1,28 @@
+import ./fast_slots { SplitRule }
+import ./follower { follow }
+import ./rewind { Planner }
+import ./samples { slow_store_for, step_costs_for }
+import ./schedule { write_plan }
+
+fn expect_within(percent: Int, step_costs: [Int], store: SlowStore) {
+  costs = Costs(step_costs, store)
+  exact = Planner(step_costs, 4, store)
+  var search = RoughSearch(costs)
+  for slots in 0..=min(4, step_costs.size) {
+    if slots > 0 { search = search.with_another_slot(costs) }
+    setup = costs.setup(slots)
+    route = route_for(rough_roles(costs, store, search), setup)
+    plan = write_plan(setup, route, SplitRule.rough(search.splits, slots, costs))
+    expect follow(plan, step_costs, slots, store) is some(cost)
+      and 100 * cost <= (100 + percent) * exact.cost(slots)
+  }
+}
+
+test "it finds the cheapest route if the first grid has every range" (size: u8, seed: u64) {
+  expect_within(0, step_costs_for(1 + size % 8, seed), slow_store_for(seed))
+}
+
+test "and comes close on longer computations" {
+  seed = u64(each(0..40))
+  expect_within(5, step_costs_for(300, seed), slow_store_for(seed))
+}
