@@ -88,6 +88,13 @@ pub fn FastSlots.into_split_rule(take self) -> SplitRule {
   SplitRule { costs: @costs, max_slots: @slots, source }
 }
 
+pub fn SplitRule.for_equal_steps(max_slots: Int, costs: Costs) -> SplitRule {
+  proved require costs.cost_of_every_step is not none and max_slots <= costs.last_state()
+
+  source: Source = if costs.cost_of_every_step == 0 { :anywhere } else { :closed_form }
+  SplitRule { costs: proof_only(costs), max_slots, source }
+}
+
 pub fn SplitRule.rough(take splits: RoughSplits, max_slots: Int, costs: Costs) -> SplitRule {
   SplitRule { costs: proof_only(costs), max_slots, source: :rough(splits) }
 }

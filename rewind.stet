@@ -6,6 +6,7 @@
 pub module
 
 import ./costs { Costs, are_valid, check_costs, fewest_slots_for, have_problem }
+import ./equal_plan { equal_steps_plan }
 import ./fast_slots { FastSlots, SplitRule }
 import ./instructions { Setup, has_just_delivered, is_correct, is_orderly }
 import ./memory { check_memory, estimate_bytes }
@@ -161,25 +162,6 @@ fn best_choice(costs: Costs, fast: FastSlots) -> Choice {
   Choice { cost: fast.cost(0, costs.last_state()), route: Route.without_slow_store() }
 }
 
-// Searches the slow store again, for just this number of slots.
-fn equal_steps_route(costs: Costs, slots: Int) -> Route {
-  proved require costs.cost_of_every_step is not none
-  proved require costs.fewest_slots() <= slots <= costs.last_state()
-  claim never panics
-  claim is_best(result, costs, slots)
-
-  if costs.slow_store is none { return Route.without_slow_store() }
-
-  var fast = FastSlots(costs)
-  for added in 0..slots {
-    invariant identical(fast.costs, costs) and fast.slots == added
-
-    fast.add_slot(costs)
-  }
-
-  best_choice(costs, fast).route
-}
-
 // Whether the planner was given a slow store. A plan needn't use it.
 pub fn Planner.has_slow_store(self) -> Bool { @costs.slow_store is not none }
 
@@ -246,11 +228,10 @@ pub fn Planner.plan(self, slots: Int) -> Plan fails Problem {
     cost_falls_to_one_run(@costs, fewer, needed)
   }
 
-  setup = @costs.setup(needed)
   written = if @costs.cost_of_every_step is none {
-    write_plan(setup, @routes[extra_slots], @split_rule)
+    write_plan(@costs.setup(needed), @routes[extra_slots], @split_rule)
   } else {
-    write_plan(setup, equal_steps_route(@costs, needed), @split_rule)
+    equal_steps_plan(@costs, needed)
   }
 
   Plan { instructions: written, cost, slots: needed }
