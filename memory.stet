@@ -28,7 +28,21 @@ const bytes_for_next_route = 8_000_000
 // slots there are no staircases, which leaves room for the blocks of the slow store's search.
 const bytes_per_step_and_slot = 150
 
-// Returns none if the estimate doesn't fit in an Int.
+// A quick search holds a table of estimates and a few lists, while it writes a plan to price it.
+const quick_bytes_per_step = 340
+
+// Each number of slots keeps 18 bytes of shifts, a split and a role.
+const quick_bytes_per_step_and_slot = 30
+
+// A quick search is the exact one up to this many steps.
+const most_exact_steps = 1000
+
+// Whether the exact search is so cheap that a quick search is just that one.
+pub fn is_easy(step_costs: [Int]) -> Bool {
+  step_costs.size <= most_exact_steps or common_cost(step_costs) is not none
+}
+
+// For the exact search. Returns none if the estimate doesn't fit in an Int.
 pub fn estimate_bytes(step_costs: [Int], max_slots: Int, slow_store: SlowStore?) -> Int? {
   require max_slots >= 0
   claim never panics
@@ -54,6 +68,18 @@ pub fn estimate_bytes(step_costs: [Int], max_slots: Int, slow_store: SlowStore?)
   }
 
   Int.of(bytes)
+}
+
+// For a quick search that isn't easy.
+pub fn quick_estimate_bytes(steps: Size, max_slots: Int) -> Int? {
+  require max_slots >= 0
+  claim never panics
+  claim never allocates
+
+  // Each number of slots also points to the splits of all the smaller ones.
+  slots = i128(min(max_slots, steps))
+  per_step = quick_bytes_per_step + quick_bytes_per_step_and_slot * slots
+  Int.of(fixed_bytes + per_step * steps + 8 * slots * slots)
 }
 
 // A cheapest plan's blocks are at least this long on average. Joining blocks of a and b equal steps

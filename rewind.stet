@@ -9,8 +9,9 @@ import ./costs { Costs, are_valid, check_costs, fewest_slots_for, have_problem }
 import ./equal_plan { equal_steps_plan }
 import ./fast_slots { FastSlots, SplitRule }
 import ./instructions { Setup, has_just_delivered, is_correct, is_orderly }
-import ./memory { check_memory, estimate_bytes }
+import ./memory { check_memory, estimate_bytes, is_easy, quick_estimate_bytes }
 import ./problem
+import ./quick_search { QuickSearch }
 import ./route { Route }
 import ./schedule { write_plan }
 import ./slow_recurrence { cost_falls_to_one_run, least_cost }
@@ -22,6 +23,13 @@ pub type Problem = problem.Problem
 pub type SlowStore = costs.SlowStore
 
 pub const default_memory_limit = 4_000_000_000
+
+pub type Search =
+  // Finds the cheapest plans. For uneven steps, its time and memory grow as steps².
+  | exact
+  // Finds good plans, with time and memory that grow as the steps do. It's exact if the steps are
+  // equal, or if there are at most 1,000.
+  | quick
 
 pub data Plan {
   instructions: List<Instruction>,
@@ -37,7 +45,7 @@ pub data Plan {
 // What it's worth to go from `slots - 1` slots to `slots`.
 pub data Saving { slots: Int, cost: Int, saved: Int }
 
-// The result of one search, which has the cheapest plan for each number of slots up to `max_slots`.
+// The result of one search, which has a plan for each number of slots up to `max_slots`.
 pub type Planner {
   // This is 1, for state 0, unless there's a slow store or there are no steps.
   pub readonly fewest_slots: Int,
@@ -46,23 +54,37 @@ pub type Planner {
 
   // The cost with `fewest_slots`, and then with each slot more, until there's nothing left to save.
   cheapest: List<Int>,
-
-  // How the slow store is used, for each of those, if the steps are uneven. Equal steps have no
-  // table of ranges, so routes would be most of their memory, and one is quick to find again.
-  routes: List<Route>,
-  split_rule: SplitRule,
+  found: Found,
 }
-  claim not @cheapest.is_empty() and are_least(@cheapest, @costs) and are_best(@routes, @costs)
-  claim @routes.size == if @costs.cost_of_every_step is none { @cheapest.size } else { 0 }
-  claim @fewest_slots == @costs.fewest_slots() and identical(@split_rule.costs, @costs)
-  claim @split_rule.max_slots == @fewest_slots + @cheapest.size - 1 <= @max_slots
+  claim not @cheapest.is_empty() and @found.explains(@cheapest, @costs)
+  claim @fewest_slots == @costs.fewest_slots() and @fewest_slots + @cheapest.size - 1 <= @max_slots
 
   // The search stops early just when it reaches the cost of running each step once.
   claim every at in 0..@cheapest.size - 1 {
     @cheapest[at] > @costs.distance(0, @costs.last_state())
   }
-  claim @split_rule.max_slots == @max_slots
+  claim @fewest_slots + @cheapest.size - 1 == @max_slots
     or @cheapest[@cheapest.size - 1] == @costs.distance(0, @costs.last_state())
+
+// What's needed to write the plan for each of a planner's costs.
+type Found =
+  // The routes say how the slow store is used, if the steps are uneven. Equal steps have no table
+  // of ranges, so routes would be most of their memory, and one is quick to find again.
+  | exact(routes: List<Route>, split_rule: SplitRule)
+  | quick(QuickSearch)
+
+spec fn Found.explains(self, cheapest: [Int], costs: Costs) -> Bool {
+  match self {
+    :exact(routes, split_rule) => {
+      are_least(cheapest, costs)
+        and are_best(routes, costs)
+        and routes.size == (if costs.cost_of_every_step is none { cheapest.size } else { 0 })
+        and identical(split_rule.costs, costs)
+        and split_rule.max_slots == costs.fewest_slots() + cheapest.size - 1
+    }
+    :quick(quick) => quick.cheapest == cheapest
+  }
+}
 
 spec fn are_least(cheapest: [Int], costs: Costs) -> Bool {
   every at, cost in cheapest {
@@ -79,7 +101,24 @@ spec fn is_best(route: Route, costs: Costs, slots: Int) -> Bool {
   route.suits(costs.setup(slots)) and route.cost(costs, slots) == least_cost(costs, slots)
 }
 
-// Finds the cheapest plans for a computation with these steps. Costs may be in any unit.
+// Whether this search finds the cheapest plans for these steps.
+internal fn Search.is_exact_for(self, step_costs: [Int]) -> Bool {
+  self is :exact or is_easy(step_costs)
+}
+
+internal fn Search.estimate(
+  self,
+  step_costs: [Int],
+  max_slots: Int,
+  slow_store: SlowStore?,
+) -> Int? {
+  require max_slots >= 0
+
+  if @is_exact_for(step_costs) { return estimate_bytes(step_costs, max_slots, slow_store) }
+  quick_estimate_bytes(step_costs.size, max_slots)
+}
+
+// Finds the plans for a computation with these steps. Costs may be in any unit.
 //
 // It refuses at once if the search and any one plan might take more than `memory_limit` bytes.
 pub fn Planner.new(
@@ -87,10 +126,11 @@ pub fn Planner.new(
   max_slots: Int,
   slow_store: SlowStore? = none,
   memory_limit: Int = default_memory_limit,
+  search: Search = :exact,
 ) -> Planner fails Problem {
   spec needed = if step_costs.is_empty() or slow_store is not none { 0 } else { 1 }
   spec is_valid = are_valid(step_costs, slow_store) and max_slots >= needed
-  spec estimate = estimate_bytes(step_costs, max(max_slots, 0), slow_store)
+  spec estimate = search.estimate(step_costs, max(max_slots, 0), slow_store)
   spec has_room = estimate is some(bytes) and bytes <= memory_limit
 
   claim never panics
@@ -106,9 +146,12 @@ pub fn Planner.new(
   }
 
   // A refusal comes before the only calls that allocate, and the limit has no part in those.
-  claim if fails { Costs.new never called and search never called }
+  claim if fails { Costs.new never called and run_search never called }
   claim if succeeds {
-    identical(result, search(Costs(step_costs, slow_store), max_slots))
+    identical(
+      result,
+      run_search(Costs(step_costs, slow_store), max_slots, search.is_exact_for(step_costs)),
+    )
   }
 
   claim if succeeds {
@@ -122,11 +165,24 @@ pub fn Planner.new(
   check_costs(step_costs, slow_store)
   fewest_slots = fewest_slots_for(step_costs.size, slow_store)
   if max_slots < fewest_slots { fail :too_few_slots(fewest_slots) }
-  check_memory(estimate_bytes(step_costs, max_slots, slow_store), memory_limit)
-  search(Costs(step_costs, slow_store), max_slots)
+  check_memory(search.estimate(step_costs, max_slots, slow_store), memory_limit)
+  run_search(Costs(step_costs, slow_store), max_slots, search.is_exact_for(step_costs))
 }
 
-fn search(take costs: Costs, max_slots: Int) -> Planner {
+fn run_search(take costs: Costs, max_slots: Int, is_exact: Bool) -> Planner {
+  if is_exact { return search_exactly(costs, max_slots) }
+
+  quick = QuickSearch(costs, max_slots)
+  Planner {
+    fewest_slots: costs.fewest_slots(),
+    max_slots,
+    costs,
+    cheapest: quick.cheapest,
+    found: :quick(quick),
+  }
+}
+
+fn search_exactly(take costs: Costs, max_slots: Int) -> Planner {
   proved require max_slots >= costs.fewest_slots()
   claim never panics
   claim identical(result.costs, old costs) and result.max_slots == max_slots
@@ -149,7 +205,13 @@ fn search(take costs: Costs, max_slots: Int) -> Planner {
     if cost == one_run { break }
   }
 
-  Planner { fewest_slots, max_slots, costs, cheapest, routes, split_rule: fast.into_split_rule() }
+  Planner {
+    fewest_slots,
+    max_slots,
+    costs,
+    cheapest,
+    found: :exact(routes, fast.into_split_rule()),
+  }
 }
 
 fn best_choice(costs: Costs, fast: FastSlots) -> Choice {
@@ -168,23 +230,32 @@ pub fn Planner.has_slow_store(self) -> Bool { @costs.slow_store is not none }
 // The first state that's delivered, which is also the number of steps.
 pub fn Planner.last_state(self) -> Int { @costs.last_state() }
 
+// Whether the plans are known to be the cheapest.
+pub spec fn Planner.is_exact(self) -> Bool { @found is :exact(_, _) }
+
 // What's wrong with a number of slots that's out of range.
 spec fn Planner.refusal(self, slots: Int) -> Problem {
   if slots < @fewest_slots { :too_few_slots(@fewest_slots) } else { :beyond_max_slots(@max_slots) }
 }
 
-// The cost of the cheapest plan with this many slots.
+// Where the search's lists have the answers for this many slots.
+fn Planner.position(self, slots: Int) -> Int fails Problem {
+  if slots < @fewest_slots { fail :too_few_slots(@fewest_slots) }
+  if slots > @max_slots { fail :beyond_max_slots(@max_slots) }
+  min(slots - @fewest_slots, @cheapest.size - 1)
+}
+
+// The cost of the plan for this many slots.
 pub fn Planner.cost(self, slots: Int) -> Int fails Problem {
   claim never panics
   claim terminates
   claim succeeds == (@fewest_slots <= slots <= @max_slots)
   claim if fails Problem(reason) { reason == @refusal(slots) }
-  claim if succeeds { result == least_cost(@costs, slots) }
+  claim if succeeds and @is_exact() { result == least_cost(@costs, slots) }
 
-  if slots < @fewest_slots { fail :too_few_slots(@fewest_slots) }
-  if slots > @max_slots { fail :beyond_max_slots(@max_slots) }
-  proof cost_falls_to_one_run(@costs, min(slots, @split_rule.max_slots), slots)
-  @cheapest[min(slots - @fewest_slots, @cheapest.size - 1)]
+  at = @position(slots)
+  proof cost_falls_to_one_run(@costs, @fewest_slots + at, slots)
+  @cheapest[at]
 }
 
 // A cost that no correct plan with this many slots can beat.
@@ -193,12 +264,18 @@ pub fn Planner.floor(self, slots: Int) -> Int fails Problem {
   claim terminates
   claim succeeds == (@fewest_slots <= slots <= @max_slots)
   claim if fails Problem(reason) { reason == @refusal(slots) }
-  claim if succeeds { result == least_cost(@costs, slots) }
+  claim if succeeds {
+    @costs.distance(0, @last_state()) <= result <= least_cost(@costs, slots)
+  }
 
-  @cost(slots)
+  claim if succeeds and @is_exact() { result == @cost(slots) }
+
+  at = @position(slots)
+  proof cost_falls_to_one_run(@costs, @fewest_slots + at, slots)
+  if @found is :quick(quick) { quick.floors[at] } else { @cheapest[at] }
 }
 
-// The cheapest plan with this many slots.
+// The cheapest plan that the search found for this many slots.
 pub fn Planner.plan(self, slots: Int) -> Plan fails Problem {
   claim never panics
   claim terminates
@@ -218,20 +295,17 @@ pub fn Planner.plan(self, slots: Int) -> Plan fails Problem {
 
   // With any fewer slots than the plan asks for, the cost would be higher.
   claim if succeeds {
-    every fewer in @fewest_slots..result.slots { least_cost(@costs, fewer) > result.cost }
+    @cost(result.slots) == result.cost
+      and every fewer in @fewest_slots..result.slots { @cost(fewer) > result.cost }
   }
 
   cost = @cost(slots)
   extra_slots = @cheapest.find(cost) else panic("the cost came from this list")
   needed = @fewest_slots + extra_slots
-  prove every fewer in @fewest_slots..needed { least_cost(@costs, fewer) > cost } by {
-    cost_falls_to_one_run(@costs, fewer, needed)
-  }
-
-  written = if @costs.cost_of_every_step is none {
-    write_plan(@costs.setup(needed), @routes[extra_slots], @split_rule)
-  } else {
-    equal_steps_plan(@costs, needed)
+  written = match @found {
+    :exact(_, _) if @costs.cost_of_every_step is not none => equal_steps_plan(@costs, needed)
+    :exact(routes, split_rule) => write_plan(@costs.setup(needed), routes[extra_slots], split_rule)
+    :quick(quick) => quick.drafts[extra_slots].write(@costs)
   }
 
   Plan { instructions: written, cost, slots: needed }

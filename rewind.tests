@@ -1,7 +1,7 @@
 import tasks
 import ./exhaustive { cheapest_of_all_plans }
 import ./follower { follow }
-import ./samples { sawtooth, slow_store_for, step_costs_for }
+import ./samples { Solved, sawtooth, slow_store_for, solved_cases, step_costs_for }
 import ./test/model/plain { plain_costs }
 
 test "the state after a dear step is saved" {
@@ -281,8 +281,13 @@ test "a search that's too large is refused before it takes any memory" (
 }
 
 // The estimate, as a caller learns it.
-fn told_estimate(step_costs: [Int], max_slots: Int, store: SlowStore? = none) -> Int {
-  _ = Planner(step_costs, max_slots, store, memory_limit: 0) catch refusal {
+fn told_estimate(
+  step_costs: [Int],
+  max_slots: Int,
+  store: SlowStore? = none,
+  search: Search = :exact,
+) -> Int {
+  _ = Planner(step_costs, max_slots, store, 0, search) catch refusal {
     if refusal is :over_memory_limit(estimate, 0) { return estimate }
   }
 
@@ -332,12 +337,87 @@ test "any other problem comes before a lack of memory" {
   expect Planner(step_costs, 20, store) fails :negative_slow_store_cost
 }
 
-test "the exact search's floor is its cost, and is refused in the same way" {
-  planner = Planner([5, 40, 5, 5, 20, 5], 4, SlowStore { save_cost: 25, restore_cost: 10 })
+test "with few steps the floor is the cost, and is refused in the same way" {
+  store = SlowStore { save_cost: 25, restore_cost: 10 }
+  planner = Planner([5, 40, 5, 5, 20, 5], 4, store, search: each(Search.all))
   for slots, cost in [235, 165, 130, 95, 90] {
     expect planner.cost(slots) == cost and planner.floor(slots) == cost
   }
 
   expect planner.floor(5) fails :beyond_max_slots(4)
   expect planner.floor(-1) fails :too_few_slots(0)
+}
+
+test "a quick search of equal steps, or of at most 1,000, is the exact one" {
+  step_costs = each(sawtooth(1000), List.filled(5000, 7), List<Int>())
+  store: SlowStore? = each(none, SlowStore { save_cost: 300, restore_cost: 200 })
+  quick = Planner(step_costs, 3, store, search: :quick)
+  exact = Planner(step_costs, 3, store)
+  for slots in exact.fewest_slots..=3 {
+    expect quick.plan(slots) == exact.plan(slots) and quick.floor(slots) == exact.cost(slots)
+  }
+}
+
+test "quick plans are within 15% of the cheapest, and 5% on average" {
+  var total_percent = 0.0
+  for Solved { step_costs, slots, store, least_cost } in solved_cases() {
+    planner = Planner(step_costs, slots, store, 500_000_000, :quick)
+    plan = planner.plan(slots)
+    expect follow(plan.instructions, step_costs, plan.slots, store) == plan.cost
+    expect 100 * plan.cost <= 115 * least_cost
+    total_percent += 100.0 * F64(plan.cost - least_cost) / F64(least_cost)
+
+    floor_percent = if slots == 20 { 90 } else { 70 }
+    expect floor_percent * least_cost <= 100 * planner.floor(slots) <= 100 * least_cost
+  }
+
+  expect total_percent <= 12.0 * 5.0
+}
+
+test "a quick planner's answers agree, whatever its max_slots" {
+  seed = u64(each(0..20))
+  step_costs = step_costs_for(1001 + Int(seed), seed)
+  store: SlowStore? = each(none, slow_store_for(seed))
+  planner = Planner(step_costs, 8, store, search: :quick)
+  for slots in planner.fewest_slots..=4 {
+    plan = planner.plan(slots)
+    expect follow(plan.instructions, step_costs, plan.slots, store) == planner.cost(slots)
+    expect plan.slots == planner.fewest_slots or planner.cost(plan.slots - 1) > plan.cost
+
+    smaller = Planner(step_costs, slots, store, search: :quick)
+    expect smaller.plan(slots) == plan and smaller.floor(slots) == planner.floor(slots)
+    expect smaller.savings() == planner.savings().filter(row => row.slots <= slots)
+  }
+}
+
+test "a quick search with a slot for each step runs each once" {
+  planner = Planner(sawtooth(1200), 1200, search: :quick)
+  plan = planner.plan(1200)
+  expect plan.cost == 60_600 and planner.floor(1200) == 60_600 and plan.slots == 1200
+}
+
+test "a quick search with one slot or none" {
+  step_costs = sawtooth(100_000)
+  expect Planner(step_costs, 1, search: :quick).plan(1).cost == 252_419_200_000
+  expect Planner(step_costs, 0, search: :quick) fails :too_few_slots(1)
+
+  planner = Planner(step_costs, 0, SlowStore { save_cost: 0, restore_cost: 0 }, search: :quick)
+  expect planner.plan(0).cost == 5_050_000 and planner.floor(0) == 5_050_000
+}
+
+test "a quick search has the same problems, and an estimate of its own" {
+  step_costs = sawtooth(2000)
+  expect Planner(step_costs + [-1], 3, none, 0, :quick) fails :negative_step_cost(2000)
+  expect Planner(step_costs + [Int.max_value()], 3, none, 0, :quick) fails :costs_too_large
+
+  store = SlowStore { save_cost: -1, restore_cost: 0 }
+  expect Planner(step_costs, 3, store, 0, :quick) fails :negative_slow_store_cost
+
+  estimate = told_estimate(step_costs, 3, search: :quick)
+  expect estimate < told_estimate(step_costs, 3)
+  expect Planner(step_costs, 3, none, estimate - 1, :quick) fails :over_memory_limit(
+    estimate,
+    estimate - 1,
+  )
+  expect Planner(step_costs, 3, none, estimate, :quick) succeeds
 }
