@@ -1,14 +1,18 @@
 // Measures the time and memory of one search and one plan. The uneven steps cost from 1 to 100
-// each, and the equal ones 50.
+// each, and the equal ones 50. `quick` is the quick search of the uneven ones.
 import random
-import rewind { Planner, SlowStore }
+import rewind { Planner, Search, SlowStore }
 import unix { Process }
 
 fn main() -> u8 {
   args = Env.args()
   [shape, ..] = args else return usage()
   numbers = args[1..].filter_map(arg => arg.to_int())
-  if numbers.size != args.size - 1 or (shape != "uneven" and shape != "equal") { return usage() }
+  if numbers.size != args.size - 1
+      or (shape != "uneven" and shape != "equal" and shape != "quick") {
+    return usage()
+  }
+
   store: SlowStore? = match numbers {
     [_, _] => none
     [_, _, save_cost, restore_cost] => SlowStore { save_cost, restore_cost }
@@ -20,19 +24,20 @@ fn main() -> u8 {
   var rng = random.new(1)
   step_costs = List.filled_by(steps, _ => if shape == "equal" { 50 } else { 1 + rng.below(100) })
 
+  search: Search = if shape == "quick" { :quick } else { :exact }
   start = Clock.monotonic()
-  plan = Planner(step_costs, slots, store).plan(slots)
+  plan = Planner(step_costs, slots, store, search: search).plan(slots)
   time = Clock.monotonic() - start
   Console.print("cost {plan.cost}, {plan.instructions.size} instructions, in {time}")
 
   :ok(_, _, peak) = Process.resource_usage() else panic("the peak memory can't be read")
   taken = peak - 8 * step_costs.size  // The list of costs is the caller's own.
-  Console.print("{taken} bytes taken, {estimate(step_costs, slots, store)} estimated")
+  Console.print("{taken} bytes taken, {estimate(step_costs, slots, store, search)} estimated")
   0
 }
 
-fn estimate(step_costs: [Int], slots: Int, store: SlowStore?) -> Int {
-  _ = Planner(step_costs, slots, store, memory_limit: 0) catch refusal {
+fn estimate(step_costs: [Int], slots: Int, store: SlowStore?, search: Search) -> Int {
+  _ = Planner(step_costs, slots, store, 0, search) catch refusal {
     if refusal is :over_memory_limit(bytes, _) { return bytes }
   }
 
@@ -40,6 +45,6 @@ fn estimate(step_costs: [Int], slots: Int, store: SlowStore?) -> Int {
 }
 
 fn usage() -> u8 {
-  Log.line("usage: bench uneven|equal STEPS SLOTS [SAVE_COST RESTORE_COST]")
+  Log.line("usage: bench uneven|equal|quick STEPS SLOTS [SAVE_COST RESTORE_COST]")
   2
 }
