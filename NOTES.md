@@ -1,7 +1,11 @@
 # Notes
 
 ## Open questions about the spec
-None.
+- May `:over_memory_limit` gain a third value, which says whether the quick search would fit? That
+  would stop today's patterns for it from compiling, so it hasn't. Its message instead works out the
+  steps and slots from the estimate. It always mentions a quick search that would fit, but it can
+  also mention one that wouldn't, if another request happens to have the very same estimate. At
+  most about 1 estimate in 100 is shared in that way.
 
 ## Rules that must always hold
 1. I'm given every state exactly once, from the last to the first.

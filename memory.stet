@@ -37,6 +37,9 @@ const quick_bytes_per_step_and_slot = 30
 // A quick search is the exact one up to this many steps.
 const most_exact_steps = 1000
 
+// With this many uneven steps and a slot, the exact search's estimate is too large to state.
+const overflowing_steps = 1 << 31
+
 // Whether the exact search is so cheap that a quick search is just that one.
 pub fn is_easy(step_costs: [Int]) -> Bool {
   step_costs.size <= most_exact_steps or common_cost(step_costs) is not none
@@ -48,23 +51,30 @@ pub fn estimate_bytes(step_costs: [Int], max_slots: Int, slow_store: SlowStore?)
   claim never panics
   claim never allocates
 
-  steps = i128(step_costs.size)
-  slots = i128(min(max_slots, step_costs.size))
-  var bytes = fixed_bytes + bytes_per_step * steps + bytes_per_slot * slots
-  if common_cost(step_costs) is some(step_cost) {
-    if slow_store is some(store) {
-      bytes += bytes_for_next_route
-      bytes += bytes_per_slow_save * steps / steps_per_slow_save(step_cost, store)
-    }
-  } else {
-    bytes += bytes_per_step_and_slot * steps * (slots + 1)
+  steps = step_costs.size
+  slots = min(max_slots, steps)
+  step_cost = common_cost(step_costs) else return uneven_bytes(steps, slots)
+  var bytes = basic_bytes(steps, slots)
+  if slow_store is some(store) {
+    bytes += bytes_for_next_route
+    bytes += bytes_per_slow_save * i128(steps) / steps_per_slow_save(step_cost, store)
+  }
 
-    // Each of the steps² / 2 ranges has an 8-byte cost, and two bits for each slot. That makes
-    // steps² × (4 + slots / 8), and the rest is for the allocator's rounding.
-    if slots > 0 {
-      squared = try Int.of(steps * steps)
-      bytes += squared * (30 + slots) / 6
-    }
+  Int.of(bytes)
+}
+
+fn basic_bytes(steps: Size, slots: Size) -> i128 {
+  fixed_bytes + bytes_per_step * i128(steps) + bytes_per_slot * i128(slots)
+}
+
+fn uneven_bytes(steps: Size, slots: Size) -> Int? {
+  var bytes = basic_bytes(steps, slots) + bytes_per_step_and_slot * i128(steps) * (slots + 1)
+
+  // Each of the steps² / 2 ranges has an 8-byte cost, and two bits for each slot. That makes
+  // steps² × (4 + slots / 8), and the rest is for the allocator's rounding.
+  if slots > 0 {
+    squared = try steps.checked_mul(steps)
+    bytes += i128(squared) * (30 + slots) / 6
   }
 
   Int.of(bytes)
@@ -81,6 +91,36 @@ pub fn quick_estimate_bytes(steps: Size, max_slots: Int) -> Int? {
   per_step = quick_bytes_per_step + quick_bytes_per_step_and_slot * slots
   Int.of(fixed_bytes + per_step * steps + 8 * slots * slots)
 }
+
+// Whether a quick search would fit the limit, for the request that has this exact estimate.
+//
+// A refusal holds only these two numbers, and a third would break every caller's pattern for it. So
+// this works back to the request's steps and slots. Other requests seldom have the same estimate.
+pub fn quick_search_would_fit(exact_estimate: Int, limit: Int) -> Bool {
+  for slots in 1..overflowing_steps {
+    var steps = max(slots, most_exact_steps + 1), too_many = overflowing_steps
+    if not is_within(quick_estimate_bytes(steps, slots), limit) { return false }
+
+    // This finds the fewest steps whose estimate is at least the given one.
+    fewest = steps
+    while steps < too_many {
+      middle = (steps + too_many) / 2
+      if uneven_bytes(middle, slots) is some(bytes) and bytes < exact_estimate {
+        steps = middle + 1
+      } else {
+        too_many = middle
+      }
+    }
+
+    is_match = (uneven_bytes(steps, slots) else Int.max_value()) == exact_estimate
+    if is_match and is_within(quick_estimate_bytes(steps, slots), limit) { return true }
+    if steps == fewest { return false }
+  }
+
+  false
+}
+
+fn is_within(estimate: Int?, limit: Int) -> Bool { estimate is some(bytes) and bytes <= limit }
 
 // A cheapest plan's blocks are at least this long on average. Joining blocks of a and b equal steps
 // reruns at most a × b steps, so that has to cost as much as the save between them.

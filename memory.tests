@@ -1,5 +1,5 @@
 import tasks
-import ./rewind { Planner }
+import ./rewind { Planner, Search }
 import ./samples { sawtooth, slow_store_for, step_costs_for }
 
 test "equal steps have the README's estimate" {
@@ -63,4 +63,62 @@ test "so do long ones, whatever the store charges" {
 
 test "and so do equal steps with a slot for each" {
   expect_within_estimate(List.filled(66_000, 1), each(1, 66_000), none)
+}
+
+fn mentions_quick_search(
+  step_costs: [Int],
+  max_slots: Int,
+  store: SlowStore?,
+  limit: Int,
+  search: Search,
+) -> Bool {
+  _ = Planner(step_costs, max_slots, store, limit, search) catch refusal {
+    return "{refusal}".contains("quick search")
+  }
+
+  panic("the limit was enough")
+}
+
+test "a refusal mentions the quick search just when that, or a twin's, would fit" (
+  extra_steps: u16,
+  extra_slots: u8,
+) {
+  step_costs = sawtooth(1001 + Int(extra_steps))
+  slots = 1 + Int(extra_slots) * each(1, 20)
+  enough = quick_estimate_bytes(step_costs.size, slots) else panic("the case is small")
+  expect mentions_quick_search(step_costs, slots, none, enough, :exact)
+  expect mentions_quick_search(step_costs, slots, none, enough - 1, :exact)
+    == has_smaller_twin(step_costs.size, slots)
+}
+
+test "it doesn't where the quick search needs no less" {
+  (step_costs, slots) =
+    each((sawtooth(1000), 20), (List.filled(100_000, 5), 20), (sawtooth(100_000), 0))
+  store = SlowStore { save_cost: 300, restore_cost: 200 }
+  limit = (estimate_bytes(step_costs, slots, store) else panic("the case is small")) - 1
+  expect not mentions_quick_search(step_costs, slots, store, limit, each(Search.all))
+}
+
+// Whether another request has the same exact estimate, and a smaller quick one.
+fn has_smaller_twin(steps: Size, max_slots: Int) -> Bool {
+  exact = uneven_bytes(steps, min(max_slots, steps)) else panic("the case is small")
+  quick = quick_estimate_bytes(steps, max_slots) else panic("the case is small")
+  var other_steps = exact.isqrt(), slots = 1
+  while other_steps >= max(slots, 1001) {
+    other = uneven_bytes(other_steps, slots)
+    if other == exact and is_within(quick_estimate_bytes(other_steps, slots), quick - 1) {
+      return true
+    }
+
+    if is_within(other, exact) { slots += 1 } else { other_steps -= 1 }
+  }
+
+  false
+}
+
+// NOTES.md asks the owner about this.
+test "a refusal can't be told from its twin's" {
+  enough = quick_estimate_bytes(1011, 321) else panic("the case is small")
+  expect has_smaller_twin(1011, 321)
+  expect mentions_quick_search(sawtooth(1011), 321, none, enough - 1, :exact)
 }

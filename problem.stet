@@ -1,4 +1,5 @@
 // The reasons for which a request is refused.
+import ./memory { quick_search_would_fit }
 
 pub type Problem =
   | negative_step_cost(step: Int)
@@ -17,13 +18,21 @@ Problem is Shown {
       :costs_too_large => "a plan's cost might not fit in an Int, so give costs in a coarser unit"
       :too_few_slots(fewest) => "a plan needs at least {fewest.with_noun("slot", "slots")}"
       :beyond_max_slots(max_slots) => "the planner was made with a max_slots of only {max_slots}"
-      :over_memory_limit(estimate, _) if estimate == Int.max_value() => {
-        "planning needs more memory than any limit allows, so use fewer steps or slots"
+      :over_memory_limit(estimate, limit) if estimate == Int.max_value() => {
+        "planning needs more memory than any limit allows, so {ways_to_need_less(estimate, limit)}"
       }
       :over_memory_limit(estimate, limit) => {
         "planning may take {estimate.with_commas()} bytes, but the limit is {limit.with_commas()}, "
-          + "so raise memory_limit, or use fewer steps or slots"
+          + "so raise memory_limit, or {ways_to_need_less(estimate, limit)}"
       }
     }
+  }
+}
+
+fn ways_to_need_less(estimate: Int, limit: Int) -> Str {
+  if quick_search_would_fit(estimate, limit) {
+    "use fewer steps or slots, or try the quick search"
+  } else {
+    "use fewer steps or slots"
   }
 }
