@@ -5,7 +5,7 @@
   would stop today's patterns for it from compiling, so it hasn't. Its message instead works out the
   steps and slots from the estimate. It always mentions a quick search that would fit, but it can
   also mention one that wouldn't, if another request happens to have the very same estimate. At
-  most about 1 estimate in 100 is shared in that way.
+  most about 1 estimate in 300 is shared in that way.
 
 ## Rules that must always hold
 1. I'm given every state exactly once, from the last to the first.
