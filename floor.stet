@@ -1,7 +1,9 @@
 // Finds a floor without searching for the cheapest plan. It guesses the rents of rents.stet by
 // supposing that the dearest steps get the fewest runs, wherever they are.
 import ./costs { Costs }
-import ./rents { are_affordable, floor_from_rents }
+import ./recurrence { in_slots, one_run_per_state_is_enough, takes_chosen_split }
+import ./rents { are_affordable, are_drops, floor_from_rents }
+import ./slow_recurrence { cost_falls_to_one_run, least_cost }
 
 // This settles the number of blocks to within a small part of one step's rank.
 const halvings = 36
@@ -15,6 +17,11 @@ pub fn rank_steps(costs: Costs) -> List<Int> {
 
 // `ranked` has the steps' costs, dearest first.
 pub fn find_floor(costs: Costs, ranked: [Int], slots: Int) -> Int {
+  proved require slots >= costs.fewest_slots()
+  claim never panics
+  claim costs.distance(0, costs.last_state()) <= result <= least_cost(costs, slots)
+
+  proof cost_falls_to_one_run(costs, slots, slots)
   if slots == 1 and costs.slow_store is none { return cost_with_one_slot(costs) }
 
   one_run = costs.between(0, costs.last_state())
@@ -25,6 +32,8 @@ pub fn find_floor(costs: Costs, ranked: [Int], slots: Int) -> Int {
   // The slow store is worth using, so this tries blocks with more and more segments.
   var best = one_run
   for doublings in 0..48 {
+    invariant one_run <= best <= least_cost(costs, slots)
+
     segments = if slots == 0 { costs.totals.size } else { 1 << doublings }
     drops = affordable_drops(costs, ranked, slots, segments)
     if floor_from_rents(drops, costs, slots) is some(floor) { best = max(best, floor) }
@@ -36,13 +45,30 @@ pub fn find_floor(costs: Costs, ranked: [Int], slots: Int) -> Int {
 
 // There's only one way to go: each state is recomputed from the first.
 fn cost_with_one_slot(costs: Costs) -> Int {
+  claim never panics
+  claim result == in_slots(costs, 1, 0, costs.last_state())
+
   var cost = 0
-  for last in 1..costs.totals.size { cost += costs.between(0, last) }
+  for last in 1..costs.totals.size {
+    invariant cost == in_slots(costs, 1, 0, last - 1)
+
+    proof {
+      takes_chosen_split(costs, 1, 0, last)
+      one_run_per_state_is_enough(costs, 1, 0, last)
+    }
+
+    cost += costs.between(0, last)
+  }
+
   cost
 }
 
 // More blocks mean lower rents, so this looks for the fewest whose rents can be used.
 fn affordable_drops(costs: Costs, ranked: [Int], slots: Int, segments: Int) -> List<Int> {
+  proved require slots >= 0 and segments >= 1
+  claim never panics
+  claim are_drops(result)
+
   var enough = F64(ranked.size), too_few = 1.0 / enough
   for _ in 0..halvings {
     blocks = (too_few * enough).sqrt()
@@ -59,8 +85,14 @@ fn affordable_drops(costs: Costs, ranked: [Int], slots: Int, segments: Int) -> L
 // For each number of runs, the cost of the dearest step that would need more, if the slow store had
 // this many blocks of this many segments each.
 fn guess_drops(ranked: [Int], slots: Int, blocks: F64, segments: Int) -> List<Int> {
+  proved require segments >= 1
+  claim never panics
+  claim are_drops(result)
+
   var drops = List<Int>(), reaches = List<F64>(), reach = 1.0, in_block = 0.0
   for runs in 0..ranked.size {
+    invariant are_drops(drops) and reaches.size == runs
+
     rank = reach - 1.0 + blocks * in_block
     at = rank.to_int(0, ranked.size - 1) else break
 
