@@ -124,6 +124,16 @@ pub fn fewest_slots_for(steps: Int, slow_store: SlowStore?) -> Int {
 
 pub fn Costs.fewest_slots(self) -> Int { fewest_slots_for(@last_state(), @slow_store) }
 
+// A search has a cost for the fewest slots, and then for each slot more. It stops early just when
+// it reaches the cost of running each step once.
+pub spec fn Costs.search_ends_with(self, cheapest: [Int], max_slots: Int) -> Bool {
+  one_run = @distance(0, @last_state())
+  last = cheapest.last() else return false
+  slots = @fewest_slots() + cheapest.size - 1
+  (every at in 0..cheapest.size - 1 { cheapest[at] > one_run })
+    and (slots == max_slots or (slots < max_slots and last == one_run))
+}
+
 pub fn Costs.setup(self, slots: Int) -> Setup {
   Setup { last_state: @last_state(), slots, has_slow_store: @slow_store is not none }
 }

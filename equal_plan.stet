@@ -3,7 +3,7 @@ import ./costs { Costs }
 import ./fast_slots { FastSlots, SplitRule }
 import ./instructions { Instruction, has_just_delivered, is_correct, is_orderly }
 import ./route { Route }
-import ./schedule { write_plan }
+import ./schedule { always_fits, write_plan }
 import ./slow_recurrence { least_cost }
 import ./slow_search { cheapest_route }
 
@@ -12,7 +12,7 @@ pub fn equal_steps_plan(costs: Costs, slots: Int) -> List<Instruction> {
   proved require costs.fewest_slots() <= slots <= costs.last_state()
   claim never panics
   claim is_correct(result, costs.setup(slots)) and is_orderly(result) and has_just_delivered(result)
-  claim costs.of(result) == least_cost(costs, slots)
+  claim costs.of(result) == least_cost(costs, slots) and always_fits(result, costs.last_state())
 
   route = equal_steps_route(costs, slots)
   write_plan(costs.setup(slots), route, SplitRule.for_equal_steps(slots, costs))

@@ -2,7 +2,7 @@
 import ./costs { Costs }
 import ./equal_steps { EqualSteps, has_equal_paid_steps }
 import ./instructions { Setup }
-import ./recurrence { free_steps_cost_nothing, in_slots, is_best_split }
+import ./recurrence { free_steps_cost_nothing, in_slots, is_best_split, saving_every_state_is_best }
 import ./rough_search { RoughSplits }
 import ./slot_search { SlotSearch, Splits }
 
@@ -31,8 +31,7 @@ pub type SplitRule {
     :anywhere => @costs.cost_of_every_step == 0
     :closed_form => has_equal_paid_steps(@costs)
     :searched(splits) => splits.are_exact(@costs, @max_slots)
-    :rough(splits) =>
-      splits.grids.last_state == @costs.last_state() and @max_slots <= splits.max_slots()
+    :rough(splits) => splits.cover(@max_slots, @costs)
   }
 
 // Starts with no slots.
@@ -77,7 +76,7 @@ pub fn FastSlots.cost(self, first: Int, last: Int) -> Int {
 }
 
 pub fn FastSlots.into_split_rule(take self) -> SplitRule {
-  claim identical(result.costs, @costs) and result.max_slots == @slots
+  claim identical(result.costs, @costs) and result.max_slots == @slots and result.is_exact()
 
   source: Source = match take @method {
     :free => :anywhere
@@ -96,7 +95,16 @@ pub fn SplitRule.for_equal_steps(max_slots: Int, costs: Costs) -> SplitRule {
 }
 
 pub fn SplitRule.rough(take splits: RoughSplits, max_slots: Int, costs: Costs) -> SplitRule {
+  proved require splits.cover(max_slots, costs)
+
   SplitRule { costs: proof_only(costs), max_slots, source: :rough(splits) }
+}
+
+pub spec fn SplitRule.is_exact(self) -> Bool { @source is not :rough(_) }
+
+// Even a rough rule gives the best splits if there's a slot for each step.
+pub spec fn SplitRule.is_best_for(self, setup: Setup) -> Bool {
+  @is_exact() or setup.slots >= setup.last_state
 }
 
 pub spec fn SplitRule.covers(self, setup: Setup) -> Bool {
@@ -108,8 +116,12 @@ pub spec fn SplitRule.covers(self, setup: Setup) -> Bool {
 pub fn SplitRule.split(self, slots: Int, first: Int, last: Int) -> Int {
   proved require 2 <= slots <= @max_slots and 0 <= first < last <= @costs.last_state()
   claim never panics
-  claim is_best_split(@costs, slots, first, result, last)
+  claim first < result <= last
+  claim if @is_exact() or last - first <= slots {
+    is_best_split(@costs, slots, first, result, last)
+  }
 
+  proof if last - first <= slots { saving_every_state_is_best(@costs, slots, first, last) }
   match @source {
     :anywhere => {
       proof free_steps_cost_nothing(@costs, slots, first, last)

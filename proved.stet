@@ -1,40 +1,49 @@
 // Rules about several calls. This file is only here for its proofs.
 import ./costs { Costs, are_valid }
 import ./instructions { Instruction, Setup, has_just_delivered, is_correct, is_orderly }
-import ./memory { estimate_bytes }
 import ./optimality { no_plan_has_fewer_slots, no_plan_is_cheaper }
-import ./rewind { Plan, Planner, SlowStore }
+import ./quick_search { quotes_never_rise }
+import ./rewind { Plan, Planner, Search, SlowStore }
 import ./slow_recurrence { cost_falls_to_one_run }
 
 pub proof fn adding_slots_never_raises_the_cost(planner: Planner, fewer: Int, more: Int) {
   require planner.fewest_slots <= fewer <= more <= planner.max_slots
 
   claim planner.cost(more) <= planner.cost(fewer)
+  claim planner.floor(more) <= planner.floor(fewer)
   claim if planner.plan(fewer) returns before and planner.plan(more) returns after {
     after.cost <= before.cost
   }
 
   cost_falls_to_one_run(planner.costs, fewer, more)
+  quotes_never_rise(:cost, planner.costs, fewer, more)
+  quotes_never_rise(:floor, planner.costs, fewer, more)
 }
 
-// That holds between two planners too, whatever their `max_slots`. So they quote the same cost for
-// the same slots.
+// That holds between two planners too, whatever their `max_slots`. So they quote the same cost and
+// floor for the same slots.
 pub fn planners_agree(
   step_costs: [Int],
   slow_store: SlowStore?,
   max_slots: (Int, Int),
   memory_limits: (Int, Int),
+  search: Search,
   fewer: Int,
   more: Int,
 ) -> Bool {
   require fewer <= more
   claim if succeeds { result }
 
-  first = Planner(step_costs, max_slots.0, slow_store, memory_limits.0)
-  second = Planner(step_costs, max_slots.1, slow_store, memory_limits.1)
+  first = Planner(step_costs, max_slots.0, slow_store, memory_limits.0, search)
+  second = Planner(step_costs, max_slots.1, slow_store, memory_limits.1, search)
   before = first.plan(fewer)
-  proof cost_falls_to_one_run(first.costs, fewer, more)
-  second.plan(more).cost <= before.cost
+  proof {
+    cost_falls_to_one_run(first.costs, fewer, more)
+    quotes_never_rise(:cost, first.costs, fewer, more)
+    quotes_never_rise(:floor, first.costs, fewer, more)
+  }
+
+  second.plan(more).cost <= before.cost and second.floor(more) <= first.floor(fewer)
 }
 
 // Any two limits that are enough give the very same planner.
@@ -43,11 +52,12 @@ pub fn limits_change_nothing(
   max_slots: Int,
   slow_store: SlowStore?,
   memory_limits: (Int, Int),
+  search: Search,
 ) -> ProofOnly<Bool> {
   claim if succeeds { result }
 
-  first = Planner(step_costs, max_slots, slow_store, memory_limits.0)
-  second = Planner(step_costs, max_slots, slow_store, memory_limits.1)
+  first = Planner(step_costs, max_slots, slow_store, memory_limits.0, search)
+  second = Planner(step_costs, max_slots, slow_store, memory_limits.1, search)
   proof_only(identical(first, second))
 }
 
@@ -57,12 +67,13 @@ pub fn retry_with_estimate(
   max_slots: Int,
   slow_store: SlowStore?,
   memory_limit: Int,
+  search: Search,
 ) {
   claim succeeds
 
-  _ = Planner(step_costs, max_slots, slow_store, memory_limit) catch refusal {
+  _ = Planner(step_costs, max_slots, slow_store, memory_limit, search) catch refusal {
     if refusal is :over_memory_limit(estimate, _) and estimate < Int.max_value() {
-      _ = Planner(step_costs, max_slots, slow_store, estimate)
+      _ = Planner(step_costs, max_slots, slow_store, estimate, search)
     }
   }
 }
@@ -74,6 +85,7 @@ pub fn plan_from_scratch(
   slots: Int,
   slow_store: SlowStore?,
   memory_limit: Int,
+  search: Search,
 ) -> Plan {
   spec given = Setup { last_state: step_costs.size, slots, has_slow_store: slow_store is not none }
   spec fewest_slots = if step_costs.is_empty() or given.has_slow_store { 0 } else { 1 }
@@ -83,7 +95,7 @@ pub fn plan_from_scratch(
   claim succeeds
     == (are_valid(step_costs, slow_store)
       and fewest_slots <= slots <= max_slots
-      and estimate_bytes(step_costs, max_slots, slow_store) is some(bytes)
+      and search.estimate(step_costs, max_slots, slow_store) is some(bytes)
       and bytes <= memory_limit)
   claim if succeeds {
     result.slots <= slots
@@ -93,13 +105,13 @@ pub fn plan_from_scratch(
       and result.cost == bill(result.instructions, step_costs, slow_store)
   }
 
-  planner = Planner(step_costs, max_slots, slow_store, memory_limit)
+  planner = Planner(step_costs, max_slots, slow_store, memory_limit, search)
   plan = planner.plan(slots)
   proof bills_agree(planner.costs, plan.instructions, step_costs, slow_store)
   plan
 }
 
-// No correct plan is cheaper than ours, and none that needs fewer slots is as cheap.
+// No correct plan is cheaper than the exact search's, and none that needs fewer slots is as cheap.
 pub fn plan_against_rival(
   step_costs: [Int],
   max_slots: Int,
@@ -131,6 +143,50 @@ pub fn plan_against_rival(
   }
 
   planner.plan(slots)
+}
+
+// No correct plan beats the floor, which lies between one run of the steps and the quoted cost.
+pub fn floor_against_rival(
+  step_costs: [Int],
+  max_slots: Int,
+  slots: Int,
+  slow_store: SlowStore?,
+  memory_limit: Int,
+  search: Search,
+  rival: ProofOnly<List<Instruction>>,
+) -> (Int, Int) {
+  spec setup = Setup { last_state: step_costs.size, slots, has_slow_store: slow_store is not none }
+  spec is_exact =
+    search is :exact or step_costs.size <= 1000 or step_costs.min() == step_costs.max()
+
+  claim if succeeds and is_correct(rival, setup) { result.0 <= bill(rival, step_costs, slow_store) }
+  claim if succeeds { step_costs.sum() <= result.0 <= result.1 }
+  claim if succeeds and is_exact { result.0 == result.1 }
+  claim if succeeds and slots >= step_costs.size { result.1 == step_costs.sum() }
+
+  planner = Planner(step_costs, max_slots, slow_store, memory_limit, search)
+  floor = planner.floor(slots)
+  proof if is_correct(rival, setup) {
+    no_plan_is_cheaper(planner.costs, setup, rival)
+    bills_agree(planner.costs, rival, step_costs, slow_store)
+  }
+
+  (floor, planner.cost(slots))
+}
+
+// With equal steps, or at most 1,000, both searches give the very same planner.
+pub fn easy_searches_agree(
+  step_costs: [Int],
+  max_slots: Int,
+  slow_store: SlowStore?,
+  memory_limit: Int,
+) -> ProofOnly<Bool> {
+  require step_costs.size <= 1000 or step_costs.min() == step_costs.max()
+  claim if succeeds { result }
+
+  exact = Planner(step_costs, max_slots, slow_store, memory_limit)
+  quick = Planner(step_costs, max_slots, slow_store, memory_limit, :quick)
+  proof_only(identical(exact, quick))
 }
 
 // What a user pays to follow a plan, worked out from their own numbers.

@@ -2,43 +2,80 @@
 //
 // Each number of slots has two drafts, the rough search's and the averaged plan. It's quoted the
 // cheapest of those and of all the drafts with fewer slots, so a slot never raises the cost.
+part proofs/quick_search
+
 import ./costs { Costs, check_costs }
-import ./draft { Draft }
+import ./draft { Draft, can_stand_in }
 import ./floor { find_floor, rank_steps }
 import ./rough_route { Role, rough_roles }
 import ./rough_search { RoughSearch }
+import ./slow_recurrence { cost_falls_to_one_run, least_cost }
 
 // Each list has an item for the fewest slots, and then for each slot more, until there's nothing
 // left to save.
 pub type QuickSearch {
+  pub readonly costs: ProofOnly<Costs>,
   pub readonly drafts: List<Draft>,
   pub readonly cheapest: List<Int>,
   pub readonly floors: List<Int>,
 }
+  claim are_drafted(@cheapest, @drafts, @costs) and enclose_least_costs(@floors, @cheapest, @costs)
+  claim are_quoted(@cheapest, :cost, @costs) and are_quoted(@floors, :floor, @costs)
+
+  // A slot for each step leaves nothing to save.
+  claim every at, cost in @cheapest {
+    @costs.fewest_slots() + at < @costs.last_state()
+      or cost == @costs.distance(0, @costs.last_state())
+  }
 
 pub fn QuickSearch.new(costs: Costs, max_slots: Int) -> QuickSearch {
+  proved require max_slots >= costs.fewest_slots() and costs.last_state() >= 1
+  claim never panics
+  claim identical(result.costs, costs) and costs.search_ends_with(result.cheapest, max_slots)
+
   one_run = costs.between(0, costs.last_state())
   averaged = averaged_costs(costs)
   ranked = rank_steps(costs)
   var rough = RoughSearch(costs), cost = Int.max_value(), floor = Int.max_value()
   var drafts = List<Draft>(), cheapest = List<Int>(), floors = List<Int>()
   for slots in costs.fewest_slots()..=max_slots {
+    invariant costs.fewest_slots() + cheapest.size == slots <= costs.last_state()
+    invariant every earlier in cheapest { earlier > one_run }
+    invariant rough.suits(costs) and rough.slots == max(slots - 1, 0)
+    invariant rough_with(costs, rough.slots) is some(same) and identical(rough, same)
+    invariant cost == quoted(:cost, costs, slots - 1) and floor == quoted(:floor, costs, slots - 1)
+    invariant are_drafted(cheapest, drafts, costs) and enclose_least_costs(floors, cheapest, costs)
+    invariant are_quoted(cheapest, :cost, costs) and are_quoted(floors, :floor, costs)
+
     if slots > 0 { rough = rough.with_another_slot(costs) }
     draft = best_draft(costs, averaged, rough)
     cost = min(cost, draft.cost)
     floor = min(floor, find_floor(costs, ranked, slots))
+    proof {
+      unfold rough_with(costs, slots)
+      unfold found_with(:cost, costs, slots)
+      unfold found_with(:floor, costs, slots)
+      prove cost == quoted(:cost, costs, slots)
+      prove floor == quoted(:floor, costs, slots)
+      cost_falls_to_one_run(costs, max(slots - 1, costs.fewest_slots()), slots)
+    }
+
     drafts.push(draft)
     cheapest.push(cost)
     floors.push(floor)
     if cost == one_run { break }
   }
 
-  QuickSearch { drafts, cheapest, floors }
+  QuickSearch { costs: proof_only(costs), drafts, cheapest, floors }
 }
 
 // Gives every step the average cost, but at least 1. Returns none if that makes the costs too
 // large.
 fn averaged_costs(costs: Costs) -> Frozen<Costs>? {
+  proved require costs.last_state() >= 1
+  claim never panics
+  claim if result is some(equal_costs) { can_stand_in(equal_costs.value, costs) }
+
   steps = costs.last_state()
   step_costs = List.filled(steps, max(costs.between(0, steps) / steps, 1))
   check_costs(step_costs, costs.slow_store) catch _ { return none }
@@ -46,7 +83,17 @@ fn averaged_costs(costs: Costs) -> Frozen<Costs>? {
 }
 
 fn best_draft(costs: Costs, averaged: Frozen<Costs>?, rough: RoughSearch) -> Draft {
+  spec one_run = costs.distance(0, costs.last_state())
+  proved require rough.suits(costs)
+    and rough.slots >= costs.fewest_slots()
+    and costs.last_state() >= 1
+  proved require if averaged is some(equal) { can_stand_in(equal.value, costs) }
+  claim never panics
+  claim identical(result.costs, costs) and result.slots == rough.slots
+  claim result.cost >= one_run and (rough.slots < costs.last_state() or result.cost == one_run)
+
   slots = rough.slots
+  proof cost_falls_to_one_run(costs, slots, slots)
 
   // With a slot for each step, the slow store has nothing to offer.
   roles = if costs.slow_store is some(store) and slots < costs.last_state() {

@@ -1,7 +1,7 @@
 // Estimates the cost of delivering each of the grids' ranges, and finds where to split it. The
 // estimates only guide a search and are never quoted, so they're floats of half an Int's size.
 import ./costs { Costs }
-import ./grids { Grid, Grids }
+import ./grids { Grid, Grids, table_size }
 
 // Where a range's first state is kept while the range is delivered. `slots` counts that one.
 pub type Base = in_slot(slots: Int) | in_slow_store(restore_cost: Int)
@@ -11,6 +11,10 @@ pub data RangeTable { estimates: List<F32>, shifts: List<u8> }
 
 // The estimates if every state of a range is recomputed from the first, after a restore.
 pub fn one_by_one(restore_cost: Int, grids: Grids, costs: Costs) -> List<F32> {
+  proved require grids.last_state == costs.last_state()
+  claim never panics
+  claim result.size == grids.cells()
+
   var estimates = List.filled(grids.cells(), F32(0))
   for grid in grids.finest_first {
     marks = grid.marks
@@ -37,6 +41,10 @@ pub fn one_by_one(restore_cost: Int, grids: Grids, costs: Costs) -> List<F32> {
 
 // Finds each range's best split, given the estimates for the part from the split on.
 pub fn split_ranges(tails: [F32], base: Base, grids: Grids, costs: Costs) -> RangeTable {
+  proved require grids.last_state == costs.last_state() and tails.size == grids.cells()
+  claim never panics
+  claim result.estimates.size == result.shifts.size == grids.cells()
+
   var estimates = List.filled(grids.cells(), F32(0)), shifts = List.filled(grids.cells(), u8(0))
   for level, grid in grids.finest_first {
     var offsets = List.filled(grid.span + 1, 0)
@@ -44,7 +52,13 @@ pub fn split_ranges(tails: [F32], base: Base, grids: Grids, costs: Costs) -> Ran
       known = if level == 0 {
         0
       } else {
-        copy_row(edit estimates, grids.finest_first[level - 1], grid, row)
+        copy_row(
+          edit estimates,
+          grids.finest_first[level - 1],
+          grid,
+          row,
+          proof_only(grids.last_state),
+        )
       }
 
       split_row(edit estimates, edit shifts, edit offsets, tails, base, grid, row, known, costs)
@@ -56,7 +70,17 @@ pub fn split_ranges(tails: [F32], base: Base, grids: Grids, costs: Costs) -> Ran
 
 // A row's shortest ranges are in the finer grid too, which knows better. Returns how many there
 // are.
-fn copy_row(edit estimates: [F32], finer: Grid, grid: Grid, row: Int) -> Int {
+fn copy_row(
+  edit estimates: [F32],
+  finer: Grid,
+  grid: Grid,
+  row: Int,
+  last_state: ProofOnly<Int>,
+) -> Int {
+  proved require finer.suits(last_state) and grid.suits(last_state)
+  proved require estimates.size == table_size(last_state) and 0 <= row < grid.marks.size
+  claim never panics
+
   finer_row = finer.row_of(grid.marks[row]) else return 0
   for width in 1..=grid.widest(row) {
     finer_width = finer.width_to(finer_row, grid.marks[row + width]) else return width - 1
@@ -79,13 +103,22 @@ fn split_row(
   known: Int,
   costs: Costs,
 ) {
+  proved require grid.suits(costs.last_state()) and 0 <= row < grid.marks.size
+  proved require estimates.size == shifts.size == tails.size == table_size(costs.last_state())
+  proved require offsets.size > grid.span
+  claim never panics
+
   first = grid.marks[row]
   restore_cost = if base is :in_slow_store(charge) { F32(charge) } else { F32(0) }
   var earliest = 0, in_next_row = 0
   for width in 1..=grid.widest(row) {
+    invariant 0 <= earliest < width
+
     (low, high, stride) = base.offsets_to_try(width, earliest, in_next_row)
     var best = F32.infinity(), best_offset = low
     for offset in low..=high by stride {
+      invariant low <= best_offset <= high
+
       head = if offset == 0 { F32(0) } else { estimates[grid.cell(row, offset)] }
       advance = F32(costs.between(first, grid.marks[row + offset]))
       cost = head + advance + tails[grid.cell(row + offset, width - offset)]
@@ -112,6 +145,10 @@ fn split_row(
 // The lowest and highest offsets, and the stride between them, given the splits of the two ranges
 // that are a mark shorter.
 fn Base.offsets_to_try(self, width: Int, earliest: Int, in_next_row: Int) -> (Int, Int, Int) {
+  proved require 0 <= earliest < width <= 1 << 56
+  claim never panics
+  claim earliest <= result.0 <= result.1 < min(width, earliest + 256) and 1 <= result.2 <= 16
+
   latest = min(width - 1, earliest + Int(u8.max_value()))
   match self {
     // These are the bounds of slot_search.stet. Only a range of one mark is left whole.
@@ -126,14 +163,15 @@ fn Base.offsets_to_try(self, width: Int, earliest: Int, in_next_row: Int) -> (In
 
 // Where `first..end` is split in the finest grid that has it. Returns none if it's left whole.
 pub fn find_split(shifts: [u8], grids: Grids, first: Int, end: Int) -> Int? {
+  proved require shifts.size == grids.cells()
+  claim never panics
   claim if result is some(split) { first < split < end }
 
   for grid in grids.finest_first {
     row = try grid.row_of(first)
     width = grid.width_to(row, end) else continue
-    var at = row
-    for shorter in 1..=width { at += shifts[grid.cell(row, shorter)] }
-    split = try grid.marks.get(at)
+    offset = shifts[grid.cell(row, 1)..=grid.cell(row, width)].sum(shift => Int(shift))
+    split = try grid.marks.get(row + offset)
     return if first < split < end { split } else { none }
   }
 

@@ -11,7 +11,7 @@ import ./fast_slots { FastSlots, SplitRule }
 import ./instructions { Setup, has_just_delivered, is_correct, is_orderly }
 import ./memory { check_memory, estimate_bytes, is_easy, quick_estimate_bytes }
 import ./problem
-import ./quick_search { QuickSearch }
+import ./quick_search { QuickSearch, quoted, quotes_never_rise }
 import ./route { Route }
 import ./schedule { write_plan }
 import ./slow_recurrence { cost_falls_to_one_run, least_cost }
@@ -56,15 +56,8 @@ pub type Planner {
   cheapest: List<Int>,
   found: Found,
 }
-  claim not @cheapest.is_empty() and @found.explains(@cheapest, @costs)
-  claim @fewest_slots == @costs.fewest_slots() and @fewest_slots + @cheapest.size - 1 <= @max_slots
-
-  // The search stops early just when it reaches the cost of running each step once.
-  claim every at in 0..@cheapest.size - 1 {
-    @cheapest[at] > @costs.distance(0, @costs.last_state())
-  }
-  claim @fewest_slots + @cheapest.size - 1 == @max_slots
-    or @cheapest[@cheapest.size - 1] == @costs.distance(0, @costs.last_state())
+  claim @fewest_slots == @costs.fewest_slots() and @costs.search_ends_with(@cheapest, @max_slots)
+  claim @found.explains(@cheapest, @costs)
 
 // What's needed to write the plan for each of a planner's costs.
 type Found =
@@ -80,9 +73,10 @@ spec fn Found.explains(self, cheapest: [Int], costs: Costs) -> Bool {
         and are_best(routes, costs)
         and routes.size == (if costs.cost_of_every_step is none { cheapest.size } else { 0 })
         and identical(split_rule.costs, costs)
+        and split_rule.is_exact()
         and split_rule.max_slots == costs.fewest_slots() + cheapest.size - 1
     }
-    :quick(quick) => quick.cheapest == cheapest
+    :quick(quick) => identical(quick.costs, costs) and quick.cheapest == cheapest
   }
 }
 
@@ -155,7 +149,9 @@ pub fn Planner.new(
   }
 
   claim if succeeds {
-    result.costs.are(step_costs, slow_store) and result.max_slots == max_slots
+    result.costs.are(step_costs, slow_store)
+      and result.max_slots == max_slots
+      and result.is_exact() == search.is_exact_for(step_costs)
   }
 
   claim if succeeds {
@@ -170,6 +166,11 @@ pub fn Planner.new(
 }
 
 fn run_search(take costs: Costs, max_slots: Int, is_exact: Bool) -> Planner {
+  proved require max_slots >= costs.fewest_slots() and (is_exact or costs.last_state() >= 1)
+  claim never panics
+  claim identical(result.costs, old costs) and result.max_slots == max_slots
+  claim result.is_exact() == is_exact
+
   if is_exact { return search_exactly(costs, max_slots) }
 
   quick = QuickSearch(costs, max_slots)
@@ -185,7 +186,7 @@ fn run_search(take costs: Costs, max_slots: Int, is_exact: Bool) -> Planner {
 fn search_exactly(take costs: Costs, max_slots: Int) -> Planner {
   proved require max_slots >= costs.fewest_slots()
   claim never panics
-  claim identical(result.costs, old costs) and result.max_slots == max_slots
+  claim identical(result.costs, old costs) and result.max_slots == max_slots and result.is_exact()
 
   fewest_slots = costs.fewest_slots()
   one_run = costs.between(0, costs.last_state())
@@ -252,9 +253,18 @@ pub fn Planner.cost(self, slots: Int) -> Int fails Problem {
   claim succeeds == (@fewest_slots <= slots <= @max_slots)
   claim if fails Problem(reason) { reason == @refusal(slots) }
   claim if succeeds and @is_exact() { result == least_cost(@costs, slots) }
+  claim if succeeds and not @is_exact() {
+    result == quoted(:cost, @costs, slots) >= least_cost(@costs, slots)
+  }
+
+  claim if succeeds and slots >= @last_state() { result == @costs.distance(0, @last_state()) }
 
   at = @position(slots)
-  proof cost_falls_to_one_run(@costs, @fewest_slots + at, slots)
+  proof {
+    cost_falls_to_one_run(@costs, @fewest_slots + at, slots)
+    quotes_never_rise(:cost, @costs, @fewest_slots + at, slots)
+  }
+
   @cheapest[at]
 }
 
@@ -269,9 +279,14 @@ pub fn Planner.floor(self, slots: Int) -> Int fails Problem {
   }
 
   claim if succeeds and @is_exact() { result == @cost(slots) }
+  claim if succeeds and not @is_exact() { result == quoted(:floor, @costs, slots) }
 
   at = @position(slots)
-  proof cost_falls_to_one_run(@costs, @fewest_slots + at, slots)
+  proof {
+    cost_falls_to_one_run(@costs, @fewest_slots + at, slots)
+    quotes_never_rise(:floor, @costs, @fewest_slots + at, slots)
+  }
+
   if @found is :quick(quick) { quick.floors[at] } else { @cheapest[at] }
 }
 
@@ -302,6 +317,11 @@ pub fn Planner.plan(self, slots: Int) -> Plan fails Problem {
   cost = @cost(slots)
   extra_slots = @cheapest.find(cost) else panic("the cost came from this list")
   needed = @fewest_slots + extra_slots
+  prove every fewer in @fewest_slots..needed { @cheapest[fewer - @fewest_slots] > cost } by {
+    cost_falls_to_one_run(@costs, fewer, needed)
+    quotes_never_rise(:cost, @costs, fewer, needed)
+  }
+
   written = match @found {
     :exact(_, _) if @costs.cost_of_every_step is not none => equal_steps_plan(@costs, needed)
     :exact(routes, split_rule) => write_plan(@costs.setup(needed), routes[extra_slots], split_rule)

@@ -14,27 +14,46 @@ pub type RoughSearch {
   // For each state, the cost of delivering it and all the later ones, beyond their first run.
   pub readonly onward: List<F64>,
 }
+  claim @slots >= 0 and @splits.max_slots() == max(@slots, 1)
+  claim @slots == 0 or @estimates.size == @splits.grids.cells()
+  claim @onward.size == @splits.grids.last_state + 1
 
 // The split points with 2 slots, and then with each slot more. A copy shares their tables.
 pub type RoughSplits { pub readonly grids: Frozen<Grids>, by_slots: List<Frozen<Layer>> }
+  claim every layer in @by_slots {
+    layer.shifts.size == @grids.cells()
+      and are_onward_splits(layer.onward_splits, @grids.last_state)
+  }
 
 // `onward_splits` is for the ranges that end at the final state.
 data Layer { shifts: List<u8>, onward_splits: List<Int> }
 
+spec fn are_onward_splits(splits: [Int], last: Int) -> Bool {
+  splits.size == last and every first, split in splits { first < split <= last }
+}
+
+pub spec fn RoughSearch.suits(self, costs: Costs) -> Bool { @splits.cover(@slots, costs) }
+
 // Starts with no slots, which can deliver only the final state.
 pub fn RoughSearch.new(costs: Costs) -> RoughSearch {
+  claim never panics
+  claim result.slots == 0 and result.suits(costs)
+
   last = costs.last_state()
-  RoughSearch {
-    splits: RoughSplits { grids: Frozen.of(Grids(costs)), by_slots: [] },
-    onward: List.filled_by(last + 1, state => if state == last { 0.0 } else { F64.infinity() }),
-  }
+  var onward = List.filled(last + 1, F64.infinity())
+  onward[last] = 0.0
+  RoughSearch { splits: RoughSplits { grids: Frozen.of(Grids(costs)), by_slots: [] }, onward }
 }
 
 pub fn RoughSearch.with_another_slot(self, costs: Costs) -> RoughSearch {
+  proved require @suits(costs) and @slots < costs.last_state()
+  claim never panics
+  claim result.slots == @slots + 1 and result.suits(costs)
+
   grids = @splits.grids.value
   last = costs.last_state()
   slots = @slots + 1
-  var onward = List.filled(last + 1, 0.0), splits = @splits
+  var onward = List.filled(last + 1, 0.0), splits = copy @splits
 
   // One slot leaves no choice: every state is recomputed from the first.
   if slots == 1 {
@@ -49,6 +68,8 @@ pub fn RoughSearch.with_another_slot(self, costs: Costs) -> RoughSearch {
   RangeTable { estimates, shifts } = split_ranges(@estimates, :in_slot(slots), grids, costs)
   var onward_splits = List.filled(last, last)
   for first in 0..last {
+    invariant are_onward_splits(onward_splits, last)
+
     (cost, split) = best_range_from(first, estimates, @onward, grids)
     onward[first] = cost
     onward_splits[first] = split
@@ -60,10 +81,18 @@ pub fn RoughSearch.with_another_slot(self, costs: Costs) -> RoughSearch {
 
 // The least total of a range that starts at `first` and all that follows, and that range's end.
 pub fn best_range_from(first: Int, estimates: [F32], onward: [F64], grids: Grids) -> (F64, Int) {
+  proved require 0 <= first < grids.last_state < onward.size and estimates.size == grids.cells()
+  claim never panics
+  claim first < result.1 <= grids.last_state
+
   var best = F64.infinity(), best_end = grids.last_state
   for grid in grids.finest_first {
+    invariant first < best_end <= grids.last_state
+
     row = grid.row_of(first) else break
     for width in 1..=grid.widest(row) {
+      invariant first < best_end <= grids.last_state
+
       end = grid.marks[row + width]
       cost = F64(estimates[grid.cell(row, width)]) + onward[end]
       if cost < best { (best, best_end) = (cost, end) }
@@ -73,10 +102,18 @@ pub fn best_range_from(first: Int, estimates: [F32], onward: [F64], grids: Grids
   (best, best_end)
 }
 
-pub fn RoughSplits.max_slots(self) -> Int { @by_slots.size + 1 }
+pub spec fn RoughSplits.max_slots(self) -> Int { @by_slots.size + 1 }
+
+pub spec fn RoughSplits.cover(self, slots: Int, costs: Costs) -> Bool {
+  slots <= @max_slots() and slots <= @grids.last_state == costs.last_state()
+}
 
 // A range that lies between two marks has no split of its own, so it's treated as with one slot.
 pub fn RoughSplits.of_range(self, slots: Int, first: Int, last: Int) -> Int {
+  proved require 2 <= slots <= @max_slots() and 0 <= first < last <= @grids.last_state
+  claim never panics
+  claim first < result <= last and (last - first > slots or result == first + 1)
+
   if last - first <= slots { return first + 1 }
   layer = @by_slots[slots - 2]
   if last == @grids.last_state { return layer.onward_splits[first] }

@@ -8,20 +8,28 @@ import ./recurrence { in_slots, takes_chosen_split }
 import ./route { Route, all_but_last, cost_back, is_segment, leads_back }
 import ./writer { Writer, is_rising }
 
+// The plan's cost fits in an Int at any valid costs, and not just at those that it was made for.
+pub spec fn always_fits(plan: [Instruction], steps: Int) -> Bool {
+  every prices: Costs { prices.of(plan) <= prices.dearest_runs(steps) }
+}
+
 pub fn write_plan(setup: Setup, route: Route, rule: SplitRule) -> List<Instruction> {
   spec costs = rule.costs
   require route.slow_saves.last() != route.segment_starts.last()
   proved require route.suits(setup) and rule.covers(setup)
   claim never panics
   claim is_correct(result, setup) and is_orderly(result) and has_just_delivered(result)
-  claim costs.of(result) == route.cost(costs, setup.slots)
+  claim if rule.is_best_for(setup) { costs.of(result) == route.cost(costs, setup.slots) }
+  claim always_fits(result, setup.last_state)
 
   var writer = Writer(setup)
   writer.reserve(route.most_instructions(setup.last_state), route.slow_saves.size)
   for at, state in route.slow_saves {
     invariant (writer.in_slow_store.last() else 0) == writer.current
     invariant is_first_run(writer.written) and writer.in_slow_store == route.slow_saves[..at]
-    invariant costs.of(writer.written) == costs.distance(0, writer.current) + at * costs.save_cost()
+    invariant every prices: Costs {
+      prices.of(writer.written) == prices.distance(0, writer.current) + at * prices.save_cost()
+    }
 
     if at > 0 { writer.advance(state) }
     writer.save_in_slow_store()
@@ -38,11 +46,19 @@ pub fn write_plan(setup: Setup, route: Route, rule: SplitRule) -> List<Instructi
     invariant leads_back(setup.slots, saves, starts[..at], writer.due + 1)
 
     // The saves that remain are in both terms on the left.
-    invariant costs.of(writer.written)
-        + cost_back(costs, setup.slots, saves, starts[..at], writer.due + 1)
-      == route.cost(costs, setup.slots) + saves.size * costs.save_cost()
+    invariant if rule.is_best_for(setup) {
+      costs.of(writer.written) + cost_back(costs, setup.slots, saves, starts[..at], writer.due + 1)
+        == route.cost(costs, setup.slots) + saves.size * costs.save_cost()
+    }
 
-    go_back(edit writer, starts[at], rule.costs)
+    invariant every prices: Costs {
+      prices.of(writer.written)
+        <= prices.dearest_runs(setup.last_state - writer.due - 1)
+          + prices.to_reach(writer.due + 1)
+          + saves.size * prices.save_cost()
+    }
+
+    go_back(edit writer, starts[at])
     deliver_segment(edit writer, rule)
   }
 
@@ -50,7 +66,7 @@ pub fn write_plan(setup: Setup, route: Route, rule: SplitRule) -> List<Instructi
 }
 
 // Reaches a state from the latest slow save, which isn't needed again if it's that very state.
-fn go_back(edit writer: Writer, to: Int, costs: ProofOnly<Costs>) {
+fn go_back(edit writer: Writer, to: Int) {
   spec saves = old writer.in_slow_store
   spec base = saves[saves.size - 1]
   proved require not saves.is_empty() and base <= to <= writer.due
@@ -59,8 +75,10 @@ fn go_back(edit writer: Writer, to: Int, costs: ProofOnly<Costs>) {
   claim not has_just_delivered(writer.written)
   claim writer.current == to
     and writer.in_slow_store == if to == base { all_but_last(saves) } else { saves }
-  claim costs.of(writer.written)
-    == costs.of(old writer.written) + costs.restore_cost() + costs.distance(base, to)
+  claim every prices: Costs {
+    prices.of(writer.written)
+      == prices.of(old writer.written) + prices.restore_cost() + prices.distance(base, to)
+  }
 
   writer.restore_from_slow_store()
   if to > writer.current { writer.advance(to) } else { writer.discard_from_slow_store() }
@@ -97,7 +115,12 @@ fn deliver_segment(edit writer: Writer, rule: SplitRule) {
   claim never panics
   claim writer.due == old writer.current - 1 and writer.in_slots.is_empty()
   claim writer.setup == setup and writer.in_slow_store == old writer.in_slow_store
-  claim costs.of(writer.written) == total and has_just_delivered(writer.written)
+  claim has_just_delivered(writer.written)
+  claim if rule.is_best_for(setup) { costs.of(writer.written) == total }
+  claim every prices: Costs {
+    prices.of(writer.written)
+      <= prices.of(old writer.written) + prices.dearest_runs(old writer.due - old writer.current)
+  }
 
   spec first = writer.current
   loop {
@@ -112,7 +135,20 @@ fn deliver_segment(edit writer: Writer, rule: SplitRule) {
     invariant writer.in_slots.size < writer.setup.slots
       or writer.in_slots.last() == writer.current
       or writer.current == writer.due
-    invariant costs.of(writer.written) + cost_to_finish_segment(writer, costs) == total
+    invariant if rule.is_best_for(setup) {
+      costs.of(writer.written) + cost_to_finish_segment(writer, costs) == total
+    }
+
+    // With a slot for each step, there's still one for each step that's left.
+    invariant every slot, state in writer.in_slots { slot <= state }
+
+    // No state has cost more than one whole run.
+    invariant every prices: Costs {
+      prices.of(writer.written)
+        <= prices.of(old writer.written)
+          + prices.dearest_runs(old writer.due - writer.due)
+          + prices.distance(first, writer.current)
+    }
 
     decreases (writer.due, writer.due - writer.current)
 

@@ -64,7 +64,7 @@ proof fn no_way_back_without_storage(done: [Instruction], setup: Setup) {
 }
 
 // Any state that's at hand has been reached from state 0.
-proof fn reaching_was_paid_for(
+pub proof fn reaching_was_paid_for(
   costs: Costs,
   setup: Setup,
   done: [Instruction],

@@ -1,0 +1,27 @@
+// Why adding up a correct plan's cost can't go out of range.
+part of draft
+
+spec fn stays_in_range(plan: [Instruction], last_state: Int) -> Bool {
+  every instruction in plan {
+    if instruction is :advance(from, to) { 0 <= from < to <= last_state }
+  }
+}
+
+proof fn advances_are_in_range(costs: Costs, plan: [Instruction], setup: Setup) {
+  require can_follow_all(plan, setup)
+  decreases plan.size
+  claim stays_in_range(plan, setup.last_state)
+
+  if plan.is_empty() { return }
+  before = plan[..plan.size - 1]
+  advances_are_in_range(costs, before, setup)
+  reaching_was_paid_for(costs, setup, before, current_state(before), :slow_store)
+}
+
+proof fn no_part_costs_more(costs: Costs, plan: [Instruction], size: Int) {
+  require stays_in_range(plan, costs.last_state()), 0 <= size <= plan.size
+  decreases plan.size
+  claim costs.of(plan[..size]) <= costs.of(plan)
+
+  if size < plan.size { no_part_costs_more(costs, plan[..plan.size - 1], size) }
+}

@@ -1,0 +1,79 @@
+// What a quick search quotes, as a function of just the costs and the slots.
+part of quick_search
+
+pub type Figure = cost | floor
+
+// A spec function can only use the search's code through functions whose results are optional,
+// which stand for its running out of memory. These three never run.
+fn first_rough(costs: Costs) -> RoughSearch? { RoughSearch(costs) }
+
+fn next_rough(rough: RoughSearch, costs: Costs) -> RoughSearch? {
+  if not (rough.slots < rough.splits.grids.last_state == costs.last_state()) { return none }
+  rough.with_another_slot(costs)
+}
+
+fn measure(figure: Figure, rough: RoughSearch, costs: Costs) -> Int? {
+  claim if result is some(amount) { amount >= costs.distance(0, costs.last_state()) }
+
+  last = rough.splits.grids.last_state
+  if not (costs.fewest_slots() <= rough.slots <= last == costs.last_state() and last > 0) {
+    return none
+  }
+
+  match figure {
+    :cost => best_draft(costs, averaged_costs(costs), rough).cost
+    :floor => find_floor(costs, rank_steps(costs), rough.slots)
+  }
+}
+
+spec fn rough_with(costs: Costs, slots: Int) -> RoughSearch? {
+  opaque
+
+  decreases max(slots, 0)
+
+  if slots <= 0 { first_rough(costs) } else { next_rough(try rough_with(costs, slots - 1), costs) }
+}
+
+// The figure that's found for just this number of slots.
+spec fn found_with(figure: Figure, costs: Costs, slots: Int) -> Int? {
+  opaque
+
+  claim if result is some(amount) { amount >= costs.distance(0, costs.last_state()) }
+
+  measure(figure, try rough_with(costs, slots), costs)
+}
+
+pub spec fn quoted(figure: Figure, costs: Costs, slots: Int) -> Int {
+  decreases max(slots + 1, 0)
+  claim result >= costs.distance(0, costs.last_state())
+
+  if slots < costs.fewest_slots() { return Int.max_value() }
+  min(quoted(figure, costs, slots - 1), found_with(figure, costs, slots) else Int.max_value())
+}
+
+pub spec fn are_quoted(amounts: [Int], figure: Figure, costs: Costs) -> Bool {
+  every at, amount in amounts { amount == quoted(figure, costs, costs.fewest_slots() + at) }
+}
+
+pub proof fn quotes_never_rise(figure: Figure, costs: Costs, fewer: Int, more: Int) {
+  require fewer <= more
+  decreases more - fewer
+  claim quoted(figure, costs, more) <= quoted(figure, costs, fewer)
+
+  if fewer < more { quotes_never_rise(figure, costs, fewer, more - 1) }
+}
+
+// Each cost is its own draft's, unless it's the same as the one before.
+spec fn are_drafted(cheapest: [Int], drafts: [Draft], costs: Costs) -> Bool {
+  drafts.size == cheapest.size and every at, draft in drafts {
+    identical(draft.costs, costs)
+      and draft.slots == costs.fewest_slots() + at
+      and cheapest[at] == if at == 0 { draft.cost } else { min(cheapest[at - 1], draft.cost) }
+  }
+}
+
+spec fn enclose_least_costs(floors: [Int], cheapest: [Int], costs: Costs) -> Bool {
+  floors.size == cheapest.size and every at, floor in floors {
+    floor <= least_cost(costs, costs.fewest_slots() + at) <= cheapest[at]
+  }
+}
