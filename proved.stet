@@ -2,7 +2,7 @@
 import ./costs { Costs, are_valid }
 import ./instructions { Instruction, Setup, has_just_delivered, is_correct, is_orderly }
 import ./optimality { no_plan_has_fewer_slots, no_plan_is_cheaper }
-import ./quick_search { quotes_never_rise }
+import ./quick_search { averaged_plan, quotes_never_rise }
 import ./rewind { Plan, Planner, Search, SlowStore }
 import ./slow_recurrence { cost_falls_to_one_run }
 
@@ -187,6 +187,34 @@ pub fn easy_searches_agree(
   exact = Planner(step_costs, max_slots, slow_store, memory_limit)
   quick = Planner(step_costs, max_slots, slow_store, memory_limit, :quick)
   proof_only(identical(exact, quick))
+}
+
+// A quick search that isn't just the exact one never quotes more than the averaged plan would cost.
+pub fn quick_against_averaged(
+  step_costs: [Int],
+  max_slots: (Int, Int),
+  slots: Int,
+  slow_store: SlowStore?,
+  memory_limits: (Int, Int),
+) -> ProofOnly<Bool> {
+  require step_costs.size > 1000, step_costs.min() != step_costs.max()
+  claim if succeeds { result }
+
+  quick = Planner(step_costs, max_slots.0, slow_store, memory_limits.0, :quick)
+  equal_costs = List.filled(step_costs.size, max(step_costs.sum() / step_costs.size, 1))
+  averaged = Planner(equal_costs, max_slots.1, slow_store, memory_limits.1).plan(slots)
+  cost = quick.cost(slots)
+  with_its_slots = quick.cost(averaged.slots)
+  same_plan = averaged_plan(quick.costs, averaged.slots)
+  proof {
+    prove same_plan == averaged.instructions
+    quotes_never_rise(:cost, quick.costs, averaged.slots, slots)
+    no_plan_is_cheaper(quick.costs, quick.costs.setup(averaged.slots), averaged.instructions)
+    cost_falls_to_one_run(quick.costs, averaged.slots, averaged.slots)
+    bills_agree(quick.costs, averaged.instructions, step_costs, slow_store)
+  }
+
+  proof_only(cost <= with_its_slots <= bill(averaged.instructions, step_costs, slow_store))
 }
 
 // What a user pays to follow a plan, worked out from their own numbers.

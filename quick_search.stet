@@ -6,7 +6,9 @@ part proofs/quick_search
 
 import ./costs { Costs, check_costs }
 import ./draft { Draft, can_stand_in }
+import ./equal_plan { equal_steps_plan }
 import ./floor { find_floor, rank_steps }
+import ./instructions { Instruction }
 import ./rough_route { Role, rough_roles }
 import ./rough_search { RoughSearch }
 import ./slow_recurrence { cost_falls_to_one_run, least_cost }

@@ -11,7 +11,7 @@ import ./fast_slots { FastSlots, SplitRule }
 import ./instructions { Setup, has_just_delivered, is_correct, is_orderly }
 import ./memory { check_memory, estimate_bytes, is_easy, quick_estimate_bytes }
 import ./problem
-import ./quick_search { QuickSearch, quoted, quotes_never_rise }
+import ./quick_search { QuickSearch, beats_averaging, quoted, quotes_never_rise }
 import ./route { Route }
 import ./schedule { write_plan }
 import ./slow_recurrence { cost_falls_to_one_run, least_cost }
@@ -257,6 +257,10 @@ pub fn Planner.cost(self, slots: Int) -> Int fails Problem {
     result == quoted(:cost, @costs, slots) >= least_cost(@costs, slots)
   }
 
+  claim if succeeds and not @is_exact() and result > @costs.distance(0, @last_state()) {
+    beats_averaging(result, @costs, slots)
+  }
+
   claim if succeeds and slots >= @last_state() { result == @costs.distance(0, @last_state()) }
 
   at = @position(slots)
@@ -306,6 +310,11 @@ pub fn Planner.plan(self, slots: Int) -> Plan fails Problem {
 
   claim if succeeds {
     result.cost == @cost(slots) == @costs.of(result.instructions)
+  }
+
+  claim if succeeds and @is_exact() and @costs.cost_of_every_step is not none {
+    @fewest_slots <= result.slots <= @last_state()
+      and result.instructions == equal_steps_plan(@costs, result.slots)
   }
 
   // With any fewer slots than the plan asks for, the cost would be higher.

@@ -4,7 +4,7 @@ part of quick_search
 pub type Figure = cost | floor
 
 // A spec function can only use the search's code through functions whose results are optional,
-// which stand for its running out of memory. These three never run.
+// which stand for its running out of memory. These never run.
 fn first_rough(costs: Costs) -> RoughSearch? { RoughSearch(costs) }
 
 fn next_rough(rough: RoughSearch, costs: Costs) -> RoughSearch? {
@@ -24,6 +24,19 @@ fn measure(figure: Figure, rough: RoughSearch, costs: Costs) -> Int? {
     :cost => best_draft(costs, averaged_costs(costs), rough).cost
     :floor => find_floor(costs, rank_steps(costs), rough.slots)
   }
+}
+
+pub fn averaged_plan(costs: Costs, slots: Int) -> List<Instruction>? {
+  if costs.last_state() == 0 or not (costs.fewest_slots() <= slots <= costs.last_state()) {
+    return none
+  }
+
+  equal_costs = try averaged_costs(costs)
+  equal_steps_plan(equal_costs.value, slots)
+}
+
+pub spec fn beats_averaging(cost: Int, costs: Costs, slots: Int) -> Bool {
+  if averaged_plan(costs, slots) is some(plan) { cost <= costs.of(plan) } else { true }
 }
 
 spec fn rough_with(costs: Costs, slots: Int) -> RoughSearch? {
@@ -68,6 +81,7 @@ spec fn are_drafted(cheapest: [Int], drafts: [Draft], costs: Costs) -> Bool {
   drafts.size == cheapest.size and every at, draft in drafts {
     identical(draft.costs, costs)
       and draft.slots == costs.fewest_slots() + at
+      and beats_averaging(draft.cost, costs, draft.slots)
       and cheapest[at] == if at == 0 { draft.cost } else { min(cheapest[at - 1], draft.cost) }
   }
 }
