@@ -19,6 +19,15 @@ test "so do uneven ones, which have no table of ranges if there are no slots" {
   expect estimate_bytes(sawtooth(600), 0, store) == 8_100_800 + 150 * 600
 }
 
+test "so does a quick search, unless it's the exact one" {
+  store: SlowStore? = each(none, SlowStore { save_cost: 300, restore_cost: 200 })
+  expect Search.quick.estimate(sawtooth(2000), 20, store) == 8_680_000 + 30 * 2000 * 20 + 8 * 400
+  expect quick_estimate_bytes(2000, Int.max_value()) == quick_estimate_bytes(2000, 2000)
+
+  easy = each(sawtooth(1000), List.filled(2000, 1))
+  expect Search.quick.estimate(easy, 20, store) == estimate_bytes(easy, 20, store)
+}
+
 test "slots beyond the number of steps don't count" {
   step_costs = each(sawtooth(300), List.filled(300, 1))
   expect estimate_bytes(step_costs, each(301, Int.max_value()), none)
@@ -27,12 +36,17 @@ test "slots beyond the number of steps don't count" {
 
 // The runtime's cap counts allocations and not pages. So the estimate's fixed parts are left out,
 // apart from 30 KB, since they would hide any slip at these sizes.
-fn expect_within_estimate(step_costs: [Int], max_slots: Int, store: SlowStore?) {
-  estimate = estimate_bytes(step_costs, max_slots, store) else panic("the case is small")
+fn expect_within_estimate(
+  step_costs: [Int],
+  max_slots: Int,
+  store: SlowStore?,
+  search: Search = :exact,
+) {
+  estimate = search.estimate(step_costs, max_slots, store) else panic("the case is small")
   var cap = estimate - fixed_bytes + 30_000
   if common_cost(step_costs) is not none and store is not none { cap -= bytes_for_next_route }
   expect tasks.isolated(limits: tasks.Limits { memory: cap }, () => {
-    planner = Planner(step_costs, max_slots, store, estimate)
+    planner = Planner(step_costs, max_slots, store, estimate, search)
     savings = planner.savings()
     for slots in [0, 1, 2, max_slots / 2, max_slots] {
       if planner.fewest_slots <= slots <= max_slots { _ = planner.plan(slots) }
@@ -63,6 +77,20 @@ test "so do long ones, whatever the store charges" {
 
 test "and so do equal steps with a slot for each" {
   expect_within_estimate(List.filled(66_000, 1), each(1, 66_000), none)
+}
+
+test "and so do quick searches" {
+  (steps, max_slots) = each((4100, 0), (4100, 1), (4100, 2), (1030, 40))
+  store = SlowStore {
+    save_cost: each(0, 100, 10_000, 10_000_000_000),
+    restore_cost: each(0, 100, 100_000_000),
+  }
+
+  expect_within_estimate(sawtooth(steps), max_slots, store, :quick)
+}
+
+test "even with a slot for each step" {
+  expect_within_estimate(sawtooth(1030), each(1, 300, 1030), none, :quick)
 }
 
 fn mentions_quick_search(

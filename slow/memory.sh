@@ -1,6 +1,6 @@
 #!/bin/sh
 # Compares the estimate with the process's peak memory. It must never be below that, nor over twice
-# as much if that's over 100 MB. Run this from the project's top. It takes three minutes and 2.7 GB.
+# as much if that's over 100 MB. Run this from the project's top. It takes five minutes and 2.7 GB.
 set -eu
 mkdir -p tmp
 stet build bench/main.stet -o tmp/optimized
@@ -27,6 +27,18 @@ for charge in 5000 500000 50000000; do
 done
 
 check tmp/optimized equal 1000000 1000 5000 5000
+
+for steps in 20000 100000 1000000; do
+  check tmp/optimized quick $steps 20
+  check tmp/optimized quick $steps 20 5000 5000
+done
+
+# A quick search with a store that takes every state, and then with many slots.
+for slots in 0 1 20; do
+  check tmp/development quick 1050000 $slots 0 1
+done
+
+check tmp/development quick 5000 5000 100 100
 
 # Many slots, and then a store that takes every state.
 check tmp/optimized uneven 2000 2000
