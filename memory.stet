@@ -31,8 +31,9 @@ const bytes_per_step_and_slot = 150
 // A quick search holds a table of estimates and a few lists, while it writes a plan to price it.
 const quick_bytes_per_step = 340
 
-// Each number of slots keeps 18 bytes of shifts, a split and a role.
-const quick_bytes_per_step_and_slot = 30
+// Each number of slots keeps 18 bytes of shifts, 4 for a split and 1 for a role. The rest is for
+// the allocator's rounding.
+const quick_bytes_per_step_and_slot = 32
 
 // A quick search is the exact one up to this many steps.
 const most_exact_steps = 1000

@@ -21,7 +21,7 @@ test "so do uneven ones, which have no table of ranges if there are no slots" {
 
 test "so does a quick search, unless it's the exact one" {
   store: SlowStore? = each(none, SlowStore { save_cost: 300, restore_cost: 200 })
-  expect Search.quick.estimate(sawtooth(2000), 20, store) == 8_680_000 + 30 * 2000 * 20 + 8 * 400
+  expect Search.quick.estimate(sawtooth(2000), 20, store) == 8_680_000 + 32 * 2000 * 20 + 8 * 400
   expect quick_estimate_bytes(2000, Int.max_value()) == quick_estimate_bytes(2000, 2000)
 
   easy = each(sawtooth(1000), List.filled(2000, 1))

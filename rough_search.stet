@@ -25,11 +25,12 @@ pub type RoughSplits { pub readonly grids: Frozen<Grids>, by_slots: List<Frozen<
       and are_onward_splits(layer.onward_splits, @grids.last_state)
   }
 
-// `onward_splits` is for the ranges that end at the final state.
-data Layer { shifts: List<u8>, onward_splits: List<Int> }
+// `onward_splits` is for the ranges that end at the final state, and says how many steps on each is
+// split. Ints here would take a million steps with 20 slots past 1 GB.
+data Layer { shifts: List<u8>, onward_splits: List<u32> }
 
-spec fn are_onward_splits(splits: [Int], last: Int) -> Bool {
-  splits.size == last and every first, split in splits { first < split <= last }
+spec fn are_onward_splits(splits: [u32], last: Int) -> Bool {
+  splits.size == last and every first, steps in splits { 1 <= steps <= last - first }
 }
 
 pub spec fn RoughSearch.suits(self, costs: Costs) -> Bool { @splits.cover(@slots, costs) }
@@ -66,13 +67,13 @@ pub fn RoughSearch.with_another_slot(self, costs: Costs) -> RoughSearch {
   }
 
   RangeTable { estimates, shifts } = split_ranges(@estimates, :in_slot(slots), grids, costs)
-  var onward_splits = List.filled(last, last)
+  var onward_splits = List.filled(last, u32(1))
   for first in 0..last {
     invariant are_onward_splits(onward_splits, last)
 
     (cost, split) = best_range_from(first, estimates, @onward, grids)
     onward[first] = cost
-    onward_splits[first] = split
+    onward_splits[first] = u32(split - first)
   }
 
   splits.by_slots.push(Frozen.of(Layer { shifts, onward_splits }))
@@ -83,17 +84,18 @@ pub fn RoughSearch.with_another_slot(self, costs: Costs) -> RoughSearch {
 pub fn best_range_from(first: Int, estimates: [F32], onward: [F64], grids: Grids) -> (F64, Int) {
   proved require 0 <= first < grids.last_state < onward.size and estimates.size == grids.cells()
   claim never panics
-  claim first < result.1 <= grids.last_state
+  claim first < result.1 <= min(grids.last_state, first + u32.max_value())
 
-  var best = F64.infinity(), best_end = grids.last_state
+  var best = F64.infinity(), best_end = first + 1
   for grid in grids.finest_first {
-    invariant first < best_end <= grids.last_state
+    invariant first < best_end <= min(grids.last_state, first + u32.max_value())
 
     row = grid.row_of(first) else break
     for width in 1..=grid.widest(row) {
-      invariant first < best_end <= grids.last_state
+      invariant first < best_end <= min(grids.last_state, first + u32.max_value())
 
       end = grid.marks[row + width]
+      if end - first > u32.max_value() { break }
       cost = F64(estimates[grid.cell(row, width)]) + onward[end]
       if cost < best { (best, best_end) = (cost, end) }
     }
@@ -116,6 +118,6 @@ pub fn RoughSplits.of_range(self, slots: Int, first: Int, last: Int) -> Int {
 
   if last - first <= slots { return first + 1 }
   layer = @by_slots[slots - 2]
-  if last == @grids.last_state { return layer.onward_splits[first] }
+  if last == @grids.last_state { return first + layer.onward_splits[first] }
   find_split(layer.shifts, @grids.value, first, last + 1) else last
 }

@@ -40,6 +40,10 @@ done
 
 check tmp/development quick 5000 5000 100 100
 
+# At these sizes the allocator rounds each slot's lists up by about a fifth.
+check tmp/development quick 18301 655 0 1
+check tmp/development quick 61800 194 5000 5000
+
 # Many slots, and then a store that takes every state.
 check tmp/optimized uneven 2000 2000
 check tmp/development equal 1000000 1000000
