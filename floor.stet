@@ -1,7 +1,7 @@
 // Finds a floor without searching for the cheapest plan. It guesses the rents of rents.stet by
 // supposing that the dearest steps get the fewest runs, wherever they are.
 import ./costs { Costs }
-import ./recurrence { in_slots, one_run_per_state_is_enough, takes_chosen_split }
+import ./recurrence { in_slots, one_run_per_state_is_enough }
 import ./rents { are_affordable, are_drops, floor_from_rents }
 import ./slow_recurrence { cost_falls_to_one_run, least_cost }
 
@@ -32,8 +32,6 @@ pub fn find_floor(costs: Costs, ranked: [Int], slots: Int) -> Int {
   // The slow store is worth using, so this tries blocks with more and more segments.
   var best = one_run
   for doublings in 0..48 {
-    invariant one_run <= best <= least_cost(costs, slots)
-
     segments = if slots == 0 { costs.totals.size } else { 1 << doublings }
     drops = affordable_drops(costs, ranked, slots, segments)
     if floor_from_rents(drops, costs, slots) is some(floor) { best = max(best, floor) }
@@ -52,10 +50,7 @@ fn cost_with_one_slot(costs: Costs) -> Int {
   for last in 1..costs.totals.size {
     invariant cost == in_slots(costs, 1, 0, last - 1)
 
-    proof {
-      takes_chosen_split(costs, 1, 0, last)
-      one_run_per_state_is_enough(costs, 1, 0, last)
-    }
+    proof one_run_per_state_is_enough(costs, 1, 0, last)
 
     cost += costs.between(0, last)
   }

@@ -112,8 +112,6 @@ fn split_row(
   restore_cost = if base is :in_slow_store(charge) { F32(charge) } else { F32(0) }
   var earliest = 0, in_next_row = 0
   for width in 1..=grid.widest(row) {
-    invariant 0 <= earliest < width
-
     (low, high, stride) = base.offsets_to_try(width, earliest, in_next_row)
     var best = F32.infinity(), best_offset = low
     for offset in low..=high by stride {

@@ -7,7 +7,7 @@
 part proofs/rents
 
 import ./costs { Costs }
-import ./recurrence { chosen_split, in_slots, takes_chosen_split }
+import ./recurrence { chosen_split, in_slots }
 import ./slow_recurrence { best_next, chosen_start, in_block, least_cost, with_store }
 
 pub spec fn are_drops(drops: [Int]) -> Bool {
@@ -30,7 +30,6 @@ pub fn floor_from_rents(drops: [Int], costs: Costs, slots: Int) -> Int? {
   var paid = i128(rents[0])
   for step in 0..costs.last_state() {
     invariant paid == rents[0] + paid_before(rents, costs, step)
-    invariant 0 <= paid <= (step + 1) * Int.max_value()
 
     cost = costs.between(step, step + 1)
     runs = drops.partition_point(drop => drop > cost)
@@ -86,9 +85,7 @@ fn most_collected(rents: [Int], costs: Costs, slots: Int) -> Int? {
   for added in 0..slots {
     invariant are_segment_rents(by_segment, rents, added, 0)
 
-    spec fewer = by_segment
     by_segment = try sums_onward(by_segment)
-    proof sums_add_a_slot(by_segment, fewer, rents, added, 0)
   }
 
   if costs.slow_store is some(store) {
@@ -113,9 +110,6 @@ fn sums_onward(take amounts: List<Int>) -> List<Int>? {
   claim if result is some(sums) { are_sums_onward(sums, old amounts, 0) }
 
   for at in reverse 1..amounts.size {
-    invariant are_sums_onward(amounts, old amounts, at - 1)
-    invariant every earlier in 0..at - 1 { amounts[earlier] == (old amounts)[earlier] }
-
     amounts[at - 1] = try amounts[at - 1].checked_add(amounts[at])
   }
 

@@ -37,7 +37,6 @@ pub fn rough_roles(costs: Costs, store: SlowStore, search: RoughSearch) -> List<
 
   var roles = List.filled(last + 1, Role.inside_segment), base = 0
   while base < last and block_ends[base] is some(next) {
-    invariant 0 <= base <= last
     decreases last - base
 
     roles[base] = :slow_save

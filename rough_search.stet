@@ -69,8 +69,6 @@ pub fn RoughSearch.with_another_slot(self, costs: Costs) -> RoughSearch {
   RangeTable { estimates, shifts } = split_ranges(@estimates, :in_slot(slots), grids, costs)
   var onward_splits = List.filled(last, u32(1))
   for first in 0..last {
-    invariant are_onward_splits(onward_splits, last)
-
     (cost, split) = best_range_from(first, estimates, @onward, grids)
     onward[first] = cost
     onward_splits[first] = u32(split - first)
@@ -88,8 +86,6 @@ pub fn best_range_from(first: Int, estimates: [F32], onward: [F64], grids: Grids
 
   var best = F64.infinity(), best_end = first + 1
   for grid in grids.finest_first {
-    invariant first < best_end <= min(grids.last_state, first + u32.max_value())
-
     row = grid.row_of(first) else break
     for width in 1..=grid.widest(row) {
       invariant first < best_end <= min(grids.last_state, first + u32.max_value())

@@ -189,7 +189,6 @@ pub proof fn saving_every_state_is_best(costs: Costs, slots: Int, first: Int, la
   require 1 <= last - first <= slots
   claim is_best_split(costs, slots, first, first + 1, last)
 
-  no_split_is_cheaper(costs, slots, first, first + 1, last)
   slot_for_each_step_is_enough(costs, slots - 1, first + 1, last)
   every_step_is_run(costs, slots, first, last)
 }

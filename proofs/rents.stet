@@ -28,15 +28,6 @@ spec fn are_sums_onward(sums: [Int], amounts: [Int], from: Int) -> Bool {
   }
 }
 
-proof fn sums_add_a_slot(sums: [Int], fewer: [Int], rents: [Int], slots: Int, from: Int) {
-  require are_segment_rents(fewer, rents, slots, 0), are_sums_onward(sums, fewer, 0)
-  require slots >= 0, 0 <= from <= sums.size
-  decreases sums.size - from
-  claim are_segment_rents(sums, rents, slots + 1, from)
-
-  if from < sums.size { sums_add_a_slot(sums, fewer, rents, slots, from + 1) }
-}
-
 // The most that a block's states can pay beyond its restores.
 spec fn block_rent(rents: [Int], slots: Int, restore_cost: Int, runs: Int) -> Int {
   decreases max(rents.size - runs, 0)
@@ -97,7 +88,6 @@ proof fn step_pays(rents: [Int], costs: Costs, step: Int, runs: Int) {
   claim paid_before(rents, costs, step + 1) - paid_before(rents, costs, step)
     <= runs * costs.distance(step, step + 1) + rent(rents, runs)
 
-  unfold paid_before(rents, costs, step + 1)
   no_runs_pay_less(rents, costs.distance(step, step + 1), rents.size - 1, min(runs, rents.size - 1))
 }
 
@@ -124,12 +114,9 @@ proof fn segment_pays(rents: [Int], costs: Costs, slots: Int, runs: Int, first: 
   segment_has_a_state(rents, slots, runs)
   if first < last {
     split = chosen_split(costs, slots, first, last)
-    takes_chosen_split(costs, slots, first, last)
     segment_pays(rents, costs, slots - 1, runs, split, last)
     segment_pays(rents, costs, slots, runs + 1, first, split - 1)
     step_pays(rents, costs, split - 1, runs + 1)
-    prove segment_rent(rents, slots, runs)
-      == segment_rent(rents, slots - 1, runs) + segment_rent(rents, slots, runs + 1)
   }
 }
 
@@ -143,7 +130,6 @@ proof fn block_pays(rents: [Int], costs: Costs, slots: Int, runs: Int, base: Int
 
   if base < next {
     start = chosen_start(costs, slots, base, next)
-    unfold in_block(costs, slots, base, next)
     segment_pays(rents, costs, slots, runs, start, next - 1)
     step_pays(rents, costs, next - 1, runs)
     block_pays(rents, costs, slots, runs + 1, base, start)
@@ -160,7 +146,6 @@ proof fn route_pays(rents: [Int], costs: Costs, slots: Int, base: Int, last: Int
   if slots >= 1 or base == last { segment_pays(rents, costs, slots, 0, base, last) }
   if base < last {
     next = best_next(costs, slots, base, last, last)
-    unfold with_store(costs, slots, base, last)
     block_pays(rents, costs, slots, 1, base, next)
     route_pays(rents, costs, slots, next, last)
   }
