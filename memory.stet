@@ -98,6 +98,9 @@ pub fn quick_estimate_bytes(steps: Size, max_slots: Int) -> Int? {
 // A refusal holds only these two numbers, and a third would break every caller's pattern for it. So
 // this works back to the request's steps and slots. Other requests seldom have the same estimate.
 pub fn quick_search_would_fit(exact_estimate: Int, limit: Int) -> Bool {
+  claim never panics
+  claim terminates
+
   for slots in 1..overflowing_steps {
     var steps = max(slots, most_exact_steps + 1), too_many = overflowing_steps
     if not is_within(quick_estimate_bytes(steps, slots), limit) { return false }

@@ -107,6 +107,7 @@ internal fn Search.estimate(
   slow_store: SlowStore?,
 ) -> Int? {
   require max_slots >= 0
+  claim never allocates
 
   if @is_exact_for(step_costs) { return estimate_bytes(step_costs, max_slots, slow_store) }
   quick_estimate_bytes(step_costs.size, max_slots)
