@@ -6,6 +6,9 @@
   steps and slots from the estimate. It always mentions a quick search that would fit, but it can
   also mention one that wouldn't, if another request happens to have the very same estimate. At
   most about 1 estimate in 300 is shared in that way.
+- Must a million uneven steps be planned within a minute with any slow store? They are unless a
+  charge is about a hundred whole runs or more. Past that, the exact search for the averaged plan
+  takes longer by itself, and rule 18 was kept in preference to the time.
 
 ## Rules that must always hold
 1. I'm given every state exactly once, from the last to the first.
@@ -38,3 +41,4 @@
   of slots.
 - The estimate assumes that every number of slots is searched. So a search that would have ended
   early, as one with a free slow store does, can still be refused.
+- With one slot and no slow store, a quick search's floor is its cost, since there's no choice.

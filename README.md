@@ -5,7 +5,8 @@ visited backward with limited storage and the least repeated work. Reverse debug
 calculations both need that.
 
 You give it the cost of each step, a number of fast slots and, if you have one, the charges of a
-slower store. It returns the cheapest list of instructions, and says what each added slot saves. It
+slower store. It returns the cheapest list of instructions, and says what each added slot saves. For
+a long uneven computation it has a quick search, which returns a good list and says how good. It
 never sees your states, so they can be of any type.
 
 ## Using it
@@ -42,9 +43,10 @@ counting from 0, or `:slow_store`. demo/main.stet follows a plan to compute a de
 
 | Call | What it does |
 |-|-|
-| `Planner(step_costs, max_slots, slow_store, memory_limit)` | Searches once, for every number of slots up to `max_slots`. |
-| `plan(slots)` | Returns the cheapest plan: its `instructions`, its `cost` and the `slots` that it needs. |
+| `Planner(step_costs, max_slots, slow_store, memory_limit, search)` | Searches once, for every number of slots up to `max_slots`. `search` is `:exact` unless you say `:quick`. |
+| `plan(slots)` | Returns the cheapest plan that it found: its `instructions`, its `cost` and the `slots` that it needs. |
 | `cost(slots)` | Returns just that plan's cost. |
+| `floor(slots)` | Returns a cost that no plan with those slots can beat. For the exact search, that's the plan's cost. |
 | `savings()` | Lists each slot after `fewest_slots`, with the `cost` it leads to and what it `saved`. It ends early once nothing is left to save. |
 
 Costs are whole numbers from 0 up, in any one unit. A plan's cost counts every step that it runs,
@@ -66,8 +68,8 @@ estimates the memory for the search and any one plan. If that's above the limit,
 wrong, it fails at once with `:over_memory_limit(estimate, limit)`. A limit equal to the estimate is
 enough. An estimate that's too large for an Int is given as the largest one, and is always refused.
 
-The estimate is the sum of the rows that apply. `slots` is `max_slots`, or the number of steps if
-that's fewer. Divisions and the root round down.
+The exact search's estimate is the sum of the rows that apply. `slots` is `max_slots`, or the number
+of steps if that's fewer. Divisions and the root round down.
 
 | When | Bytes |
 |-|-|
@@ -76,18 +78,76 @@ that's fewer. Divisions and the root round down.
 | Uneven steps, even if only one differs | 150 × steps × (slots + 1) |
 | Uneven steps, with any slots | steps² × (30 + slots) / 6 |
 
-It leaves out your own memory, such as the list of costs and any earlier plans that you keep. It
-allows for a development build, as `stet run` makes, whose plans take nearly twice the memory.
+A quick search of equal steps, or of at most 1,000, has the same estimate. Any other has
+8,000,000 + steps × (340 + 32 × slots) + 8 × slots², with or without a slow store.
 
-With 20 slots, the default limit allows about 21,000 uneven steps. For a longer computation, raise
-it, group the steps into a few thousand and plan each group as it's delivered, or give them all
-their average cost. The last two may miss the very cheapest plan. A group's plan needs slots of its
-own, since the outer plan's are still in use, so divide your slots between the two.
+Both leave out your own memory, such as the list of costs and any earlier plans that you keep. They
+allow for a development build, as `stet run` makes, whose plans take nearly twice the memory.
 
-## How long it takes
+With 20 slots, the default limit allows the exact search about 21,000 uneven steps, and the quick
+one 4 million. A refusal's message mentions the quick search if that would fit your limit. It goes
+by the estimate alone, so once in a few hundred times it may mention one that wouldn't.
 
-The search is exact, and is done for every number of slots up to `max_slots`. So don't ask for more
-slots than you could have.
+## The quick search
+
+Ask for it when the steps are uneven, and the exact search is refused or takes too long for you.
+That usually starts at several thousand steps. The planner never chooses it for you.
+
+```stet
+planner = Planner(step_costs, max_slots: 20, search: :quick)
+plan = planner.plan(20)
+Console.print("this costs {plan.cost}, and no plan costs less than {planner.floor(20)}")
+```
+
+Its plans keep every rule that exact ones do, except that they needn't be the very cheapest. You
+lose at most the difference between the cost and the floor.
+- With equal steps, or at most 1,000, it's the exact search, and the floor is the cost.
+- It never costs more than the averaged plan, which is the exact plan for steps that each cost the
+  average (rounded down, but at least 1), followed at your real costs. That doesn't apply if those
+  averaged costs would be too large.
+- With a slot for each step, it runs each step once, unless a step is free.
+
+Its time is in proportion to steps × `max_slots`, and so is its memory. The default limit allows a
+million steps about 110 slots.
+
+| Steps | With 20 slots | And a slow store that charges 100 steps each way | Memory, with the store | Its estimate |
+|-|-|-|-|-|
+| 20,000 | 0.14 s | 0.3 s | 15 MB | 28 MB |
+| 100,000 | 0.7 s | 1.8 s | 79 MB | 106 MB |
+| 1,000,000 | 9 s | 19 s | 665 MB | 988 MB |
+
+It also finds the averaged plans, so a dear store adds the time that the next section gives for
+equal steps. The last row takes 43 s if the store charges a million steps each way, a minute if one
+charge is a hundred million, and longer above that.
+
+These are its distances from the cheapest plan, for 20,000 steps. Each entry says how much more the
+plan costs, and then gives the floor as a share of the cheapest. The store charges 3,000 to save
+and 2,000 to restore.
+
+| Step i costs | 5 slots | 20 slots | 5 slots and the store |
+|-|-|-|-|
+| 1 + (i mod 100) | +1.8%, 96% | +1.8%, 99% | +1.7%, 98% |
+| 1 + i / 20 | +1.1%, 95% | +1.9%, 98% | +1.3%, 95% |
+| 1,000 if 9,000 ≤ i < 10,000, else 10 | +0.5%, 86% | +1.1%, 95% | +0.4%, 87% |
+| 5,000 if i mod 500 is 250, else 1 | +0.5%, 72% | +0.1%, 96% | +0.3%, 98% |
+
+With a million of those steps and 20 slots, the plans cost from 3% to 11% more than their floors.
+
+bench/distance.stet compares the two searches on 13 shapes of costs, with five stores and with none.
+It was run for 1,001 steps with every number of slots, 2,000 with up to 150, and 10,000 with up to
+20. The weakest cases were then tried at other sizes.
+- **The worst plan found cost 22% more than the cheapest.** It had 8,000 steps, of which every third
+  cost 1,000 and the rest 1, and 73 slots. Only short repeating patterns like that lost over 9%, and
+  they lose most where the slots are just enough to run each dear step twice.
+- **The worst floor found was 16% of the cheapest.** That was for 1,001 of the last row's steps,
+  with one slot and a very dear store, and a million of them with two slots had 17%. The floor
+  ignores where the dear steps are, which matters most with few slots. Both plans were within 3% of
+  the cheapest, so a low floor needn't mean a poor plan.
+
+## How long the exact search takes
+
+A search is done for every number of slots up to `max_slots`. So don't ask for more slots than you
+could have.
 
 | Steps | Time is in proportion to |
 |-|-|
@@ -113,7 +173,8 @@ equal steps can then grow to steps², so that 100,000 of them take 10 s.
 
 ## What's proved
 
-These hold for any step costs, any number of slots, and with or without a slow store.
+These hold for any step costs, any number of slots, and with or without a slow store. They hold for
+both searches, unless they name one.
 
 **Every plan can be followed.**
 - States are delivered exactly once each, from last to first.
@@ -126,13 +187,23 @@ These hold for any step costs, any number of slots, and with or without a slow s
 - The slow store is written only on the first run forward, and is used as a stack: only its latest
   state is restored or discarded.
 
-**Every plan is the cheapest.**
+**Every plan costs what it quotes.**
 - Its instructions add up to the cost that it quotes, which is also what `cost` returns.
-- No other sequence of instructions that keeps the first three rules above is cheaper, and none with
-  fewer slots than the plan's `slots` is as cheap.
-- Adding a slot never raises the cost, even between planners with different values of `max_slots`.
+- Its `slots` are the fewest for which its planner quotes that cost.
+- Adding a slot never raises the cost or the floor, and neither depends on `max_slots`.
+- With a slot for each step, the cost is that of running each step once.
 - `savings` gives the differences between those costs, and leaves out no slot up to `max_slots` that
   saves anything. It ends as soon as the cost is that of running each step once.
+
+**The exact search's plans are the cheapest.** No other sequence of instructions that keeps the
+first three rules for following a plan is cheaper, and none with fewer slots than the plan's `slots`
+is as cheap.
+
+**No plan beats the floor.** No such sequence with those slots costs less than it. It's at least the
+cost of running each step once, and at most the quoted cost, which it equals for the exact search.
+
+**The quick search is no worse than averaging.** With equal steps, or at most 1,000, it gives the
+very same planner as the exact search. Otherwise it never quotes more than the averaged plan costs.
 
 **Valid input gets a plan, if the limit is enough.** A call fails in just the cases that are listed
 under "Using it", and its `Problem` names one that applies. Every call ends, and none panics or
@@ -142,22 +213,28 @@ overflows.
 - Valid input is refused just when its estimate is above the limit or too large to state, and that's
   before anything is allocated for the search. Invalid input is never refused for memory.
 - Trying again with the refusal's estimate as the limit succeeds, unless that's the largest Int.
-- Any two limits that are enough give the very same planner, and so the same plans, costs and
-  savings.
+- Any two limits that are enough give the very same planner, and so the same plans, costs, floors
+  and savings.
 
 The proofs don't say how much time or memory a search takes, and don't cover your code that follows
-a plan. None of these rules rests on checking an answer at run time.
+a plan. No finished plan is checked at run time. But the quick search does guess, and checks each
+guess as it's made: it gets a plan's cost by adding up the instructions, and passes over a split
+point or a floor that it can't justify.
 
 **Only tested:**
-- The estimate follows the rule above, and planning stays within it. The tests plan under a cap that
-  the runtime enforces. slow/memory.sh, which is run by hand, checks the whole process's peak on the
-  examples above, and that the estimate is at most twice that where it's over 100 MB. Only native
-  builds on Linux have been measured.
+- How close a quick plan and its floor are to the cheapest. The tests hold the table's twelve plans
+  to 15% each and 5% on average, and their floors to 70%, or 90% with 20 slots.
+- Each estimate follows its rule above, and planning stays within it. The tests plan under a cap
+  that the runtime enforces. slow/memory.sh, which is run by hand, checks the whole process's peak
+  on the examples above, and that the estimate is at most twice that where it's over 100 MB. Only
+  native builds on Linux have been measured.
 - The message of each `Problem`.
 - Planners with different values of `max_slots` give the same instructions, and not just equal
-  costs. That's tried for every number of slots with up to 29 steps, and up to 6 slots with 59.
+  costs. That's tried for every number of slots with up to 29 steps, and up to 6 slots with 59. The
+  quick search is tried with about 1,000 steps and up to 4 slots.
 - Long computations are practical: test/large.stet plans 3,000 uneven steps and a million equal
-  ones, and test/growth.stet checks how the time grows with a slow store.
+  ones, and test/growth.stet checks how the time grows with a slow store. test/quick.sh times a
+  quick search of a million uneven steps.
 
 The proofs take their meaning from the definitions of a correct plan and of its cost. To catch a
 slip in those, the tests follow plans with separate code. They also compare the planner with a
@@ -175,4 +252,6 @@ rest.
 | proved.stet, instructions.stet, `are_valid` in costs.stet | The rules, in terms of the user's own arguments. |
 | recurrence.stet, slow_recurrence.stet | The least cost, by trying every choice. Each search claims to find it. |
 | optimality.stet | No plan of any other shape costs less than that. |
+| rents.stet | Why a quick search's floor is no more than that least cost. |
+| draft.stet, quick_search.stet | Why its quotes are what its plans cost, whatever it guessed. |
 | proofs/ | The lemmas, such as why each shortcut in a search loses nothing. |
