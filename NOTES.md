@@ -1,14 +1,10 @@
 # Notes
 
 ## Open questions about the spec
-- May `:over_memory_limit` gain a third value, which says whether the quick search would fit? That
-  would stop today's patterns for it from compiling, so it hasn't. Its message instead works out the
-  steps and slots from the estimate. It always mentions a quick search that would fit, but it can
-  also mention one that wouldn't, if another request happens to have the very same estimate. At
-  most about 1 estimate in 300 is shared in that way.
-- Must a million uneven steps be planned within a minute with any slow store? They are unless a
-  charge is about a hundred whole runs or more. Past that, the exact search for the averaged plan
-  takes longer by itself, and rule 18 was kept in preference to the time.
+- May a plan be refused because its longest advance makes it too large for the memory limit? The
+  ticket names no such refusal, but 100,000 steps with one slot and a longest advance of 1 make five
+  billion instructions. Rule 11 was kept, so such a plan fails with `:pieces_over_memory_limit`. To
+  give it anyway, a plan would have to yield its instructions one at a time, and not as a list.
 
 ## Rules that must always hold
 1. I'm given every state exactly once, from the last to the first.
@@ -24,8 +20,8 @@
    overflow. If I'm refused, I'm told something that's really wrong.
 10. The plan never uses a state after giving it to me, so I can change it or give it away.
 11. Planning stays within my memory limit, or I'm refused before the memory is taken.
-12. If I try again with the estimate that I was told as my limit, I get my planner, unless the
-    estimate was too large to state.
+12. If I try again with the estimate that I was told as my limit, I get the planner or the plan that
+    was refused, unless the estimate was too large to state.
 13. A limit that's enough changes no plan, cost, floor or saving.
 14. The cheapest possible plan costs no less than the floor, and no more than I'm quoted.
 15. The floor is at least the cost of running each step once, and adding a slot never raises it.
@@ -35,6 +31,10 @@
 18. A quick plan never costs more than the averaged plan, unless the averaged costs are too large.
     With a slot for each step, it costs what running each step once does.
 19. A plan needs the fewest slots for which its planner quotes that cost.
+20. No advance runs more steps than I allowed.
+21. If I join the pieces of each advance again, I have exactly the plan that I'd get without a
+    longest advance.
+22. A planner's refusal for memory mentions the quick search just when that would fit my limit.
 
 ## Other rules
 - Of two equally cheap plans, the one with fewer slots wins. So a free slow store is used in place
@@ -42,3 +42,7 @@
 - The estimate assumes that every number of slots is searched. So a search that would have ended
   early, as one with a free slow store does, can still be refused.
 - With one slot and no slow store, a quick search's floor is its cost, since there's no choice.
+- Rule 18 comes before speed, so with a very dear slow store a million uneven steps may take over a
+  minute.
+- A plan's refusal for memory never mentions the quick search, since only running that search would
+  show how many pieces its plan has.
