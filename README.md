@@ -65,8 +65,9 @@ average about 9 million each.
 
 `memory_limit` is in bytes, and is 4,000,000,000 if you leave it out. Before it searches, a planner
 estimates the memory for the search and any one plan. If that's above the limit, and nothing else is
-wrong, it fails at once with `:over_memory_limit(estimate, limit)`. A limit equal to the estimate is
-enough. An estimate that's too large for an Int is given as the largest one, and is always refused.
+wrong, it fails at once with `:over_memory_limit(estimate, limit, quick_search_fits)`. A limit equal
+to the estimate is enough. An estimate that's too large for an Int is given as the largest one, and
+is always refused.
 
 The exact search's estimate is the sum of the rows that apply. `slots` is `max_slots`, or the number
 of steps if that's fewer. Divisions and the root round down.
@@ -85,8 +86,8 @@ Both leave out your own memory, such as the list of costs and any earlier plans 
 allow for a development build, as `stet run` makes, whose plans take nearly twice the memory.
 
 With 20 slots, the default limit allows the exact search about 21,000 uneven steps, and the quick
-one 4 million. A refusal's message mentions the quick search if that would fit your limit. It goes
-by the estimate alone, so once in a few hundred times it may mention one that wouldn't.
+one 4 million. A refusal's third value is true, and its message mentions the quick search, just when
+that search would fit your limit.
 
 ## The quick search
 

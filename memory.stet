@@ -3,7 +3,6 @@
 //
 // The sizes are those of a development build, which are larger than an optimized build's.
 import ./costs { SlowStore, common_cost }
-import ./problem { Problem }
 
 // The allocator takes memory from the system in pages of up to 2 MB, for each long list.
 const fixed_bytes = 8_000_000
@@ -37,9 +36,6 @@ const quick_bytes_per_step_and_slot = 32
 
 // A quick search is the exact one up to this many steps.
 const most_exact_steps = 1000
-
-// With this many uneven steps and a slot, the exact search's estimate is too large to state.
-const overflowing_steps = 1 << 31
 
 // Whether the exact search is so cheap that a quick search is just that one.
 pub fn is_easy(step_costs: [Int]) -> Bool {
@@ -93,48 +89,10 @@ pub fn quick_estimate_bytes(steps: Size, max_slots: Int) -> Int? {
   Int.of(fixed_bytes + per_step * steps + 8 * slots * slots)
 }
 
-// Whether a quick search would fit the limit, for the request that has this exact estimate.
-//
-// A refusal holds only these two numbers, and a third would break every caller's pattern for it. So
-// this works back to the request's steps and slots. Other requests seldom have the same estimate.
-pub fn quick_search_would_fit(exact_estimate: Int, limit: Int) -> Bool {
-  claim never panics
-  claim terminates
-
-  for slots in 1..overflowing_steps {
-    var steps = max(slots, most_exact_steps + 1), too_many = overflowing_steps
-    if not is_within(quick_estimate_bytes(steps, slots), limit) { return false }
-
-    // This finds the fewest steps whose estimate is at least the given one.
-    fewest = steps
-    while steps < too_many {
-      middle = (steps + too_many) / 2
-      if uneven_bytes(middle, slots) is some(bytes) and bytes < exact_estimate {
-        steps = middle + 1
-      } else {
-        too_many = middle
-      }
-    }
-
-    is_match = (uneven_bytes(steps, slots) else Int.max_value()) == exact_estimate
-    if is_match and is_within(quick_estimate_bytes(steps, slots), limit) { return true }
-    if steps == fewest { return false }
-  }
-
-  false
-}
-
-fn is_within(estimate: Int?, limit: Int) -> Bool { estimate is some(bytes) and bytes <= limit }
-
 // A cheapest plan's blocks are at least this long on average. Joining blocks of a and b equal steps
 // reruns at most a × b steps, so that has to cost as much as the save between them.
 fn steps_per_slow_save(step_cost: Int, store: SlowStore) -> Int {
   max(store.save_cost / max(step_cost, 1), 1).isqrt()
 }
 
-pub fn check_memory(estimate: Int?, limit: Int) fails Problem {
-  claim never allocates
-
-  bytes = estimate else fail :over_memory_limit(Int.max_value(), limit)
-  if bytes > limit { fail :over_memory_limit(bytes, limit) }
-}
+pub fn is_within(estimate: Int?, limit: Int) -> Bool { estimate is some(bytes) and bytes <= limit }

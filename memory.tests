@@ -107,7 +107,7 @@ fn mentions_quick_search(
   panic("the limit was enough")
 }
 
-test "a refusal mentions the quick search just when that, or a twin's, would fit" (
+test "a refusal mentions the quick search just when that would fit" (
   extra_steps: u16,
   extra_slots: u8,
 ) {
@@ -115,8 +115,7 @@ test "a refusal mentions the quick search just when that, or a twin's, would fit
   slots = 1 + Int(extra_slots) * each(1, 20)
   enough = quick_estimate_bytes(step_costs.size, slots) else panic("the case is small")
   expect mentions_quick_search(step_costs, slots, none, enough, :exact)
-  expect mentions_quick_search(step_costs, slots, none, enough - 1, :exact)
-    == has_smaller_twin(step_costs.size, slots)
+  expect not mentions_quick_search(step_costs, slots, none, enough - 1, each(Search.all))
 }
 
 test "it doesn't where the quick search needs no less" {
@@ -127,26 +126,11 @@ test "it doesn't where the quick search needs no less" {
   expect not mentions_quick_search(step_costs, slots, store, limit, each(Search.all))
 }
 
-// Whether another request has the same exact estimate, and a smaller quick one.
-fn has_smaller_twin(steps: Size, max_slots: Int) -> Bool {
-  exact = uneven_bytes(steps, min(max_slots, steps)) else panic("the case is small")
-  quick = quick_estimate_bytes(steps, max_slots) else panic("the case is small")
-  var other_steps = exact.isqrt(), slots = 1
-  while other_steps >= max(slots, 1001) {
-    other = uneven_bytes(other_steps, slots)
-    if other == exact and is_within(quick_estimate_bytes(other_steps, slots), quick - 1) {
-      return true
-    }
-
-    if is_within(other, exact) { slots += 1 } else { other_steps -= 1 }
-  }
-
-  false
-}
-
-// NOTES.md asks the owner about this.
-test "a refusal can't be told from its twin's" {
+test "nor because a request with the same exact estimate would fit" {
   enough = quick_estimate_bytes(1011, 321) else panic("the case is small")
-  expect has_smaller_twin(1011, 321)
-  expect mentions_quick_search(sawtooth(1011), 321, none, enough - 1, :exact)
+  expect not mentions_quick_search(sawtooth(1011), 321, none, enough - 1, :exact)
+
+  (limit, fits) = each((8_738_679, false), (8_738_680, true))
+  expect Planner(sawtooth(1118), 10, none, limit) fails :over_memory_limit(18_365_990, limit, fits)
+  expect mentions_quick_search(sawtooth(1118), 10, none, limit, :exact) == fits
 }

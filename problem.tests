@@ -8,19 +8,18 @@ test "each problem says what's wrong" {
 }
 
 test "a refusal for memory says what to do about it" {
-  expect "{Problem.over_memory_limit(9_000_000, 1000)}"
+  expect "{Problem.over_memory_limit(9_000_000, 1000, false)}"
     == "planning may take 9,000,000 bytes, but the limit is 1,000, "
       + "so raise memory_limit, or use fewer steps or slots"
-  expect "{Problem.over_memory_limit(Int.max_value(), each(1000, 4_000_000_000))}"
+  expect "{Problem.over_memory_limit(Int.max_value(), each(1000, 4_000_000_000), false)}"
     == "planning needs more memory than any limit allows, so use fewer steps or slots"
 }
 
-// The first is the estimate for 2,000 uneven steps with 3 slots.
 test "it mentions the quick search if that would fit" {
-  expect "{Problem.over_memory_limit(31_536_192, 20_000_000)}"
+  expect "{Problem.over_memory_limit(31_536_192, 20_000_000, true)}"
     == "planning may take 31,536,192 bytes, but the limit is 20,000,000, "
       + "so raise memory_limit, or use fewer steps or slots, or try the quick search"
-  expect "{Problem.over_memory_limit(Int.max_value(), Int.max_value())}"
+  expect "{Problem.over_memory_limit(Int.max_value(), Int.max_value(), true)}"
     == "planning needs more memory than any limit allows, "
       + "so use fewer steps or slots, or try the quick search"
 }

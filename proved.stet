@@ -72,7 +72,7 @@ pub fn retry_with_estimate(
   claim succeeds
 
   _ = Planner(step_costs, max_slots, slow_store, memory_limit, search) catch refusal {
-    if refusal is :over_memory_limit(estimate, _) and estimate < Int.max_value() {
+    if refusal is :over_memory_limit(estimate, _, _) and estimate < Int.max_value() {
       _ = Planner(step_costs, max_slots, slow_store, estimate, search)
     }
   }

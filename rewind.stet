@@ -9,7 +9,7 @@ import ./costs { Costs, are_valid, check_costs, fewest_slots_for, have_problem }
 import ./equal_plan { equal_steps_plan }
 import ./fast_slots { FastSlots, SplitRule }
 import ./instructions { Setup, has_just_delivered, is_correct, is_orderly }
-import ./memory { check_memory, estimate_bytes, is_easy, quick_estimate_bytes }
+import ./memory { estimate_bytes, is_easy, is_within, quick_estimate_bytes }
 import ./problem
 import ./quick_search { QuickSearch, beats_averaging, quoted, quotes_never_rise }
 import ./route { Route }
@@ -127,13 +127,15 @@ pub fn Planner.new(
   spec is_valid = are_valid(step_costs, slow_store) and max_slots >= needed
   spec estimate = search.estimate(step_costs, max(max_slots, 0), slow_store)
   spec has_room = estimate is some(bytes) and bytes <= memory_limit
+  spec quick_estimate = Search.quick.estimate(step_costs, max(max_slots, 0), slow_store)
+  spec quick_has_room = quick_estimate is some(bytes) and bytes <= memory_limit
 
   claim never panics
   claim terminates
   claim succeeds == (is_valid and has_room)
   claim if fails Problem(reason) {
     if is_valid {
-      reason == :over_memory_limit(estimate else Int.max_value(), memory_limit)
+      reason == :over_memory_limit(estimate else Int.max_value(), memory_limit, quick_has_room)
     } else {
       have_problem(step_costs, slow_store, reason)
         or (max_slots < needed and reason == :too_few_slots(needed))
@@ -162,7 +164,13 @@ pub fn Planner.new(
   check_costs(step_costs, slow_store)
   fewest_slots = fewest_slots_for(step_costs.size, slow_store)
   if max_slots < fewest_slots { fail :too_few_slots(fewest_slots) }
-  check_memory(search.estimate(step_costs, max_slots, slow_store), memory_limit)
+
+  bytes = search.estimate(step_costs, max_slots, slow_store)
+  if not is_within(bytes, memory_limit) {
+    quick_fits = is_within(Search.quick.estimate(step_costs, max_slots, slow_store), memory_limit)
+    fail :over_memory_limit(bytes else Int.max_value(), memory_limit, quick_fits)
+  }
+
   run_search(Costs(step_costs, slow_store), max_slots, search.is_exact_for(step_costs))
 }
 

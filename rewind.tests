@@ -288,7 +288,7 @@ fn told_estimate(
   search: Search = :exact,
 ) -> Int {
   _ = Planner(step_costs, max_slots, store, 0, search) catch refusal {
-    if refusal is :over_memory_limit(estimate, 0) { return estimate }
+    if refusal is :over_memory_limit(estimate, 0, false) { return estimate }
   }
 
   panic("a limit of 0 is too small")
@@ -298,7 +298,7 @@ test "100,000 uneven steps are over the default limit, even if only one differs"
   step_costs = each(sawtooth(100_000), List.filled(99_999, 50) + [51])
   estimate = told_estimate(step_costs, 20)
   expect estimate > 4_000_000_000
-  expect Planner(step_costs, 20) fails :over_memory_limit(estimate, 4_000_000_000)
+  expect Planner(step_costs, 20) fails :over_memory_limit(estimate, 4_000_000_000, true)
 }
 
 test "20,000 uneven steps are within it" {
@@ -311,7 +311,9 @@ test "a limit equal to the estimate is enough, and any less isn't" {
   estimate = told_estimate(step_costs, 20)
   expect Planner(step_costs, 20, memory_limit: estimate).plan(20).cost == 131_390
   for limit in [estimate - 1, 1000, 0, -1, Int.min_value()] {
-    expect Planner(step_costs, 20, memory_limit: limit) fails :over_memory_limit(estimate, limit)
+    expect Planner(step_costs, 20, memory_limit: limit) fails :over_memory_limit(
+      estimate, limit, false,
+    )
   }
 }
 
@@ -323,7 +325,7 @@ test "the largest max_slots needs no more memory than a slot for each step" {
 test "an estimate that's too large to state is refused under any limit" {
   largest = Int.max_value()
   expect Planner(sawtooth(4_000_000), largest, memory_limit: largest) fails :over_memory_limit(
-    largest, largest,
+    largest, largest, true,
   )
 }
 
@@ -418,6 +420,7 @@ test "a quick search has the same problems, and an estimate of its own" {
   expect Planner(step_costs, 3, none, estimate - 1, :quick) fails :over_memory_limit(
     estimate,
     estimate - 1,
+    false,
   )
   expect Planner(step_costs, 3, none, estimate, :quick) succeeds
 }

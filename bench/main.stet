@@ -38,7 +38,7 @@ fn main() -> u8 {
 
 fn estimate(step_costs: [Int], slots: Int, store: SlowStore?, search: Search) -> Int {
   _ = Planner(step_costs, slots, store, 0, search) catch refusal {
-    if refusal is :over_memory_limit(bytes, _) { return bytes }
+    if refusal is :over_memory_limit(bytes, _, _) { return bytes }
   }
 
   panic("a limit of 0 is too small")

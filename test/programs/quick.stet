@@ -20,7 +20,7 @@ fn plan_within(time: Duration, step_costs: [Int]) -> Int {
 // The estimate and the message with which 20 slots are refused.
 fn refusal_of(step_costs: [Int], limit: Int, search: Search) -> (Int, Text) {
   _ = Planner(step_costs, 20, none, limit, search) catch refusal {
-    if refusal is :over_memory_limit(estimate, _) { return (estimate, "{refusal}") }
+    if refusal is :over_memory_limit(estimate, _, _) { return (estimate, "{refusal}") }
   }
 
   panic("{step_costs.size} steps weren't refused for memory")
