@@ -44,7 +44,7 @@ counting from 0, or `:slow_store`. demo/main.stet follows a plan to compute a de
 | Call | What it does |
 |-|-|
 | `Planner(step_costs, max_slots, slow_store, memory_limit, search)` | Searches once, for every number of slots up to `max_slots`. `search` is `:exact` unless you say `:quick`. |
-| `plan(slots)` | Returns the cheapest plan that it found: its `instructions`, its `cost` and the `slots` that it needs. |
+| `plan(slots, longest_advance)` | Returns the cheapest plan that it found: its `instructions`, its `cost` and the `slots` that it needs. `longest_advance` is optional. |
 | `cost(slots)` | Returns just that plan's cost. |
 | `floor(slots)` | Returns a cost that no plan with those slots can beat. For the exact search, that's the plan's cost. |
 | `savings()` | Lists each slot after `fewest_slots`, with the `cost` it leads to and what it `saved`. It ends early once nothing is left to save. |
@@ -57,9 +57,25 @@ Round small costs up to 1. A step that costs 0 is taken to be free, so a plan ma
 every later state, even with slots to spare.
 
 A call fails with a `Problem` if a cost is negative, the costs are too large, the slots are too few
-or more than `max_slots`, or the memory limit is too small. Costs are too large if (all the steps'
-costs + both charges), or that × the number of steps, doesn't fit in an Int. So a million steps can
-average about 9 million each.
+or more than `max_slots`, the longest advance is below 1, or the memory limit is too small. Costs
+are too large if (all the steps' costs + both charges), or that × the number of steps, doesn't fit
+in an Int. So a million steps can average about 9 million each.
+
+## The longest advance
+
+One advance can run most of your steps. If you can only show progress or cancel between
+instructions, say how many steps it may run. That works with either search, with or without a slow
+store.
+
+```stet
+plan = planner.plan(20, longest_advance: 1000)
+```
+
+A longer advance is then given as several in a row. Counting from its start, each runs exactly that
+many steps, and the last runs what's left. So 300 to 2,500 becomes 300 to 1,300, 1,300 to 2,300 and
+2,300 to 2,500. The other instructions, the plan's `cost` and its `slots` stay as they are.
+
+A longest advance below 1 fails with `:longest_advance_below_one`, unless the slots are wrong too.
 
 ## The memory limit
 

@@ -40,7 +40,8 @@ pub spec fn have_problem(step_costs: [Int], slow_store: SlowStore?, problem: Pro
     :negative_step_cost(step) => step_costs.get(step) is some(cost) and cost < 0
     :negative_slow_store_cost => not has_valid_charges(slow_store)
     :costs_too_large => not fits(step_costs.sum() + round_trip(slow_store), step_costs.size)
-    :too_few_slots(_) | :beyond_max_slots(_) | :over_memory_limit(_, _, _) => false
+    :too_few_slots(_) | :beyond_max_slots(_) | :longest_advance_below_one => false
+    :over_memory_limit(_, _, _) => false
   }
 }
 

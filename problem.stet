@@ -6,6 +6,7 @@ pub type Problem =
   | costs_too_large
   | too_few_slots(fewest: Int)
   | beyond_max_slots(max_slots: Int)
+  | longest_advance_below_one
   // The numbers are in bytes. An estimate that's too large for an Int is given as the largest one.
   | over_memory_limit(estimate: Int, limit: Int, quick_search_fits: Bool)
 
@@ -17,6 +18,7 @@ Problem is Shown {
       :costs_too_large => "a plan's cost might not fit in an Int, so give costs in a coarser unit"
       :too_few_slots(fewest) => "a plan needs at least {fewest.with_noun("slot", "slots")}"
       :beyond_max_slots(max_slots) => "the planner was made with a max_slots of only {max_slots}"
+      :longest_advance_below_one => "the longest advance must be at least 1"
       :over_memory_limit(estimate, _, quick_search_fits) if estimate == Int.max_value() => {
         "planning needs more memory than any limit allows, so {ways_to_need_less(quick_search_fits)}"
       }

@@ -5,6 +5,7 @@ test "each problem says what's wrong" {
     == "a plan's cost might not fit in an Int, so give costs in a coarser unit"
   expect "{Problem.too_few_slots(1)}" == "a plan needs at least 1 slot"
   expect "{Problem.beyond_max_slots(4)}" == "the planner was made with a max_slots of only 4"
+  expect "{Problem.longest_advance_below_one}" == "the longest advance must be at least 1"
 }
 
 test "a refusal for memory says what to do about it" {

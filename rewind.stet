@@ -10,6 +10,7 @@ import ./equal_plan { equal_steps_plan }
 import ./fast_slots { FastSlots, SplitRule }
 import ./instructions { Setup, has_just_delivered, is_correct, is_orderly }
 import ./memory { estimate_bytes, is_easy, is_within, quick_estimate_bytes }
+import ./pieces { cut_advances }
 import ./problem
 import ./quick_search { QuickSearch, beats_averaging, quoted, quotes_never_rise }
 import ./route { Route }
@@ -304,7 +305,22 @@ pub fn Planner.floor(self, slots: Int) -> Int fails Problem {
 }
 
 // The cheapest plan that the search found for this many slots.
-pub fn Planner.plan(self, slots: Int) -> Plan fails Problem {
+//
+// An advance of more than `longest_advance` steps is given as several in a row. Each runs that many
+// steps, and the last runs what's left.
+pub fn Planner.plan(self, slots: Int, longest_advance: Int = Int.max_value()) -> Plan
+    fails Problem {
+  _ = @position(slots)  // A problem with the slots comes first.
+  if longest_advance < 1 { fail :longest_advance_below_one }
+
+  var plan = @uncut_plan(slots)
+  if longest_advance >= @last_state() { return plan }
+
+  cut_advances(edit plan.instructions, longest_advance)
+  plan
+}
+
+fn Planner.uncut_plan(self, slots: Int) -> Plan fails Problem {
   claim never panics
   claim terminates
   claim succeeds == (@fewest_slots <= slots <= @max_slots)
