@@ -76,6 +76,7 @@ many steps, and the last runs what's left. So 300 to 2,500 becomes 300 to 1,300,
 2,300 to 2,500. The other instructions, the plan's `cost` and its `slots` stay as they are.
 
 A longest advance below 1 fails with `:longest_advance_below_one`, unless the slots are wrong too.
+Very short pieces can also take a plan over the memory limit.
 
 ## The memory limit
 
@@ -104,6 +105,12 @@ allow for a development build, as `stet run` makes, whose plans take nearly twic
 With 20 slots, the default limit allows the exact search about 21,000 uneven steps, and the quick
 one 4 million. A refusal's third value is true, and its message mentions the quick search, just when
 that search would fit your limit.
+
+An estimate allows for 5 × steps + 1 instructions, and only a longest advance can make a plan have
+more. Each further one adds 32 bytes. If that goes above the planner's limit, `plan` fails with
+`:pieces_over_memory_limit(estimate, limit)` before it makes any pieces. You can then ask the same
+planner for longer ones, or make a planner with that estimate as its limit. With 100,000 steps and
+one slot, a longest advance of 1 would need 160 GB.
 
 ## The quick search
 

@@ -41,7 +41,7 @@ pub spec fn have_problem(step_costs: [Int], slow_store: SlowStore?, problem: Pro
     :negative_slow_store_cost => not has_valid_charges(slow_store)
     :costs_too_large => not fits(step_costs.sum() + round_trip(slow_store), step_costs.size)
     :too_few_slots(_) | :beyond_max_slots(_) | :longest_advance_below_one => false
-    :over_memory_limit(_, _, _) => false
+    :over_memory_limit(_, _, _) | :pieces_over_memory_limit(_, _) => false
   }
 }
 

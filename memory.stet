@@ -7,9 +7,14 @@ import ./costs { SlowStore, common_cost }
 // The allocator takes memory from the system in pages of up to 2 MB, for each long list.
 const fixed_bytes = 8_000_000
 
-// A running total of the costs, and five instructions of 32 bytes. The lists that a search of equal
-// steps works with are smaller, and are freed before a plan is written.
-const bytes_per_step = 168
+const bytes_per_instruction = 32
+
+// A plan has at most this many for each step, and one more, unless its advances are cut.
+const instructions_per_step = 5
+
+// A running total of the costs, and a plan's instructions. The lists that a search of equal steps
+// works with are smaller, and are freed before a plan is written.
+const bytes_per_step = 8 + instructions_per_step * bytes_per_instruction
 
 // Its cost, its row in the savings, and the state that a Writer notes in it.
 const bytes_per_slot = 64
@@ -87,6 +92,12 @@ pub fn quick_estimate_bytes(steps: Size, max_slots: Int) -> Int? {
   slots = i128(min(max_slots, steps))
   per_step = quick_bytes_per_step + quick_bytes_per_step_and_slot * slots
   Int.of(fixed_bytes + per_step * steps + 8 * slots * slots)
+}
+
+// Adds the instructions that a planner's estimate doesn't already allow for.
+pub fn plan_estimate_bytes(planner_estimate: Int, steps: Size, instructions: i128) -> Int? {
+  extra = max(instructions - (instructions_per_step * steps + 1), 0)
+  Int.of(planner_estimate + bytes_per_instruction * extra)
 }
 
 // A cheapest plan's blocks are at least this long on average. Joining blocks of a and b equal steps

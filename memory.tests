@@ -1,5 +1,5 @@
 import tasks
-import ./rewind { Planner, Search }
+import ./rewind { Planner, Problem, Search }
 import ./samples { sawtooth, slow_store_for, step_costs_for }
 
 test "equal steps have the README's estimate" {
@@ -36,6 +36,12 @@ test "slots beyond the number of steps don't count" {
 
 // The runtime's cap counts allocations and not pages. So the estimate's fixed parts are left out,
 // apart from 30 KB, since they would hide any slip at these sizes.
+fn cap_for(estimate: Int, step_costs: [Int], store: SlowStore?) -> tasks.Limits {
+  var cap = estimate - fixed_bytes + 30_000
+  if common_cost(step_costs) is not none and store is not none { cap -= bytes_for_next_route }
+  tasks.Limits { memory: cap }
+}
+
 fn expect_within_estimate(
   step_costs: [Int],
   max_slots: Int,
@@ -43,9 +49,7 @@ fn expect_within_estimate(
   search: Search = :exact,
 ) {
   estimate = search.estimate(step_costs, max_slots, store) else panic("the case is small")
-  var cap = estimate - fixed_bytes + 30_000
-  if common_cost(step_costs) is not none and store is not none { cap -= bytes_for_next_route }
-  expect tasks.isolated(limits: tasks.Limits { memory: cap }, () => {
+  expect tasks.isolated(limits: cap_for(estimate, step_costs, store), () => {
     planner = Planner(step_costs, max_slots, store, estimate, search)
     savings = planner.savings()
     for slots in [0, 1, 2, max_slots / 2, max_slots] {
@@ -91,6 +95,42 @@ test "and so do quick searches" {
 
 test "even with a slot for each step" {
   expect_within_estimate(sawtooth(1030), each(1, 300, 1030), none, :quick)
+}
+
+test "the estimate allows for five instructions a step, and others add 32 bytes each" {
+  expect plan_estimate_bytes(9_000_000, 100, each(0, 501)) == 9_000_000
+  expect plan_estimate_bytes(9_000_000, 100, 503) == 9_000_064
+  expect plan_estimate_bytes(9_000_000, 1 << 30, 1 << 59) is none
+}
+
+test "a plan in pieces stays within its estimate, and is refused with any less" (
+  size: u8,
+  length: u8,
+  seed: u64,
+) {
+  step_costs = step_costs_for(each(0, 1001) + Int(size), seed)
+  store: SlowStore? = each(none, slow_store_for(seed))
+  slots = if store is none { each(1, 2) } else { each(0, 1) }
+  longest = 1 + Int(length % 8)
+
+  for_planner = Search.quick.estimate(step_costs, slots, store) else panic("the case is small")
+  plan = Planner(step_costs, slots, store, search: :quick).plan(slots, longest)
+  estimate = for_planner + 32 * max(plan.instructions.size - 5 * step_costs.size - 1, 0)
+  expect tasks.isolated(limits: cap_for(estimate, step_costs, store), () => {
+    Planner(step_costs, slots, store, estimate, :quick).plan(slots, longest) == plan
+  })
+
+  if estimate > for_planner {
+    expect tasks.isolated(limits: cap_for(for_planner, step_costs, store), () => {
+      Planner(step_costs, slots, store, estimate - 1, :quick).plan(slots, longest).cost
+    }) fails Problem(:pieces_over_memory_limit(estimate, estimate - 1))
+  }
+}
+
+test "five billion pieces are over the default limit, but the planner still has longer ones" {
+  planner = Planner(List.filled(100_000, 1), 1)
+  expect planner.plan(1, 1) fails :pieces_over_memory_limit(160_016_800_128, 4_000_000_000)
+  expect planner.plan(1, 50_000).instructions.size == 350_003
 }
 
 fn mentions_quick_search(

@@ -9,6 +9,8 @@ pub type Problem =
   | longest_advance_below_one
   // The numbers are in bytes. An estimate that's too large for an Int is given as the largest one.
   | over_memory_limit(estimate: Int, limit: Int, quick_search_fits: Bool)
+  // The same, for a plan whose advances would be cut into too many pieces.
+  | pieces_over_memory_limit(estimate: Int, limit: Int)
 
 Problem is Shown {
   fn text(self) -> Text {
@@ -25,6 +27,13 @@ Problem is Shown {
       :over_memory_limit(estimate, limit, quick_search_fits) => {
         "planning may take {estimate.with_commas()} bytes, but the limit is {limit.with_commas()}, "
           + "so raise memory_limit, or {ways_to_need_less(quick_search_fits)}"
+      }
+      :pieces_over_memory_limit(estimate, _) if estimate == Int.max_value() => {
+        "the plan needs more memory than any limit allows, so raise longest_advance"
+      }
+      :pieces_over_memory_limit(estimate, limit) => {
+        "the plan may take {estimate.with_commas()} bytes, but the limit is {limit.with_commas()}, "
+          + "so raise memory_limit or longest_advance"
       }
     }
   }

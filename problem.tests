@@ -24,3 +24,11 @@ test "it mentions the quick search if that would fit" {
     == "planning needs more memory than any limit allows, "
       + "so use fewer steps or slots, or try the quick search"
 }
+
+test "a plan with too many pieces suggests longer ones" {
+  expect "{Problem.pieces_over_memory_limit(9_000_000, 8_500_000)}"
+    == "the plan may take 9,000,000 bytes, but the limit is 8,500,000, "
+      + "so raise memory_limit or longest_advance"
+  expect "{Problem.pieces_over_memory_limit(Int.max_value(), Int.max_value())}"
+    == "the plan needs more memory than any limit allows, so raise longest_advance"
+}

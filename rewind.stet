@@ -9,8 +9,8 @@ import ./costs { Costs, are_valid, check_costs, fewest_slots_for, have_problem }
 import ./equal_plan { equal_steps_plan }
 import ./fast_slots { FastSlots, SplitRule }
 import ./instructions { Setup, has_just_delivered, is_correct, is_orderly }
-import ./memory { estimate_bytes, is_easy, is_within, quick_estimate_bytes }
-import ./pieces { cut_advances }
+import ./memory { estimate_bytes, is_easy, is_within, plan_estimate_bytes, quick_estimate_bytes }
+import ./pieces { cut_advances, size_in_pieces }
 import ./problem
 import ./quick_search { QuickSearch, beats_averaging, quoted, quotes_never_rise }
 import ./route { Route }
@@ -56,9 +56,14 @@ pub type Planner {
   // The cost with `fewest_slots`, and then with each slot more, until there's nothing left to save.
   cheapest: List<Int>,
   found: Found,
+
+  // In bytes. What the estimate leaves of the limit is for plans whose advances are cut.
+  estimate: Int,
+  memory_limit: Int,
 }
   claim @fewest_slots == @costs.fewest_slots() and @costs.search_ends_with(@cheapest, @max_slots)
   claim @found.explains(@cheapest, @costs)
+  claim @estimate <= @memory_limit
 
 // What's needed to write the plan for each of a planner's costs.
 type Found =
@@ -146,10 +151,11 @@ pub fn Planner.new(
   // A refusal comes before the only calls that allocate, and the limit has no part in those.
   claim if fails { Costs.new never called and run_search never called }
   claim if succeeds {
-    identical(
-      result,
-      run_search(Costs(step_costs, slow_store), max_slots, search.is_exact_for(step_costs)),
-    )
+    identical(result.costs, Costs(step_costs, slow_store))
+      and identical(
+        (result.cheapest, result.found),
+        run_search(result.costs, max_slots, search.is_exact_for(step_costs)),
+      )
   }
 
   claim if succeeds {
@@ -166,37 +172,36 @@ pub fn Planner.new(
   fewest_slots = fewest_slots_for(step_costs.size, slow_store)
   if max_slots < fewest_slots { fail :too_few_slots(fewest_slots) }
 
-  bytes = search.estimate(step_costs, max_slots, slow_store)
-  if not is_within(bytes, memory_limit) {
+  needs = search.estimate(step_costs, max_slots, slow_store)
+  bytes = needs else Int.max_value()
+  if not is_within(needs, memory_limit) {
     quick_fits = is_within(Search.quick.estimate(step_costs, max_slots, slow_store), memory_limit)
-    fail :over_memory_limit(bytes else Int.max_value(), memory_limit, quick_fits)
+    fail :over_memory_limit(bytes, memory_limit, quick_fits)
   }
 
-  run_search(Costs(step_costs, slow_store), max_slots, search.is_exact_for(step_costs))
+  costs = Costs(step_costs, slow_store)
+  (cheapest, found) = run_search(costs, max_slots, search.is_exact_for(step_costs))
+  Planner { fewest_slots, max_slots, costs, cheapest, found, estimate: bytes, memory_limit }
 }
 
-fn run_search(take costs: Costs, max_slots: Int, is_exact: Bool) -> Planner {
+// Returns a planner's `cheapest` and `found`.
+fn run_search(costs: Costs, max_slots: Int, is_exact: Bool) -> (List<Int>, Found) {
   proved require max_slots >= costs.fewest_slots() and (is_exact or costs.last_state() >= 1)
   claim never panics
-  claim identical(result.costs, old costs) and result.max_slots == max_slots
-  claim result.is_exact() == is_exact
+  claim costs.search_ends_with(result.0, max_slots) and result.1.explains(result.0, costs)
+  claim (result.1 is :exact(_, _)) == is_exact
 
   if is_exact { return search_exactly(costs, max_slots) }
 
   quick = QuickSearch(costs, max_slots)
-  Planner {
-    fewest_slots: costs.fewest_slots(),
-    max_slots,
-    costs,
-    cheapest: quick.cheapest,
-    found: :quick(quick),
-  }
+  (quick.cheapest, :quick(quick))
 }
 
-fn search_exactly(take costs: Costs, max_slots: Int) -> Planner {
+fn search_exactly(costs: Costs, max_slots: Int) -> (List<Int>, Found) {
   proved require max_slots >= costs.fewest_slots()
   claim never panics
-  claim identical(result.costs, old costs) and result.max_slots == max_slots and result.is_exact()
+  claim costs.search_ends_with(result.0, max_slots) and result.1.explains(result.0, costs)
+  claim result.1 is :exact(_, _)
 
   fewest_slots = costs.fewest_slots()
   one_run = costs.between(0, costs.last_state())
@@ -216,13 +221,7 @@ fn search_exactly(take costs: Costs, max_slots: Int) -> Planner {
     if cost == one_run { break }
   }
 
-  Planner {
-    fewest_slots,
-    max_slots,
-    costs,
-    cheapest,
-    found: :exact(routes, fast.into_split_rule()),
-  }
+  (cheapest, :exact(routes, fast.into_split_rule()))
 }
 
 fn best_choice(costs: Costs, fast: FastSlots) -> Choice {
@@ -307,7 +306,8 @@ pub fn Planner.floor(self, slots: Int) -> Int fails Problem {
 // The cheapest plan that the search found for this many slots.
 //
 // An advance of more than `longest_advance` steps is given as several in a row. Each runs that many
-// steps, and the last runs what's left.
+// steps, and the last runs what's left. The plan is refused if those pieces might take it over the
+// planner's memory limit.
 pub fn Planner.plan(self, slots: Int, longest_advance: Int = Int.max_value()) -> Plan
     fails Problem {
   _ = @position(slots)  // A problem with the slots comes first.
@@ -315,6 +315,12 @@ pub fn Planner.plan(self, slots: Int, longest_advance: Int = Int.max_value()) ->
 
   var plan = @uncut_plan(slots)
   if longest_advance >= @last_state() { return plan }
+
+  size = size_in_pieces(plan.instructions, longest_advance)
+  needs = plan_estimate_bytes(@estimate, @last_state(), size)
+  if not is_within(needs, @memory_limit) {
+    fail :pieces_over_memory_limit(needs else Int.max_value(), @memory_limit)
+  }
 
   cut_advances(edit plan.instructions, longest_advance)
   plan
