@@ -14,25 +14,36 @@ fn main() -> u8 {
   }
 
   store: SlowStore? = match numbers {
-    [_, _] => none
-    [_, _, save_cost, restore_cost] => SlowStore { save_cost, restore_cost }
+    [_, _] | [_, _, _] => none
+    [_, _, save_cost, restore_cost] | [_, _, save_cost, restore_cost, _] => SlowStore {
+      save_cost,
+      restore_cost,
+    }
     else => return usage()
   }
 
   steps = Size.of(numbers[0]) else return usage()
   slots = numbers[1]
+  longest_advance = if numbers.size % 2 == 1 { numbers[numbers.size - 1] } else { Int.max_value() }
   var rng = random.new(1)
   step_costs = List.filled_by(steps, _ => if shape == "equal" { 50 } else { 1 + rng.below(100) })
 
   search: Search = if shape == "quick" { :quick } else { :exact }
   start = Clock.monotonic()
-  plan = Planner(step_costs, slots, store, search: search).plan(slots)
+  plan = Planner(step_costs, slots, store, search: search).plan(slots, longest_advance)
   time = Clock.monotonic() - start
   Console.print("cost {plan.cost}, {plan.instructions.size} instructions, in {time}")
 
   :ok(_, _, peak) = Process.resource_usage() else panic("the peak memory can't be read")
   taken = peak - 8 * step_costs.size  // The list of costs is the caller's own.
-  Console.print("{taken} bytes taken, {estimate(step_costs, slots, store, search)} estimated")
+  var estimated = estimate(step_costs, slots, store, search)
+  if longest_advance < steps {
+    _ = Planner(step_costs, slots, store, estimated, search).plan(slots, longest_advance) catch e {
+      if e is :pieces_over_memory_limit(bytes, _) { estimated = bytes }
+    }
+  }
+
+  Console.print("{taken} bytes taken, {estimated} estimated")
   0
 }
 
@@ -45,6 +56,6 @@ fn estimate(step_costs: [Int], slots: Int, store: SlowStore?, search: Search) ->
 }
 
 fn usage() -> u8 {
-  Log.line("usage: bench uneven|equal|quick STEPS SLOTS [SAVE_COST RESTORE_COST]")
+  Log.line("usage: bench uneven|equal|quick STEPS SLOTS [SAVE_COST RESTORE_COST] [LONGEST_ADVANCE]")
   2
 }

@@ -52,4 +52,12 @@ check tmp/optimized equal 1000000 2000 15 10
 # At these sizes the allocator keeps much of what a search has freed.
 check tmp/development equal 2242816 0 0 35
 check tmp/development equal 3317643 0 3 0
+
+# The last number is a longest advance. These plans have a few extra pieces, and then very many.
+check tmp/development equal 1000000 0 5000 5000 12
+check tmp/development quick 1000000 20 1000
+check tmp/development equal 1000000 20 1
+check tmp/development equal 12000 1 1
+check tmp/development quick 100000 3 500000 500000 1
+check tmp/development uneven 5000 1 1
 echo passed
