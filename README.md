@@ -198,7 +198,7 @@ equal steps can then grow to steps², so that 100,000 of them take 10 s.
 ## What's proved
 
 These hold for any step costs, any number of slots, and with or without a slow store. They hold for
-both searches, unless they name one.
+any longest advance, and for both searches unless they name one.
 
 **Every plan can be followed.**
 - States are delivered exactly once each, from last to first.
@@ -219,6 +219,10 @@ both searches, unless they name one.
 - `savings` gives the differences between those costs, and leaves out no slot up to `max_slots` that
   saves anything. It ends as soon as the cost is that of running each step once.
 
+**A longest advance only cuts advances.** None is empty, or runs more steps than you allowed. They're
+cut just as "The longest advance" says, and joining those that are in a row gives exactly the plan
+that you'd get without it.
+
 **The exact search's plans are the cheapest.** No other sequence of instructions that keeps the
 first three rules for following a plan is cheaper, and none with fewer slots than the plan's `slots`
 is as cheap.
@@ -234,11 +238,13 @@ under "Using it", and its `Problem` names one that applies. Every call ends, and
 overflows.
 
 **The memory limit only decides whether you're refused.**
-- Valid input is refused just when its estimate is above the limit or too large to state, and that's
-  before anything is allocated for the search. Invalid input is never refused for memory.
-- Trying again with the refusal's estimate as the limit succeeds, unless that's the largest Int.
-- Any two limits that are enough give the very same planner, and so the same plans, costs, floors
-  and savings.
+- A valid planner is refused just when its estimate is above the limit or too large to state, and
+  that's before anything is allocated for the search. Invalid input is never refused for memory.
+- A plan is refused for memory just when its pieces take its estimate above the limit, and that's
+  before they're made. Without a longest advance, it never is.
+- Trying again with either refusal's estimate as the limit succeeds, unless that's the largest Int.
+- Any two limits that are enough give the same plans, costs, floors and savings.
+- `quick_search_fits` is true just when the quick search would be accepted.
 
 The proofs don't say how much time or memory a search takes, and don't cover your code that follows
 a plan. No finished plan is checked at run time. But the quick search does guess, and checks each
@@ -251,7 +257,8 @@ point or a floor that it can't justify.
 - Each estimate follows its rule above, and planning stays within it. The tests plan under a cap
   that the runtime enforces. slow/memory.sh, which is run by hand, checks the whole process's peak
   on the examples above, and that the estimate is at most twice that where it's over 100 MB. Only
-  native builds on Linux have been measured.
+  native builds on Linux have been measured. There a long list grows without being copied, which
+  the estimate for pieces relies on.
 - The message of each `Problem`.
 - Planners with different values of `max_slots` give the same instructions, and not just equal
   costs. That's tried for every number of slots with up to 29 steps, and up to 6 slots with 59. The

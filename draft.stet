@@ -6,7 +6,8 @@ import ./costs { Costs }
 import ./equal_plan { equal_steps_plan }
 import ./fast_slots { SplitRule }
 import ./instructions {
-  Instruction, Setup, can_follow_all, current_state, has_just_delivered, is_correct, is_orderly,
+  Instruction, Setup, can_follow_all, current_state, has_just_delivered, has_whole_advances,
+  is_correct, is_orderly,
 }
 import ./optimality { no_plan_is_cheaper, reaching_was_paid_for }
 import ./recurrence { slot_for_each_step_is_enough }
@@ -70,6 +71,7 @@ pub fn Draft.write(self, costs: Costs) -> List<Instruction> {
   claim is_correct(result, costs.setup(@slots))
     and is_orderly(result)
     and has_just_delivered(result)
+  claim has_whole_advances(result)
   claim costs.of(result) == @cost
 
   @outline.write(@slots, costs)
@@ -79,6 +81,7 @@ fn Outline.write(self, slots: Int, costs: Costs) -> List<Instruction> {
   proved require @suits(slots, costs)
   claim never panics
   claim is_correct(result, costs.setup(slots)) and is_orderly(result) and has_just_delivered(result)
+  claim has_whole_advances(result)
   claim costs.of(result) <= Int.max_value()
   claim if @saves_every_state(slots, costs) { costs.of(result) <= costs.distance(0, slots) }
 

@@ -1,7 +1,9 @@
 // Equal steps need no table of ranges, so a plan for them can be found from their costs alone.
 import ./costs { Costs }
 import ./fast_slots { FastSlots, SplitRule }
-import ./instructions { Instruction, has_just_delivered, is_correct, is_orderly }
+import ./instructions {
+  Instruction, has_just_delivered, has_whole_advances, is_correct, is_orderly,
+}
 import ./route { Route }
 import ./schedule { always_fits, write_plan }
 import ./slow_recurrence { least_cost }
@@ -12,6 +14,7 @@ pub fn equal_steps_plan(costs: Costs, slots: Int) -> List<Instruction> {
   proved require costs.fewest_slots() <= slots <= costs.last_state()
   claim never panics
   claim is_correct(result, costs.setup(slots)) and is_orderly(result) and has_just_delivered(result)
+  claim has_whole_advances(result)
   claim costs.of(result) == least_cost(costs, slots) and always_fits(result, costs.last_state())
 
   route = equal_steps_route(costs, slots)

@@ -94,6 +94,15 @@ pub spec fn is_first_run(done: [Instruction]) -> Bool {
   every instruction in done { instruction is :advance(_, _) | :save(_, _) }
 }
 
+// No advance follows another, unless a caller asks for them in pieces.
+pub spec fn has_whole_advances(plan: [Instruction]) -> Bool {
+  if plan.is_empty() { return true }
+  before = plan[..plan.size - 1]
+  has_whole_advances(before) and not (has_just_advanced(before) and has_just_advanced(plan))
+}
+
+pub spec fn has_just_advanced(done: [Instruction]) -> Bool { done.last() is some(:advance(_, _)) }
+
 pub spec fn current_state(done: [Instruction]) -> Int {
   last = done.last() else return 0
   match last {

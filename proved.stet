@@ -2,6 +2,7 @@
 import ./costs { Costs, are_valid }
 import ./instructions { Instruction, Setup, has_just_delivered, is_correct, is_orderly }
 import ./optimality { no_plan_has_fewer_slots, no_plan_is_cheaper }
+import ./pieces { joined }
 import ./quick_search { averaged_plan, quotes_never_rise }
 import ./rewind { Plan, Planner, Search, SlowStore }
 import ./slow_recurrence { cost_falls_to_one_run }
@@ -46,7 +47,7 @@ pub fn planners_agree(
   second.plan(more).cost <= before.cost and second.floor(more) <= first.floor(fewer)
 }
 
-// Any two limits that are enough give the very same planner.
+// Any two limits that are enough give the same planner, apart from the limit that it keeps.
 pub fn limits_change_nothing(
   step_costs: [Int],
   max_slots: Int,
@@ -58,7 +59,24 @@ pub fn limits_change_nothing(
 
   first = Planner(step_costs, max_slots, slow_store, memory_limits.0, search)
   second = Planner(step_costs, max_slots, slow_store, memory_limits.1, search)
-  proof_only(identical(first, second))
+  proof_only(first.differs_only_in_limit(second))
+}
+
+// So they give the same answers.
+pub proof fn limits_change_no_answer(
+  first: Planner,
+  second: Planner,
+  slots: Int,
+  longest_advance: Int,
+) {
+  require first.differs_only_in_limit(second), first.fewest_slots <= slots <= first.max_slots
+
+  claim first.cost(slots) == second.cost(slots) and first.floor(slots) == second.floor(slots)
+  claim first.savings() == second.savings()
+  claim if first.plan(slots, longest_advance) returns one
+      and second.plan(slots, longest_advance) returns other {
+    one == other
+  }
 }
 
 // The estimate in a refusal is enough as a limit, unless it was too large to state.
@@ -76,6 +94,51 @@ pub fn retry_with_estimate(
       _ = Planner(step_costs, max_slots, slow_store, estimate, search)
     }
   }
+}
+
+// So is the estimate in a plan's refusal.
+pub fn retry_with_estimate_for_pieces(
+  step_costs: [Int],
+  max_slots: Int,
+  slots: Int,
+  slow_store: SlowStore?,
+  memory_limit: Int,
+  search: Search,
+  longest_advance: Int,
+) {
+  claim succeeds
+
+  first = Planner(step_costs, max_slots, slow_store, memory_limit, search) catch _ { return }
+  _ = first.plan(slots, longest_advance) catch refusal {
+    if refusal is :pieces_over_memory_limit(estimate, _) and estimate < Int.max_value() {
+      second = Planner(step_costs, max_slots, slow_store, estimate, search)
+      _ = second.plan(slots, longest_advance)
+    }
+  }
+}
+
+// Joining the pieces gives exactly the plan that has no longest advance, and both have the same
+// bill.
+pub fn pieces_against_uncut(
+  step_costs: [Int],
+  max_slots: Int,
+  slots: Int,
+  slow_store: SlowStore?,
+  memory_limit: Int,
+  search: Search,
+  longest_advance: Int,
+) -> ProofOnly<Bool> {
+  claim if succeeds { result }
+
+  planner = Planner(step_costs, max_slots, slow_store, memory_limit, search)
+  uncut = planner.plan(slots)
+  cut = planner.plan(slots, longest_advance)
+  proof bills_agree(planner.costs, cut.instructions, step_costs, slow_store)
+  proof_only(
+    joined(cut.instructions) == uncut.instructions
+      and cut.slots == uncut.slots
+      and cut.cost == uncut.cost == bill(cut.instructions, step_costs, slow_store),
+  )
 }
 
 // The rules hold for the very steps, slots and store that the user gave.

@@ -6,11 +6,15 @@
 pub module
 
 import ./costs { Costs, are_valid, check_costs, fewest_slots_for, have_problem }
+import ./draft { advances_are_in_range }
 import ./equal_plan { equal_steps_plan }
 import ./fast_slots { FastSlots, SplitRule }
-import ./instructions { Setup, has_just_delivered, is_correct, is_orderly }
+import ./instructions { Setup, has_just_delivered, has_whole_advances, is_correct, is_orderly }
 import ./memory { estimate_bytes, is_easy, is_within, plan_estimate_bytes, quick_estimate_bytes }
-import ./pieces { cut_advances, size_in_pieces }
+import ./pieces {
+  advances_fit, all_pieces_fit, cut_advances, cutting_keeps_the_rules, in_pieces, joined,
+  joining_undoes_cutting, short_advances_stay_whole, size_in_pieces,
+}
 import ./problem
 import ./quick_search { QuickSearch, beats_averaging, quoted, quotes_never_rise }
 import ./route { Route }
@@ -161,6 +165,8 @@ pub fn Planner.new(
   claim if succeeds {
     result.costs.are(step_costs, slow_store)
       and result.max_slots == max_slots
+      and result.estimate == estimate
+      and result.memory_limit == memory_limit
       and result.is_exact() == search.is_exact_for(step_costs)
   }
 
@@ -243,6 +249,14 @@ pub fn Planner.last_state(self) -> Int { @costs.last_state() }
 // Whether the plans are known to be the cheapest.
 pub spec fn Planner.is_exact(self) -> Bool { @found is :exact(_, _) }
 
+// The planners are the very same, apart from the limits that they were given.
+pub spec fn Planner.differs_only_in_limit(self, other: Planner) -> Bool {
+  identical(
+    (@fewest_slots, @max_slots, @costs, @cheapest, @found, @estimate),
+    (other.fewest_slots, other.max_slots, other.costs, other.cheapest, other.found, other.estimate),
+  )
+}
+
 // What's wrong with a number of slots that's out of range.
 spec fn Planner.refusal(self, slots: Int) -> Problem {
   if slots < @fewest_slots { :too_few_slots(@fewest_slots) } else { :beyond_max_slots(@max_slots) }
@@ -310,10 +324,69 @@ pub fn Planner.floor(self, slots: Int) -> Int fails Problem {
 // planner's memory limit.
 pub fn Planner.plan(self, slots: Int, longest_advance: Int = Int.max_value()) -> Plan
     fails Problem {
+  spec has_slots = @fewest_slots <= slots <= @max_slots
+
+  claim never panics
+  claim terminates
+  claim succeeds
+    == (has_slots and longest_advance >= 1 and @bytes_for(slots, longest_advance) <= @memory_limit)
+  claim if has_slots and longest_advance >= max(@last_state(), 1) { succeeds }
+  claim if fails { cut_advances never called }
+  claim if fails Problem(reason) {
+    if not has_slots {
+      reason == @refusal(slots)
+    } else if longest_advance < 1 {
+      reason == :longest_advance_below_one
+    } else {
+      reason is :pieces_over_memory_limit(estimate, limit)
+        and estimate == min(@bytes_for(slots, longest_advance), Int.max_value())
+        and limit == @memory_limit
+    }
+  }
+
+  claim if succeeds {
+    result.slots <= slots and is_correct(result.instructions, @costs.setup(result.slots))
+  }
+
+  claim if succeeds {
+    is_orderly(result.instructions) and has_just_delivered(result.instructions)
+  }
+
+  claim if succeeds {
+    result.cost == @cost(slots) == @costs.of(result.instructions)
+  }
+
+  // With any fewer slots than the plan asks for, the cost would be higher.
+  claim if succeeds {
+    @cost(result.slots) == result.cost
+      and every fewer in @fewest_slots..result.slots { @cost(fewer) > result.cost }
+  }
+
+  // No advance is too long, and nothing else differs from the uncut plan.
+  claim if succeeds { advances_fit(result.instructions, longest_advance) }
+  claim if succeeds {
+    uncut = @uncut_plan(slots)
+    result.instructions == in_pieces(uncut.instructions, longest_advance)
+      and joined(result.instructions) == uncut.instructions
+      and result.slots == uncut.slots
+  }
+
+  claim if succeeds and longest_advance >= @last_state() { result == @uncut_plan(slots) }
+
   _ = @position(slots)  // A problem with the slots comes first.
   if longest_advance < 1 { fail :longest_advance_below_one }
 
   var plan = @uncut_plan(slots)
+  proof {
+    advances_are_in_range(@costs, plan.instructions, @costs.setup(plan.slots))
+    cutting_keeps_the_rules(plan.instructions, longest_advance, @costs.setup(plan.slots), @costs)
+    all_pieces_fit(plan.instructions, longest_advance)
+    joining_undoes_cutting(plan.instructions, longest_advance)
+    if longest_advance >= @last_state() {
+      short_advances_stay_whole(plan.instructions, longest_advance)
+    }
+  }
+
   if longest_advance >= @last_state() { return plan }
 
   size = size_in_pieces(plan.instructions, longest_advance)
@@ -324,6 +397,16 @@ pub fn Planner.plan(self, slots: Int, longest_advance: Int = Int.max_value()) ->
 
   cut_advances(edit plan.instructions, longest_advance)
   plan
+}
+
+// The estimate for the search and this plan, as README.md gives it.
+spec fn Planner.bytes_for(self, slots: Int, longest_advance: Int) -> Int {
+  if longest_advance < @last_state() and @uncut_plan(slots) returns uncut {
+    size = in_pieces(uncut.instructions, longest_advance).size
+    return @estimate + 32 * max(size - (5 * @last_state() + 1), 0)
+  }
+
+  @estimate
 }
 
 fn Planner.uncut_plan(self, slots: Int) -> Plan fails Problem {
@@ -343,6 +426,7 @@ fn Planner.uncut_plan(self, slots: Int) -> Plan fails Problem {
     result.cost == @cost(slots) == @costs.of(result.instructions)
   }
 
+  claim if succeeds { has_whole_advances(result.instructions) }
   claim if succeeds and @is_exact() and @costs.cost_of_every_step is not none {
     @fewest_slots <= result.slots <= @last_state()
       and result.instructions == equal_steps_plan(@costs, result.slots)

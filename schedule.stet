@@ -2,7 +2,8 @@
 import ./costs { Costs }
 import ./fast_slots { SplitRule }
 import ./instructions {
-  Instruction, Setup, has_just_delivered, is_correct, is_first_run, is_orderly,
+  Instruction, Setup, has_just_advanced, has_just_delivered, has_whole_advances, is_correct,
+  is_first_run, is_orderly,
 }
 import ./recurrence { in_slots, takes_chosen_split }
 import ./route { Route, all_but_last, cost_back, is_segment, leads_back }
@@ -19,6 +20,7 @@ pub fn write_plan(setup: Setup, route: Route, rule: SplitRule) -> List<Instructi
   proved require route.suits(setup) and rule.covers(setup)
   claim never panics
   claim is_correct(result, setup) and is_orderly(result) and has_just_delivered(result)
+  claim has_whole_advances(result)
   claim if rule.is_best_for(setup) { costs.of(result) == route.cost(costs, setup.slots) }
   claim always_fits(result, setup.last_state)
 
@@ -27,6 +29,7 @@ pub fn write_plan(setup: Setup, route: Route, rule: SplitRule) -> List<Instructi
   for at, state in route.slow_saves {
     invariant (writer.in_slow_store.last() else 0) == writer.current
     invariant is_first_run(writer.written) and writer.in_slow_store == route.slow_saves[..at]
+    invariant not has_just_advanced(writer.written)
     invariant every prices: Costs {
       prices.of(writer.written) == prices.distance(0, writer.current) + at * prices.save_cost()
     }
@@ -129,6 +132,7 @@ fn deliver_segment(edit writer: Writer, rule: SplitRule) {
     invariant is_rising(writer.in_slots) and not has_just_delivered(writer.written)
     invariant every state in writer.in_slots { state <= writer.current and state < writer.due }
     invariant writer.in_slots.size <= max(writer.setup.slots, 0)
+    invariant if has_just_advanced(writer.written) { writer.in_slots.last() != writer.current }
 
     // Whenever the current state has to be saved, a slot is free. That's because a plan that has
     // filled the last slot advances all the way to the state that's due.

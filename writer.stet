@@ -1,8 +1,8 @@
 // Writes a plan one instruction at a time, and keeps track of what following it would do. Each
 // method's callers have to prove that its instruction can be followed at that point.
 import ./instructions {
-  Instruction, Setup, can_follow_all, current_state, delivered, has_just_delivered, is_correct,
-  is_first_run, is_orderly, is_saved,
+  Instruction, Setup, can_follow_all, current_state, delivered, has_just_advanced,
+  has_just_delivered, has_whole_advances, is_correct, is_first_run, is_orderly, is_saved,
 }
 
 // Both stores are used as stacks. `due` is the next state to deliver, and is -1 at the end.
@@ -14,7 +14,7 @@ pub type Writer {
   pub readonly in_slow_store: List<Int> = [],
   pub readonly written: List<Instruction> = [],
 }
-  claim can_follow_all(@written, @setup) and is_orderly(@written)
+  claim can_follow_all(@written, @setup) and is_orderly(@written) and has_whole_advances(@written)
   claim @current == current_state(@written)
   claim @due == @setup.last_state - delivered(@written).size
   claim every turn, state in delivered(@written) { state == @setup.last_state - turn }
@@ -47,6 +47,7 @@ pub fn Writer.reserve(edit self, instructions: Int, slow_saves: Int) {
 
 pub fn Writer.advance(edit self, to: Int) {
   proved require @current < to <= @due and not has_just_delivered(@written)
+  proved require not has_just_advanced(@written)
 
   @written.push(:advance(@current, to))
   @current = to
@@ -109,7 +110,7 @@ pub fn Writer.discard_from_slow_store(edit self) {
 
 pub fn Writer.finish(take self) -> List<Instruction> {
   proved require @due == -1 and @in_slots.is_empty() and @in_slow_store.is_empty()
-  claim is_correct(result, (old self).setup) and is_orderly(result)
+  claim is_correct(result, (old self).setup) and is_orderly(result) and has_whole_advances(result)
 
   take @written
 }

@@ -7,7 +7,7 @@ spec fn stays_in_range(plan: [Instruction], last_state: Int) -> Bool {
   }
 }
 
-proof fn advances_are_in_range(costs: Costs, plan: [Instruction], setup: Setup) {
+pub proof fn advances_are_in_range(costs: Costs, plan: [Instruction], setup: Setup) {
   require can_follow_all(plan, setup)
   decreases plan.size
   claim stays_in_range(plan, setup.last_state)
