@@ -57,12 +57,7 @@ pub fn size_in_pieces(plan: [Instruction], longest: Int) -> i128 {
   claim result == in_pieces(plan, longest).size <= plan.size * Int.max_value()
 
   var size: i128 = 0
-  for at, instruction in plan {
-    invariant size == in_pieces(plan[..at], longest).size <= at * Int.max_value()
-
-    size += piece_count(instruction, longest)
-  }
-
+  for instruction in plan { size += piece_count(instruction, longest) }
   size
 }
 
@@ -91,7 +86,7 @@ pub fn cut_advances(edit plan: List<Instruction>, longest: Int) {
   plan.reserve_exact(end - whole_size)
   plan.grow_to(end, :deliver(0))
   for at in reverse 0..whole_size {
-    invariant plan.size == cut.size and at <= end <= plan.size
+    // The instructions before `at` haven't moved, and those from `end` on are finished.
     invariant every before in 0..at { plan[before] == whole[before] }
     invariant cut[..end] == in_pieces(whole[..at], longest)
     invariant every after in end..cut.size { plan[after] == cut[after] }
@@ -99,13 +94,7 @@ pub fn cut_advances(edit plan: List<Instruction>, longest: Int) {
     instruction = plan[at]
     count = piece_count(instruction, longest)
     end -= count
-    for number in reverse 0..count {
-      invariant plan.size == cut.size
-      invariant every before in 0..at { plan[before] == whole[before] }
-      invariant every after in end + number..cut.size { plan[after] == cut[after] }
-
-      plan[end + number] = piece(instruction, longest, number)
-    }
+    for number in reverse 0..count { plan[end + number] = piece(instruction, longest, number) }
   }
 }
 

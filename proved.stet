@@ -117,8 +117,7 @@ pub fn retry_with_estimate_for_pieces(
   }
 }
 
-// Joining the pieces gives exactly the plan that has no longest advance, and both have the same
-// bill.
+// Joining the pieces gives exactly the plan that has no longest advance, at the same cost.
 pub fn pieces_against_uncut(
   step_costs: [Int],
   max_slots: Int,

@@ -104,7 +104,6 @@ proof fn pieces_join_as_one(done: [Instruction], next: Instruction, longest: Int
   if next is :advance(from, to) and 1 <= longest < to - from {
     first = Instruction.advance(from, from + longest)
     rest = Instruction.advance(from + longest, to)
-    prove done + pieces_of(next, longest) == done + [first] + pieces_of(rest, longest)
     pieces_join_as_one(done + [first], rest, longest)
     prove joined(done + [first] + [rest]) == joined(done + [next])
   }
