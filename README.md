@@ -219,9 +219,9 @@ any longest advance, and for both searches unless they name one.
 - `savings` gives the differences between those costs, and leaves out no slot up to `max_slots` that
   saves anything. It ends as soon as the cost is that of running each step once.
 
-**A longest advance only cuts advances.** None is empty, or runs more steps than you allowed. They're
-cut just as "The longest advance" says, and joining those that are in a row gives exactly the plan
-that you'd get without it.
+**A longest advance only cuts advances.** None is empty, or runs more steps than you allowed.
+They're cut just as "The longest advance" says, and joining those that are in a row gives exactly
+the plan that you'd get without it.
 
 **The exact search's plans are the cheapest.** No other sequence of instructions that keeps the
 first three rules for following a plan is cheaper, and none with fewer slots than the plan's `slots`
@@ -238,8 +238,8 @@ under "Using it", and its `Problem` names one that applies. Every call ends, and
 overflows.
 
 **The memory limit only decides whether you're refused.**
-- A valid planner is refused just when its estimate is above the limit or too large to state, and
-  that's before anything is allocated for the search. Invalid input is never refused for memory.
+- Valid input is refused a planner just when its estimate is above the limit or too large to state,
+  and that's before anything is allocated for the search. Invalid input is never refused for memory.
 - A plan is refused for memory just when its pieces take its estimate above the limit, and that's
   before they're made. Without a longest advance, it never is.
 - Trying again with either refusal's estimate as the limit succeeds, unless that's the largest Int.
@@ -258,7 +258,8 @@ point or a floor that it can't justify.
   that the runtime enforces. slow/memory.sh, which is run by hand, checks the whole process's peak
   on the examples above, and that the estimate is at most twice that where it's over 100 MB. Only
   native builds on Linux have been measured. There a long list grows without being copied, which
-  the estimate for pieces relies on.
+  the estimate for pieces relies on. In a development build, the allocator can hold on to plans that
+  you've dropped: of 3,000 planners that each wrote up to 25 in turn, one went 22% over its limit.
 - The message of each `Problem`.
 - Planners with different values of `max_slots` give the same instructions, and not just equal
   costs. That's tried for every number of slots with up to 29 steps, and up to 6 slots with 59. The
@@ -280,7 +281,7 @@ rest.
 
 | Files | What they say |
 |-|-|
-| proved.stet, instructions.stet, `are_valid` in costs.stet | The rules, in terms of the user's own arguments. |
+| proved.stet, instructions.stet, `are_valid` in costs.stet, the spec functions in pieces.stet | The rules, in terms of the user's own arguments. |
 | recurrence.stet, slow_recurrence.stet | The least cost, by trying every choice. Each search claims to find it. |
 | optimality.stet | No plan of any other shape costs less than that. |
 | rents.stet | Why a quick search's floor is no more than that least cost. |
