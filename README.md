@@ -100,7 +100,8 @@ A quick search of equal steps, or of at most 1,000, has the same estimate. Any o
 8,000,000 + steps × (340 + 32 × slots) + 8 × slots², with or without a slow store.
 
 Both leave out your own memory, such as the list of costs and any earlier plans that you keep. They
-allow for a development build, as `stet run` makes, whose plans take nearly twice the memory.
+allow for a development build, as `stet run` makes, whose plans take nearly twice the memory. Even
+so, such a build can go over its limit, in the cases that "Only tested" lists below.
 
 With 20 slots, the default limit allows the exact search about 21,000 uneven steps, and the quick
 one 4 million. A refusal's third value is true, and its message mentions the quick search, just when
@@ -231,35 +232,40 @@ is as cheap.
 cost of running each step once, and at most the quoted cost, which it equals for the exact search.
 
 **The quick search is no worse than averaging.** With equal steps, or at most 1,000, it gives the
-very same planner as the exact search. Otherwise it never quotes more than the averaged plan costs.
+very same planner as the exact search. Otherwise it never quotes more than the averaged plan costs,
+unless the averaged costs are too large. "The quick search" says what that plan is.
 
 **Valid input gets a plan, if the limit is enough.** A call fails in just the cases that are listed
 under "Using it", and its `Problem` names one that applies. Every call ends, and none panics or
-overflows.
+overflows. That assumes that the memory is really there: if it runs out, your program stops.
 
-**The memory limit only decides whether you're refused.**
+**The memory limit only decides whether you're refused.** These rules compare it with an estimate.
+That planning really stays within the limit is only tested, and doesn't always hold.
 - Valid input is refused a planner just when its estimate is above the limit or too large to state,
   and that's before anything is allocated for the search. Invalid input is never refused for memory.
 - A plan is refused for memory just when its pieces take its estimate above the limit, and that's
   before they're made. Without a longest advance, it never is.
-- Trying again with either refusal's estimate as the limit succeeds, unless that's the largest Int.
+- With a refusal's estimate as the limit, you get the planner or the plan that was refused, unless
+  that estimate is the largest Int. A planner's estimate may still be too small for a plan's pieces.
 - Any two limits that are enough give the same plans, costs, floors and savings.
 - `quick_search_fits` is true just when the quick search would be accepted.
 
 The proofs don't say how much time or memory a search takes, and don't cover your code that follows
-a plan. No finished plan is checked at run time. But the quick search does guess, and checks each
-guess as it's made: it gets a plan's cost by adding up the instructions, and passes over a split
-point or a floor that it can't justify.
+a plan. No finished plan is checked at run time. But the quick search guesses where to save and how
+high the floor is, and drops any guess that fails a check as it runs. It gets a plan's cost by
+adding up the instructions.
 
 **Only tested:**
 - How close a quick plan and its floor are to the cheapest. The tests hold the table's twelve plans
   to 15% each and 5% on average, and their floors to 70%, or 90% with 20 slots.
-- Each estimate follows its rule above, and planning stays within it. The tests plan under a cap
-  that the runtime enforces. slow/memory.sh, which is run by hand, checks the whole process's peak
-  on the examples above, and that the estimate is at most twice that where it's over 100 MB. Only
-  native builds on Linux have been measured. There a long list grows without being copied, which
-  the estimate for pieces relies on. In a development build, the allocator can hold on to plans that
-  you've dropped: of 3,000 planners that each wrote up to 25 in turn, one went 22% over its limit.
+- Each estimate follows its rule above, and covers the memory that planning takes. The tests plan
+  under a cap that the runtime enforces. slow/memory.sh, which is run by hand, checks the whole
+  process's peak on the examples above, and that the estimate is at most twice that where it's over
+  100 MB. Only native builds on Linux have been measured. There a long list grows without being
+  copied, which the estimate for pieces relies on. No optimized build has been seen to go over its
+  limit, but **a development build can, in two known cases** (REVIEWS.md has the inputs):
+  - A quick search with a cheap slow store went up to 27% over, at 86,000 to 209,000 steps.
+  - A planner that wrote 25 plans in turn went 26% over, though each was dropped before the next.
 - The message of each `Problem`.
 - Planners with different values of `max_slots` give the same instructions, and not just equal
   costs. That's tried for every number of slots with up to 29 steps, and up to 6 slots with 59. The
