@@ -62,3 +62,62 @@ steps, with 20 slots and charges of 10¹², hadn't ended after 7 minutes.
   of those shapes took over 14 s.
 - The peak memory of about 4,000 random planners with their estimates as limits, with both searches,
   both builds and cut plans. Only the two kinds of overrun above appeared.
+
+## 2027-01-08, a second review, of 097c952
+
+One more bug was found. The code hasn't changed since the review above, so its findings still stand.
+
+### Bug: a program that adds the package can't be proved or released
+
+**Input.** Run `stet new caller tool`, and in that project `stet add DIR local/rewind`, as README.md
+says. Delete the starter's src/main.tests, src/rules.stet and test/run.sh. Put README.md's first
+example in src/main.stet, or just this, and run `stet release`:
+
+```stet
+import local/rewind { Planner }
+
+fn main() { Console.print("{Planner([5, 40, 5], 2).cost(2)}") }
+```
+
+**Right answer.** It writes out/main. SPEC.md asks for a package that other programs import, and a
+release is how those are shipped. With the package as of 66f896c, before the quick search, the same
+toolchain releases README.md's example.
+
+**What it did.** It built no release, for any of the three callers that were tried:
+
+```
+deps/local.rewind/blocks.stet:41: not proved: the proof obligation on proofs/rents.stet:146 isn't proved.
+  It couldn't prove `rents.last() == 0` (proofs/rents.stet:107) when `first != last`.
+release: FAILED: the claim at deps/local.rewind/blocks.stet:41 isn't proved.
+```
+
+Neither program above has a claim of its own, or asks for the quick search. For README.md's example,
+`stet release --fresh` and `stet prove --thorough` fail in the same way, while `stet run`,
+`stet build` and `stet prove deps` pass. In this repository, `stet prove --thorough` and
+`stet release demo/main.stet` pass, so they don't show it. That's with stet 20270105-b000e3838.
+
+### Gaps for the owner to decide on
+- **A quick plan can cost 2.3 times the cheapest,** where README.md's worst is 22% more, and only
+  repeating patterns lose over 9%. Take 5,000 steps that cost 1, except that steps 1,050, 2,400,
+  3,450, 4,200 and 4,550 cost 1,000,000. With one slot and charges of 100,000,000 to save and
+  1,000,000 to restore, it costs 282,489,674, and the cheapest is 122,471,690. No rule bounds this.
+  Random cases with a few dear steps, one slot and a dear store lost up to 81%.
+- **A dear store slows the exact search of uneven steps too,** though README.md only warns of that
+  for equal ones. 20,000 sawtooth steps with 20 slots took 51 s with no store, 78 s with charges of
+  5,000, and 326 s with charges of 500,000, whose plan costs the same as with no store. Charges of
+  5,000,000 and 0 took 9 minutes on a busy machine.
+- **Offering a slow store can raise a quick plan's cost,** by up to 0.3% in these trials. 1,000 steps
+  that cost 1 and then one of 10,000,000, with 2 slots, cost 10,028,907 with no store, and 10,029,254
+  with charges of 40,981,036 and 1,036,430.
+
+### What else was tried, and found right
+- About 1,900 quick searches of 1,001 to 20,000 steps against the exact one, with nine families of
+  random costs and up to 150 slots, and 5,000 more with a few dear steps and a dear store. Without a
+  store, the worst plan cost 18% more than the cheapest.
+- The peak memory of 258 random planners in both builds, most of them quick searches with 30 slots
+  or more. None took over 89% of its estimate.
+- Sizes near the default limit: quick searches of 4 million steps with 20 slots, a million with 110
+  and 9,000 with a slot for each, and 20 million equal steps. Exact searches of 27,000 and 45,000
+  uneven steps were also within their estimates. Nothing panicked.
+- From a separate project, by `stet run`: most of the ticket's cases, the smallest and largest Int
+  as arguments, the refusals' messages, and 17 plans asked of one planner by `tasks.map`.
