@@ -28,3 +28,42 @@ first_example | release example "$(
   printf 'slot %s saves %s\n' 1 70 2 35 3 35 4 5
   printf 'state %s is %s\n' 6 364 5 121 4 40 3 13 2 4 1 1 0 0
 )"
+
+release quick "55 55" <<'END'
+import local/rewind { Planner }
+
+fn main() {
+  planner = Planner([5, 40, 5], 2, search: :quick)
+  Console.print("{planner.cost(2)} {planner.floor(2)}")
+}
+END
+
+# This one makes every call, with arguments that a proof knows nothing about. It also rests a claim
+# of its own on the package's.
+release everything "[true, true, true, true]" <<'END'
+import local/rewind { Planner, Search, SlowStore, default_memory_limit }
+
+fn plans(costs: [Int], slots: Int, store: SlowStore?, limit: Int, search: Search) -> Bool {
+  claim never panics
+  claim terminates
+  claim if succeeds { result }
+
+  planner = Planner(costs, slots, store, limit, search)
+  planner.floor(slots) <= planner.cost(slots)
+    and planner.plan(slots, longest_advance: slots).cost == planner.cost(slots)
+    and planner.savings().all(row => row.saved >= 0)
+    and planner.last_state() == costs.size
+    and planner.has_slow_store() == (store is not none)
+}
+
+fn main() {
+  costs = List.filled_by(1001, step => 1 + step % 100)
+  stores: List<SlowStore?> = [none, SlowStore { save_cost: 300, restore_cost: 200 }]
+  var results = List<Bool>()
+  for search in Search.all {
+    for store in stores { results.push(plans(costs, 3, store, default_memory_limit, search)) }
+  }
+
+  Console.print("{results}")
+}
+END
