@@ -93,7 +93,9 @@ pub fn Costs.new(step_costs: [Int], slow_store: SlowStore? = none) -> Costs {
 
   var totals: List<Int> = [0], total = 0
   totals.reserve(step_costs.size)
-  for cost in step_costs {
+  for step, cost in step_costs {
+    // The total is part of a sum that fits. A caller's release needs to be told that.
+    prove total + cost == step_costs[..step + 1].sum() <= step_costs.sum()
     total += cost
     totals.push(total)
   }

@@ -3,9 +3,11 @@ part of rents
 
 spec fn rent(rents: [Int], runs: Int) -> Int { rents.get(min(runs, rents.size - 1)) else 0 }
 
-// The rents end at the lowest one.
+// The rents end at 0, or at a restore's charge if there are no slots. This doesn't call
+// `lowest_rent`, since in a caller's release the lemmas below can't tell what that returns.
 spec fn are_rents(rents: [Int], costs: Costs, slots: Int) -> Bool {
-  rents.last() == lowest_rent(costs, slots) and every amount in rents { amount >= 0 }
+  rents.last() == (if slots == 0 { costs.restore_cost() } else { 0 })
+    and every amount in rents { amount >= 0 }
 }
 
 // The most that a segment's states can pay, if their steps have already been run this many times.
