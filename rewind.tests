@@ -376,6 +376,16 @@ test "quick plans are within 15% of the cheapest, and 5% on average" {
   expect total_percent <= 12.0 * 5.0
 }
 
+test "so is one for a few dear steps, with one slot and a dear store" {
+  var step_costs = List.filled(5000, 1)
+  for step in [1050, 2400, 3450, 4200, 4550] { step_costs[step] = 1_000_000 }
+  (save_cost, least_cost) = each((100_000_000, 122_471_690), (30_000_000, 52_471_690))
+  store = SlowStore { save_cost, restore_cost: 1_000_000 }
+  plan = Planner(step_costs, 1, store, search: :quick).plan(1)
+  expect follow(plan.instructions, step_costs, 1, store) == plan.cost
+  expect 100 * plan.cost <= 115 * least_cost
+}
+
 test "a quick planner's answers agree, whatever its max_slots" {
   seed = u64(each(0..20))
   step_costs = step_costs_for(1001 + Int(seed), seed)
