@@ -1,3 +1,4 @@
+import random
 import ./fast_slots { SplitRule }
 import ./follower { follow }
 import ./rewind { Planner }
@@ -25,4 +26,14 @@ test "it finds the cheapest route if the first grid has every range" (size: u8, 
 test "and comes close on longer computations" {
   seed = u64(each(0..40))
   expect_within(5, step_costs_for(300, seed), slow_store_for(seed))
+}
+
+// Blocks are long here, and a segment that starts just before a dear step reruns it for each state.
+test "even if a few steps cost far more than the rest, and a save costs more still" {
+  var rng = random.new(u64(each(0..200)))
+  dear = 1000 << rng.below(12)
+  var step_costs = List.filled_by(400 + rng.below(200), _ => 1 + rng.below(3))
+  for _ in 0..=rng.below(8) { step_costs[rng.below(step_costs.size)] = dear }
+  store = SlowStore { save_cost: dear << rng.below(8), restore_cost: (8 * dear) >> rng.below(10) }
+  expect_within(5, step_costs, store)
 }
