@@ -113,14 +113,14 @@ fn split_row(
   var earliest = 0, in_next_row = 0
   for width in 1..=grid.widest(row) {
     (low, high, stride) = base.offsets_to_try(width, earliest, in_next_row)
-    var best = F32.infinity(), best_offset = low
-    for offset in low..=high by stride {
-      invariant low <= best_offset <= high
 
-      head = if offset == 0 { F32(0) } else { estimates[grid.cell(row, offset)] }
-      advance = F32(costs.between(first, grid.marks[row + offset]))
-      cost = head + advance + tails[grid.cell(row + offset, width - offset)]
-      if cost < best { (best, best_offset) = (cost, offset) }
+    // Strides only show where to stop looking. The offset just after a dear step can be far better
+    // than its neighbors, and if it's passed over, no longer range can go back to it.
+    var (best, best_offset) =
+      cheapest_split(low, high, stride, estimates, tails, grid, row, width, costs)
+    if stride > 1 {
+      (best, best_offset) =
+        cheapest_split(earliest, best_offset, 1, estimates, tails, grid, row, width, costs)
     }
 
     cell = grid.cell(row, width)
@@ -140,6 +140,38 @@ fn split_row(
   }
 }
 
+// The least estimate for a range that's split at one of these offsets, and that offset.
+inline fn cheapest_split(
+  low: Int,
+  high: Int,
+  stride: Int,
+  estimates: [F32],
+  tails: [F32],
+  grid: Grid,
+  row: Int,
+  width: Int,
+  costs: Costs,
+) -> (F32, Int) {
+  proved require grid.suits(costs.last_state()) and 0 <= row < grid.marks.size
+  proved require estimates.size == tails.size == table_size(costs.last_state())
+  proved require 0 <= low <= high < width <= grid.widest(row) and 1 <= stride <= 16
+  claim never panics
+  claim low <= result.1 <= high
+
+  first = grid.marks[row]
+  var best = F32.infinity(), best_offset = low
+  for offset in low..=high by stride {
+    invariant low <= best_offset <= high
+
+    head = if offset == 0 { F32(0) } else { estimates[grid.cell(row, offset)] }
+    advance = F32(costs.between(first, grid.marks[row + offset]))
+    cost = head + advance + tails[grid.cell(row + offset, width - offset)]
+    if cost < best { (best, best_offset) = (cost, offset) }
+  }
+
+  (best, best_offset)
+}
+
 // The lowest and highest offsets, and the stride between them, given the splits of the two ranges
 // that are a mark shorter.
 fn Base.offsets_to_try(self, width: Int, earliest: Int, in_next_row: Int) -> (Int, Int, Int) {
@@ -155,7 +187,11 @@ fn Base.offsets_to_try(self, width: Int, earliest: Int, in_next_row: Int) -> (In
       (low, max(low, min(in_next_row, latest - 1) + 1), 1)
     }
     // A block has no such upper bound, since one more state can make another restore worthwhile.
-    :in_slow_store(_) => (earliest, latest, 1 + (latest - earliest) / 16)
+    // The strides end at the latest offset, which may be the only one that's past a dear step.
+    :in_slow_store(_) => {
+      stride = 1 + (latest - earliest) / 16
+      (earliest + (latest - earliest) % stride, latest, stride)
+    }
   }
 }
 
