@@ -386,6 +386,20 @@ test "so is one for a few dear steps, with one slot and a dear store" {
   expect 100 * plan.cost <= 115 * least_cost
 }
 
+test "offering a slow store doesn't make a quick plan dearer" {
+  store = SlowStore { save_cost: 3000, restore_cost: 5000 }
+  offered = Planner(sawtooth(2000), 20, store, search: :quick)
+  without = Planner(sawtooth(2000), 20, search: :quick)
+  for slots in 1..=20 { expect offered.cost(slots) <= without.cost(slots) }
+}
+
+test "nor does offering one that's too dear to use" {
+  step_costs = List.filled(1000, 1) + [10_000_000]
+  store: SlowStore? = each(none, SlowStore { save_cost: 40_981_036, restore_cost: 1_036_430 })
+  plan = Planner(step_costs, 2, store, search: :quick).plan(2)
+  expect plan.cost == 10_028_907 and follow(plan.instructions, step_costs, 2, store) == plan.cost
+}
+
 test "a quick planner's answers agree, whatever its max_slots" {
   seed = u64(each(0..20))
   step_costs = step_costs_for(1001 + Int(seed), seed)
