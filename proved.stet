@@ -47,6 +47,22 @@ pub fn planners_agree(
   second.plan(more).cost <= before.cost and second.floor(more) <= first.floor(fewer)
 }
 
+// Offering a slow store never raises the cost, whatever it charges.
+pub fn store_against_none(
+  step_costs: [Int],
+  max_slots: (Int, Int),
+  slots: Int,
+  slow_store: SlowStore,
+  memory_limits: (Int, Int),
+  search: Search,
+) -> Bool {
+  claim if succeeds { result }
+
+  offered = Planner(step_costs, max_slots.0, slow_store, memory_limits.0, search)
+  without = Planner(step_costs, max_slots.1, none, memory_limits.1, search)
+  offered.cost(slots) <= without.cost(slots)
+}
+
 // Any two limits that are enough give the same planner, apart from the limit that it keeps.
 pub fn limits_change_nothing(
   step_costs: [Int],

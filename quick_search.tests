@@ -52,3 +52,15 @@ test "it does without the averaged plan if those costs are too large" {
   expect averaged_costs(Costs(step_costs, store)) is none
   expect_rules(step_costs, 30, store)
 }
+
+// The stores go from well worth using to far too dear, since the close calls are in between.
+test "a slow store never raises a cost" {
+  seed = u64(each(0..20))
+  step_costs = step_costs_for(500 + 25 * Int(seed), seed)
+  without = QuickSearch(Costs(step_costs), 12).cheapest
+  for doublings in 0..16 {
+    store = SlowStore { save_cost: 3 << doublings, restore_cost: Int(seed % 4) << doublings }
+    offered = QuickSearch(Costs(step_costs, store), 12).cheapest
+    for at, cost in without { expect offered[min(1 + at, offered.size - 1)] <= cost }
+  }
+}
