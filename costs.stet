@@ -117,6 +117,8 @@ pub spec fn Costs.are(self, step_costs: [Int], slow_store: SlowStore?) -> Bool {
       == if step_costs.min() == step_costs.max() { step_costs.first() } else { none }
 }
 
+pub fn Costs.without_slow_store(self) -> Costs { Costs { ..self, slow_store: none } }
+
 // The number of the final state, which is also the number of steps.
 pub fn Costs.last_state(self) -> Int { @totals.size - 1 }
 

@@ -7,7 +7,7 @@ import ./equal_plan { equal_steps_plan }
 import ./fast_slots { SplitRule }
 import ./instructions {
   Instruction, Setup, can_follow_all, current_state, has_just_delivered, has_whole_advances,
-  is_correct, is_orderly,
+  is_correct, is_orderly, is_saved,
 }
 import ./optimality { no_plan_is_cheaper, reaching_was_paid_for }
 import ./recurrence { slot_for_each_step_is_enough }
@@ -25,8 +25,10 @@ pub type Draft {
   pub readonly costs: ProofOnly<Costs>,
   pub readonly slots: Int,
   pub readonly cost: Int,
+  has_slow_store: Bool,
   outline: Outline,
 }
+  claim @has_slow_store == (@costs.slow_store is not none)
   claim @outline.suits(@slots, @costs) and @cost >= least_cost(@costs, @slots)
   claim if @outline.write(@slots, @costs) returns plan { @cost == @costs.of(plan) }
 
@@ -62,11 +64,17 @@ pub fn Draft.new(take outline: Outline, slots: Int, costs: Costs) -> Draft {
     advances_are_in_range(costs, plan, costs.setup(slots))
   }
 
-  Draft { costs: proof_only(costs), slots, cost: add_up(plan, costs), outline }
+  has_slow_store = costs.slow_store is not none
+  Draft { costs: proof_only(costs), slots, cost: add_up(plan, costs), has_slow_store, outline }
+}
+
+// A draft that was made without the slow store still does for a caller who has one.
+pub spec fn Draft.suits(self, costs: Costs) -> Bool {
+  identical(@costs, costs) or identical(@costs, costs.without_slow_store())
 }
 
 pub fn Draft.write(self, costs: Costs) -> List<Instruction> {
-  proved require identical(@costs, costs)
+  proved require @suits(costs)
   claim never panics
   claim is_correct(result, costs.setup(@slots))
     and is_orderly(result)
@@ -74,7 +82,11 @@ pub fn Draft.write(self, costs: Costs) -> List<Instruction> {
   claim has_whole_advances(result)
   claim costs.of(result) == @cost
 
-  @outline.write(@slots, costs)
+  if @has_slow_store or costs.slow_store is none { return @outline.write(@slots, costs) }
+
+  plan = @outline.write(@slots, costs.without_slow_store())
+  proof store_can_go_unused(costs, plan, @slots)
+  plan
 }
 
 fn Outline.write(self, slots: Int, costs: Costs) -> List<Instruction> {

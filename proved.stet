@@ -1,9 +1,10 @@
 // Rules about several calls. This file is only here for its proofs.
 import ./costs { Costs, are_valid }
+import ./draft { store_can_go_unused }
 import ./instructions { Instruction, Setup, has_just_delivered, is_correct, is_orderly }
 import ./optimality { no_plan_has_fewer_slots, no_plan_is_cheaper }
 import ./pieces { joined }
-import ./quick_search { averaged_plan, quotes_never_rise }
+import ./quick_search { averaged_plan, quotes_never_rise, store_never_raises_quotes }
 import ./rewind { Plan, Planner, Search, SlowStore }
 import ./slow_recurrence { cost_falls_to_one_run }
 
@@ -60,6 +61,15 @@ pub fn store_against_none(
 
   offered = Planner(step_costs, max_slots.0, slow_store, memory_limits.0, search)
   without = Planner(step_costs, max_slots.1, none, memory_limits.1, search)
+  plan = without.plan(slots)
+  proof {
+    prove identical(without.costs, offered.costs.without_slow_store())
+    store_can_go_unused(offered.costs, plan.instructions, plan.slots)
+    no_plan_is_cheaper(offered.costs, offered.costs.setup(plan.slots), plan.instructions)
+    cost_falls_to_one_run(offered.costs, plan.slots, slots)
+    store_never_raises_quotes(offered.costs, slots)
+  }
+
   offered.cost(slots) <= without.cost(slots)
 }
 

@@ -1,7 +1,8 @@
 // Finds a good plan and a floor for each number of slots, in time that's linear in the steps.
 //
-// Each number of slots has two drafts, the rough search's and the averaged plan. It's quoted the
-// cheapest of those and of all the drafts with fewer slots, so a slot never raises the cost.
+// Each number of slots has two drafts, the rough search's and the averaged plan. With a slow store,
+// it also has the two that it would have without one. It's quoted the cheapest of those and of all
+// the drafts with fewer slots, so neither a store nor a slot ever raises the cost.
 part proofs/quick_search
 
 import ./costs { Costs, check_costs }
@@ -36,25 +37,33 @@ pub fn QuickSearch.new(costs: Costs, max_slots: Int) -> QuickSearch {
   claim identical(result.costs, costs) and costs.search_ends_with(result.cheapest, max_slots)
 
   one_run = costs.between(0, costs.last_state())
+  storeless = costs.without_slow_store()
   averaged = averaged_costs(costs)
+  averaged_storeless = if costs.slow_store is none { averaged } else { averaged_costs(storeless) }
   ranked = rank_steps(costs)
-  var rough = RoughSearch(costs), cost = Int.max_value(), floor = Int.max_value()
+  var rough = RoughSearch(storeless), cost = Int.max_value(), floor = Int.max_value()
   var drafts = List<Draft>(), cheapest = List<Int>(), floors = List<Int>()
   for slots in costs.fewest_slots()..=max_slots {
     invariant costs.fewest_slots() + cheapest.size == slots <= costs.last_state()
     invariant every earlier in cheapest { earlier > one_run }
     invariant rough.suits(costs) and rough.slots == max(slots - 1, 0)
-    invariant rough_with(costs, rough.slots) is some(same) and identical(rough, same)
+    invariant rough_with(storeless, rough.slots) is some(same) and identical(rough, same)
     invariant cost == quoted(:cost, costs, slots - 1) and floor == quoted(:floor, costs, slots - 1)
     invariant are_drafted(cheapest, drafts, costs) and enclose_least_costs(floors, cheapest, costs)
     invariant are_quoted(cheapest, :cost, costs) and are_quoted(floors, :floor, costs)
 
-    if slots > 0 { rough = rough.with_another_slot(costs) }
-    draft = best_draft(costs, averaged, rough)
+    if slots > 0 { rough = rough.with_another_slot(storeless) }
+    var draft = best_draft(costs, averaged, rough)
+    if costs.slow_store is not none and slots > 0 {
+      rival = best_draft(storeless, averaged_storeless, rough)
+      if rival.cost < draft.cost { draft = rival }
+    }
+
     cost = min(cost, draft.cost)
     floor = min(floor, find_floor(costs, ranked, slots))
     proof {
-      unfold rough_with(costs, slots)
+      unfold rough_with(storeless, slots)
+      unfold found_with(:cost, storeless, slots)
       unfold found_with(:cost, costs, slots)
       unfold found_with(:floor, costs, slots)
       prove cost == quoted(:cost, costs, slots)

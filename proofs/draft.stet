@@ -1,4 +1,4 @@
-// Why adding up a correct plan's cost can't go out of range.
+// Why adding up a correct plan's cost can't go out of range, and why a plan needn't use a store.
 part of draft
 
 spec fn stays_in_range(plan: [Instruction], last_state: Int) -> Bool {
@@ -24,4 +24,16 @@ proof fn no_part_costs_more(costs: Costs, plan: [Instruction], size: Int) {
   claim costs.of(plan[..size]) <= costs.of(plan)
 
   if size < plan.size { no_part_costs_more(costs, plan[..plan.size - 1], size) }
+}
+
+pub proof fn store_can_go_unused(costs: Costs, plan: [Instruction], slots: Int) {
+  storeless = costs.without_slow_store()
+
+  require can_follow_all(plan, storeless.setup(slots))
+  decreases plan.size
+
+  claim can_follow_all(plan, costs.setup(slots)) and costs.of(plan) == storeless.of(plan)
+  claim every state: Int { not is_saved(plan, state, :slow_store) }
+
+  if not plan.is_empty() { store_can_go_unused(costs, plan[..plan.size - 1], slots) }
 }

@@ -53,7 +53,7 @@ spec fn found_with(figure: Figure, costs: Costs, slots: Int) -> Int? {
 
   claim if result is some(amount) { amount >= costs.distance(0, costs.last_state()) }
 
-  measure(figure, try rough_with(costs, slots), costs)
+  measure(figure, try rough_with(costs.without_slow_store(), slots), costs)
 }
 
 pub spec fn quoted(figure: Figure, costs: Costs, slots: Int) -> Int {
@@ -61,7 +61,10 @@ pub spec fn quoted(figure: Figure, costs: Costs, slots: Int) -> Int {
   claim result >= costs.distance(0, costs.last_state())
 
   if slots < costs.fewest_slots() { return Int.max_value() }
-  min(quoted(figure, costs, slots - 1), found_with(figure, costs, slots) else Int.max_value())
+  least =
+    min(quoted(figure, costs, slots - 1), found_with(figure, costs, slots) else Int.max_value())
+  if figure is :floor { return least }
+  min(least, found_with(:cost, costs.without_slow_store(), slots) else Int.max_value())
 }
 
 pub spec fn are_quoted(amounts: [Int], figure: Figure, costs: Costs) -> Bool {
@@ -76,10 +79,17 @@ pub proof fn quotes_never_rise(figure: Figure, costs: Costs, fewer: Int, more: I
   if fewer < more { quotes_never_rise(figure, costs, fewer, more - 1) }
 }
 
+pub proof fn store_never_raises_quotes(costs: Costs, slots: Int) {
+  decreases max(slots + 1, 0)
+  claim quoted(:cost, costs, slots) <= quoted(:cost, costs.without_slow_store(), slots)
+
+  if slots >= 0 { store_never_raises_quotes(costs, slots - 1) }
+}
+
 // Each cost is its own draft's, unless it's the same as the one before.
 spec fn are_drafted(cheapest: [Int], drafts: [Draft], costs: Costs) -> Bool {
   drafts.size == cheapest.size and every at, draft in drafts {
-    identical(draft.costs, costs)
+    draft.suits(costs)
       and draft.slots == costs.fewest_slots() + at
       and beats_averaging(draft.cost, costs, draft.slots)
       and cheapest[at] == if at == 0 { draft.cost } else { min(cheapest[at - 1], draft.cost) }
