@@ -245,6 +245,14 @@ test "a long run of equal steps needs no table of ranges" {
   expect follow(plan.instructions, step_costs, 6, store) == plan.cost
 }
 
+test "with a store that takes every state, each slot saves one save's charge" {
+  (steps, save_cost) = each((150_000, 1), (165_000, 0))
+  planner = Planner(List.filled(steps, 1), 24, SlowStore { save_cost, restore_cost: 0 })
+  for slots in 0..=24 {
+    expect planner.plan(slots).cost == steps + save_cost * (steps - slots)
+  }
+}
+
 test "a store that charges a few whole runs doesn't stall the search" {
   step_costs = List.filled(300_000, 1)
   store = SlowStore { save_cost: 1_000_000, restore_cost: 0 }
