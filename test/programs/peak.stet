@@ -1,9 +1,12 @@
 // Plans one case with its estimate as the limit, and fails if the process's peak memory grows by
 // more than that. The runtime's cap can't show this, as it leaves out what the allocator keeps.
+import random
 import rewind { Planner, Search, SlowStore }
 import unix { Process }
 
 type Shape = equal | sawtooth
+
+data Request { slots: Int, longest_advance: Int = Int.max_value() }
 
 data Case {
   shape: Shape,
@@ -12,8 +15,12 @@ data Case {
   store: SlowStore?,
   search: Search,
 
-  // The slots of each plan that's asked for. Each plan is dropped before the next.
-  requests: List<Int>,
+  // Each round asks for all of these plans, and drops each before the next.
+  requests: List<Request>,
+  rounds: Int = 1,
+
+  // How far the limit is above the planner's estimate. Any plan that needs more is refused.
+  bytes_for_pieces: Int = 0,
 }
 
 // These ask for each of their plans in turn.
@@ -32,7 +39,40 @@ fn fixed_case(number: Int) -> Case? {
     max_slots,
     store: SlowStore { save_cost, restore_cost },
     search: if shape is :equal { :exact } else { :quick },
-    requests: List.filled_by(max_slots + 1, slots => slots),
+    requests: List.filled_by(max_slots + 1, slots => Request { slots }),
+  }
+}
+
+// The allocator keeps the most when plans of 8 to 32 MB alternate with lists of other sizes. Those
+// are a cheap store's long routes, or plans that are cut to other lengths.
+fn drawn_case(seed: u64) -> Case {
+  var rng = random.new(seed)
+  is_cut = rng.below(3) == 0
+  shape: Shape = if rng.below(3) == 0 { :sawtooth } else { :equal }
+  max_slots = 1 + rng.below(if is_cut { 3 } else { 8 })
+  store = SlowStore {
+    save_cost: rng.below(1 << rng.below(6)),
+    restore_cost: rng.below(1 << rng.below(6)),
+  }
+
+  requests = List.filled_by(2 + rng.below(9), _ => Request {
+    slots: 1 + rng.below(max_slots),
+    longest_advance: if is_cut { 1 + rng.below(1 << rng.below(8)) } else { Int.max_value() },
+  })
+
+  Case {
+    shape,
+    steps: if is_cut {
+      1001 + rng.below(1000 << rng.below(7))
+    } else {
+      50_000 + rng.below(200_000)
+    },
+    max_slots,
+    store: if is_cut { none } else { store },
+    search: :quick,
+    requests,
+    rounds: 8,
+    bytes_for_pieces: if is_cut { 60_000_000 } else { 0 },
   }
 }
 
@@ -48,6 +88,23 @@ fn Case.estimate(self, step_costs: [Int]) -> Int {
   panic("a limit of 0 is too small")
 }
 
+// The largest estimate of a plan that was given, as a planner with no room for pieces tells it.
+fn Case.estimate_with_pieces(self, step_costs: [Int], estimate: Int) -> Int {
+  if @bytes_for_pieces == 0 { return estimate }
+
+  planner = @planner(step_costs, estimate)
+  var largest = estimate
+  for request in @requests {
+    _ = planner.plan(
+      request.slots, request.longest_advance,
+    ) catch :pieces_over_memory_limit(bytes, _) {
+      if bytes <= estimate + @bytes_for_pieces { largest = max(largest, bytes) }
+    }
+  }
+
+  largest
+}
+
 fn peak_bytes() -> Int {
   :ok(_, _, peak) = Process.resource_usage() else panic("the peak memory can't be read")
   peak
@@ -57,14 +114,24 @@ fn Case.stays_within_estimate(self) -> Bool {
   step_costs = List.filled_by(@steps, step => if @shape is :equal { 1 } else { 1 + step % 100 })
   estimate = @estimate(step_costs)
   before = peak_bytes()
-  planner = @planner(step_costs, estimate)
-  for slots in @requests {
-    if planner.plan(slots).instructions.last() != :deliver(0) { panic("a plan is unfinished") }
+  planner = @planner(step_costs, estimate + @bytes_for_pieces)
+  for _ in 0..@rounds {
+    for request in @requests {
+      plan = planner.plan(
+        request.slots, request.longest_advance,
+      ) catch :pieces_over_memory_limit(_, _) {
+        continue
+      }
+
+      if plan.instructions.last() != :deliver(0) { panic("a plan is unfinished") }
+    }
   }
 
   taken = peak_bytes() - before
-  Console.print("{taken} bytes taken, {estimate} estimated: {self}")
-  taken <= estimate
+  allowed = @estimate_with_pieces(step_costs, estimate)
+  Console.print("{taken} bytes taken, {allowed} estimated")
+  if taken > allowed { Console.print("{self}") }
+  taken <= allowed
 }
 
 fn main() -> u8 {
@@ -73,6 +140,6 @@ fn main() -> u8 {
     return 2
   }
 
-  case = fixed_case(number) else panic("there's no such case")
+  case = fixed_case(number) else drawn_case(u64(number))
   if case.stays_within_estimate() { 0 } else { 1 }
 }
