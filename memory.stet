@@ -39,6 +39,10 @@ const quick_bytes_per_step = 340
 // the allocator's rounding.
 const quick_bytes_per_step_and_slot = 32
 
+// The allocator doesn't give back all that's freed. It has been measured to keep up to 64 MiB,
+// however much is freed, and less than that if little is in use.
+const most_bytes_kept = 70_000_000
+
 // A quick search is the exact one up to this many steps.
 const most_exact_steps = 1000
 
@@ -47,8 +51,11 @@ pub fn is_easy(step_costs: [Int]) -> Bool {
   step_costs.size <= most_exact_steps or common_cost(step_costs) is not none
 }
 
-// For the exact search. Returns none if the estimate doesn't fit in an Int.
-pub fn estimate_bytes(step_costs: [Int], max_slots: Int, slow_store: SlowStore?) -> Int? {
+// Adds what the allocator may keep of earlier lists and plans.
+pub fn with_bytes_kept(in_use: i128) -> i128 { in_use + min(in_use, most_bytes_kept) }
+
+// For the exact search. Returns none if that doesn't fit in an Int.
+pub fn exact_bytes_in_use(step_costs: [Int], max_slots: Int, slow_store: SlowStore?) -> Int? {
   require max_slots >= 0
   claim never panics
   claim never allocates
@@ -83,7 +90,7 @@ fn uneven_bytes(steps: Size, slots: Size) -> Int? {
 }
 
 // For a quick search that isn't easy.
-pub fn quick_estimate_bytes(steps: Size, max_slots: Int) -> Int? {
+pub fn quick_bytes_in_use(steps: Size, max_slots: Int) -> Int? {
   require max_slots >= 0
   claim never panics
   claim never allocates
@@ -97,7 +104,7 @@ pub fn quick_estimate_bytes(steps: Size, max_slots: Int) -> Int? {
 // Adds the instructions that a planner's estimate doesn't already allow for.
 pub fn plan_estimate_bytes(planner_estimate: Int, steps: Size, instructions: i128) -> Int? {
   extra = max(instructions - (instructions_per_step * steps + 1), 0)
-  Int.of(planner_estimate + bytes_per_instruction * extra)
+  Int.of(planner_estimate + with_bytes_kept(bytes_per_instruction * extra))
 }
 
 // A cheapest plan's blocks are at least this long on average. Joining blocks of a and b equal steps

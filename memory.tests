@@ -4,40 +4,48 @@ import ./samples { sawtooth, slow_store_for, step_costs_for }
 
 test "equal steps have the README's estimate" {
   step_costs = List.filled(1000, 50)
-  expect estimate_bytes([], 20, none) == 8_000_000
-  expect estimate_bytes(step_costs, 20, none) == 8_169_280
+  expect exact_bytes_in_use([], 20, none) == 8_000_000
+  expect exact_bytes_in_use(step_costs, 20, none) == 8_169_280
 
   (save_cost, root) = each((0, 1), (199, 1), (200, 2), (5000, 10))
   store = SlowStore { save_cost, restore_cost: 7 }
-  expect estimate_bytes(step_costs, 20, store) == 16_169_280 + 40_000 / root
+  expect exact_bytes_in_use(step_costs, 20, store) == 16_169_280 + 40_000 / root
 }
 
 test "so do uneven ones, which have no table of ranges if there are no slots" {
   store = SlowStore { save_cost: 300, restore_cost: 200 }
-  expect estimate_bytes(sawtooth(600), 20, each(none, store))
+  expect exact_bytes_in_use(sawtooth(600), 20, each(none, store))
     == 8_102_080 + 150 * 600 * 21 + 5 * 360_000 + 20 * 60_000
-  expect estimate_bytes(sawtooth(600), 0, store) == 8_100_800 + 150 * 600
+  expect exact_bytes_in_use(sawtooth(600), 0, store) == 8_100_800 + 150 * 600
 }
 
 test "so does a quick search, unless it's the exact one" {
   store: SlowStore? = each(none, SlowStore { save_cost: 300, restore_cost: 200 })
-  expect Search.quick.estimate(sawtooth(2000), 20, store) == 8_680_000 + 32 * 2000 * 20 + 8 * 400
-  expect quick_estimate_bytes(2000, Int.max_value()) == quick_estimate_bytes(2000, 2000)
+  expect Search.quick.estimate(sawtooth(2000), 20, store)
+    == 2 * (8_680_000 + 32 * 2000 * 20 + 8 * 400)
+  expect quick_bytes_in_use(2000, Int.max_value()) == quick_bytes_in_use(2000, 2000)
 
   easy = each(sawtooth(1000), List.filled(2000, 1))
-  expect Search.quick.estimate(easy, 20, store) == estimate_bytes(easy, 20, store)
+  expect Search.quick.estimate(easy, 20, store) == Search.exact.estimate(easy, 20, store)
+}
+
+test "an estimate adds as much again for what the allocator keeps, up to 70 MB" {
+  expect Search.exact.estimate(List.filled(1000, 50), 20, none) == 2 * 8_169_280
+  expect Search.exact.estimate(List.filled(1_000_000, 50), 20, none) == 246_001_280
+  expect Search.quick.estimate(sawtooth(1_000_000), 20, none) == 1_058_003_200
 }
 
 test "slots beyond the number of steps don't count" {
   step_costs = each(sawtooth(300), List.filled(300, 1))
-  expect estimate_bytes(step_costs, each(301, Int.max_value()), none)
-    == estimate_bytes(step_costs, 300, none)
+  expect exact_bytes_in_use(step_costs, each(301, Int.max_value()), none)
+    == exact_bytes_in_use(step_costs, 300, none)
 }
 
-// The runtime's cap counts allocations and not pages. So the estimate's fixed parts are left out,
-// apart from 30 KB, since they would hide any slip at these sizes.
+// The runtime's cap counts allocations and not pages. So what the allocator keeps is left out, and
+// so are the estimate's fixed parts, apart from 30 KB, since they would hide any slip at these
+// sizes.
 fn cap_for(estimate: Int, step_costs: [Int], store: SlowStore?) -> tasks.Limits {
-  var cap = estimate - fixed_bytes + 30_000
+  var cap = estimate - min(estimate / 2, most_bytes_kept) - fixed_bytes + 30_000
   if common_cost(step_costs) is not none and store is not none { cap -= bytes_for_next_route }
   tasks.Limits { memory: cap }
 }
@@ -97,9 +105,10 @@ test "even with a slot for each step" {
   expect_within_estimate(sawtooth(1030), each(1, 300, 1030), none, :quick)
 }
 
-test "the estimate allows for five instructions a step, and others add 32 bytes each" {
+test "the estimate allows for five instructions a step, and others add 32 bytes each and what's kept" {
   expect plan_estimate_bytes(9_000_000, 100, each(0, 501)) == 9_000_000
-  expect plan_estimate_bytes(9_000_000, 100, 503) == 9_000_064
+  expect plan_estimate_bytes(9_000_000, 100, 503) == 9_000_128
+  expect plan_estimate_bytes(9_000_000, 100, 10_000_501) == 399_000_000
   expect plan_estimate_bytes(9_000_000, 1 << 30, 1 << 59) is none
 }
 
@@ -115,7 +124,7 @@ test "a plan in pieces stays within its estimate, and is refused with any less" 
 
   for_planner = Search.quick.estimate(step_costs, slots, store) else panic("the case is small")
   plan = Planner(step_costs, slots, store, search: :quick).plan(slots, longest)
-  estimate = for_planner + 32 * max(plan.instructions.size - 5 * step_costs.size - 1, 0)
+  estimate = for_planner + 2 * 32 * max(plan.instructions.size - 5 * step_costs.size - 1, 0)
   expect tasks.isolated(limits: cap_for(estimate, step_costs, store), () => {
     Planner(step_costs, slots, store, estimate, :quick).plan(slots, longest) == plan
   })
@@ -129,7 +138,7 @@ test "a plan in pieces stays within its estimate, and is refused with any less" 
 
 test "five billion pieces are over the default limit, but the planner still has longer ones" {
   planner = Planner(List.filled(100_000, 1), 1)
-  expect planner.plan(1, 1) fails :pieces_over_memory_limit(160_016_800_128, 4_000_000_000)
+  expect planner.plan(1, 1) fails :pieces_over_memory_limit(160_111_600_192, 4_000_000_000)
   expect planner.plan(1, 50_000).instructions.size == 350_003
 }
 
@@ -153,7 +162,7 @@ test "a refusal mentions the quick search just when that would fit" (
 ) {
   step_costs = sawtooth(1001 + Int(extra_steps))
   slots = 1 + Int(extra_slots) * each(1, 20)
-  enough = quick_estimate_bytes(step_costs.size, slots) else panic("the case is small")
+  enough = Search.quick.estimate(step_costs, slots, none) else panic("the case is small")
   expect mentions_quick_search(step_costs, slots, none, enough, :exact)
   expect not mentions_quick_search(step_costs, slots, none, enough - 1, each(Search.all))
 }
@@ -162,15 +171,15 @@ test "it doesn't where the quick search needs no less" {
   (step_costs, slots) =
     each((sawtooth(1000), 20), (List.filled(100_000, 5), 20), (sawtooth(100_000), 0))
   store = SlowStore { save_cost: 300, restore_cost: 200 }
-  limit = (estimate_bytes(step_costs, slots, store) else panic("the case is small")) - 1
+  limit = (Search.exact.estimate(step_costs, slots, store) else panic("the case is small")) - 1
   expect not mentions_quick_search(step_costs, slots, store, limit, each(Search.all))
 }
 
 test "nor because a request with the same exact estimate would fit" {
-  enough = quick_estimate_bytes(1011, 321) else panic("the case is small")
+  enough = Search.quick.estimate(sawtooth(1011), 321, none) else panic("the case is small")
   expect not mentions_quick_search(sawtooth(1011), 321, none, enough - 1, :exact)
 
-  (limit, fits) = each((8_738_679, false), (8_738_680, true))
-  expect Planner(sawtooth(1118), 10, none, limit) fails :over_memory_limit(18_365_990, limit, fits)
+  (limit, fits) = each((17_477_359, false), (17_477_360, true))
+  expect Planner(sawtooth(1118), 10, none, limit) fails :over_memory_limit(36_731_980, limit, fits)
   expect mentions_quick_search(sawtooth(1118), 10, none, limit, :exact) == fits
 }

@@ -10,7 +10,9 @@ import ./draft { advances_are_in_range }
 import ./equal_plan { equal_steps_plan }
 import ./fast_slots { FastSlots, SplitRule }
 import ./instructions { Setup, has_just_delivered, has_whole_advances, is_correct, is_orderly }
-import ./memory { estimate_bytes, is_easy, is_within, plan_estimate_bytes, quick_estimate_bytes }
+import ./memory {
+  exact_bytes_in_use, is_easy, is_within, plan_estimate_bytes, quick_bytes_in_use, with_bytes_kept,
+}
 import ./pieces {
   advances_fit, all_pieces_fit, cut_advances, cutting_keeps_the_rules, in_pieces, joined,
   joining_undoes_cutting, short_advances_stay_whole, size_in_pieces,
@@ -119,8 +121,13 @@ internal fn Search.estimate(
   require max_slots >= 0
   claim never allocates
 
-  if @is_exact_for(step_costs) { return estimate_bytes(step_costs, max_slots, slow_store) }
-  quick_estimate_bytes(step_costs.size, max_slots)
+  in_use = if @is_exact_for(step_costs) {
+    exact_bytes_in_use(step_costs, max_slots, slow_store)
+  } else {
+    quick_bytes_in_use(step_costs.size, max_slots)
+  }
+
+  Int.of(with_bytes_kept(try in_use))
 }
 
 // Finds the plans for a computation with these steps. Costs may be in any unit.
@@ -403,7 +410,8 @@ pub fn Planner.plan(self, slots: Int, longest_advance: Int = Int.max_value()) ->
 spec fn Planner.bytes_for(self, slots: Int, longest_advance: Int) -> Int {
   if longest_advance < @last_state() and @uncut_plan(slots) returns uncut {
     size = in_pieces(uncut.instructions, longest_advance).size
-    return @estimate + 32 * max(size - (5 * @last_state() + 1), 0)
+    in_use = 32 * max(size - (5 * @last_state() + 1), 0)
+    return @estimate + in_use + min(in_use, 70_000_000)
   }
 
   @estimate

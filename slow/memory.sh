@@ -1,6 +1,6 @@
 #!/bin/sh
 # Compares the estimate with the process's peak memory. It must never be below that, nor over twice
-# as much if that's over 100 MB. Run this from the project's top. It takes five minutes and 2.7 GB.
+# as much if that's over 100 MB. Run this from the project's top. It takes ten minutes and 2.7 GB.
 set -eu
 mkdir -p tmp
 stet build bench/main.stet -o tmp/optimized
@@ -24,6 +24,7 @@ check tmp/optimized equal 1000000 20
 check tmp/development equal 1000000 20
 for charge in 5000 500000 50000000; do
   check tmp/optimized equal 1000000 20 $charge $charge
+  check tmp/development equal 1000000 20 $charge $charge
 done
 
 check tmp/optimized equal 1000000 1000 5000 5000
@@ -60,4 +61,7 @@ check tmp/development equal 1000000 20 1
 check tmp/development equal 12000 1 1
 check tmp/development quick 100000 3 500000 500000 1
 check tmp/development uneven 5000 1 1
+
+# Many more planners that give plan after plan.
+test/peak.sh 300
 echo passed

@@ -5,10 +5,9 @@ import tasks
 fn sawtooth(steps: Size) -> List<Int> { List.filled_by(steps, step => 1 + step % 100) }
 
 fn plan_within(time: Duration, step_costs: [Int]) -> Int {
-  limit = 1_000_000_000
   start = Clock.monotonic()
-  cost = tasks.isolated(limits: tasks.Limits { memory: limit }, () => {
-    Planner(step_costs, 20, none, limit, :quick).plan(20).cost
+  cost = tasks.isolated(limits: tasks.Limits { memory: 1_000_000_000 }, () => {
+    Planner(step_costs, 20, none, 1_200_000_000, :quick).plan(20).cost
   })
 
   taken = Clock.monotonic() - start
