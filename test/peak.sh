@@ -1,6 +1,6 @@
 #!/bin/sh
 # Checks the peak memory of planning in both kinds of build. A process's peak never falls, so each
-# case has a process of its own. The first five are fixed, and the rest are drawn. To try more, give
+# case has a process of its own. The first six are fixed, and the rest are drawn. To try more, give
 # the last one's number.
 set -eu
 mkdir -p tmp

@@ -4,7 +4,7 @@ import random
 import rewind { Planner, Search, SlowStore }
 import unix { Process }
 
-type Shape = equal | sawtooth
+type Shape = equal(cost: Int) | sawtooth
 
 data Request { slots: Int, longest_advance: Int = Int.max_value() }
 
@@ -29,8 +29,9 @@ fn fixed_case(number: Int) -> Case? {
     (Shape.sawtooth, 205_000, 8, 30, 0),
     (Shape.sawtooth, 205_000, 20, 30, 0),
     (Shape.sawtooth, 200_000, 10, 20, 10),
-    (Shape.equal, 150_000, 24, 1, 0),
-    (Shape.equal, 165_000, 24, 0, 0),
+    (Shape.equal(1), 150_000, 24, 1, 0),
+    (Shape.equal(1), 165_000, 24, 0, 0),
+    (Shape.equal(50), 124_615, 11, 1, 39),
   ].get(number)
 
   Case {
@@ -38,8 +39,9 @@ fn fixed_case(number: Int) -> Case? {
     steps,
     max_slots,
     store: SlowStore { save_cost, restore_cost },
-    search: if shape is :equal { :exact } else { :quick },
+    search: if shape is :equal(_) { :exact } else { :quick },
     requests: List.filled_by(max_slots + 1, slots => Request { slots }),
+    rounds: if shape is :equal(_) { 8 } else { 1 },
   }
 }
 
@@ -48,7 +50,7 @@ fn fixed_case(number: Int) -> Case? {
 fn drawn_case(seed: u64) -> Case {
   var rng = random.new(seed)
   is_cut = rng.below(3) == 0
-  shape: Shape = if rng.below(3) == 0 { :sawtooth } else { :equal }
+  shape: Shape = if rng.below(3) == 0 { :sawtooth } else { :equal(1) }
   max_slots = 1 + rng.below(if is_cut { 3 } else { 8 })
   store = SlowStore {
     save_cost: rng.below(1 << rng.below(6)),
@@ -111,7 +113,8 @@ fn peak_bytes() -> Int {
 }
 
 fn Case.stays_within_estimate(self) -> Bool {
-  step_costs = List.filled_by(@steps, step => if @shape is :equal { 1 } else { 1 + step % 100 })
+  step_costs =
+    List.filled_by(@steps, step => if @shape is :equal(cost) { cost } else { 1 + step % 100 })
   estimate = @estimate(step_costs)
   before = peak_bytes()
   planner = @planner(step_costs, estimate + @bytes_for_pieces)
