@@ -43,6 +43,12 @@ const quick_bytes_per_step_and_slot = 32
 // however much is freed, and less than that if little is in use.
 const most_bytes_kept = 70_000_000
 
+// The allocator can keep three dropped plans, unless each takes over 32 MiB, as this many
+// instructions do. A smaller plan is given that much room if its estimate can cover it, which is
+// from 70,000 steps on. Room that's never written to takes no pages.
+const instructions_never_kept = 1_050_000
+const fewest_padded_instructions = 70_000 * instructions_per_step
+
 // A quick search is the exact one up to this many steps.
 const most_exact_steps = 1000
 
@@ -99,6 +105,12 @@ pub fn quick_bytes_in_use(steps: Size, max_slots: Int) -> Int? {
   slots = i128(min(max_slots, steps))
   per_step = quick_bytes_per_step + quick_bytes_per_step_and_slot * slots
   Int.of(fixed_bytes + per_step * steps + 8 * slots * slots)
+}
+
+// How many instructions to make room for, in a plan that may have this many.
+pub fn room_for_plan(instructions: Int) -> Int {
+  if instructions < fewest_padded_instructions { return instructions }
+  max(instructions, instructions_never_kept)
 }
 
 // Adds the instructions that a planner's estimate doesn't already allow for.

@@ -105,6 +105,17 @@ test "even with a slot for each step" {
   expect_within_estimate(sawtooth(1030), each(1, 300, 1030), none, :quick)
 }
 
+test "the whole estimate covers the spare room of the smallest plans that have any" {
+  steps = fewest_padded_instructions / instructions_per_step
+  (step_costs, slots) =
+    each((List.filled(steps, 1), 1), (List.filled(steps, 1), 20), (sawtooth(steps), 1))
+  store: SlowStore? = each(none, SlowStore { save_cost: 0, restore_cost: 0 })
+  estimate = Search.quick.estimate(step_costs, slots, store) else panic("the case is small")
+  expect tasks.isolated(limits: tasks.Limits { memory: estimate }, () => {
+    Planner(step_costs, slots, store, estimate, :quick).plan(slots, longest_advance: steps / 2).cost
+  }) succeeds
+}
+
 test "the estimate allows for five instructions a step, and others add 32 bytes each and what's kept" {
   expect plan_estimate_bytes(9_000_000, 100, each(0, 501)) == 9_000_000
   expect plan_estimate_bytes(9_000_000, 100, 503) == 9_000_128

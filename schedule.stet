@@ -5,6 +5,7 @@ import ./instructions {
   Instruction, Setup, has_just_advanced, has_just_delivered, has_whole_advances, is_correct,
   is_first_run, is_orderly,
 }
+import ./memory { room_for_plan }
 import ./recurrence { in_slots, takes_chosen_split }
 import ./route { Route, all_but_last, cost_back, is_segment, leads_back }
 import ./writer { Writer, is_rising }
@@ -25,7 +26,7 @@ pub fn write_plan(setup: Setup, route: Route, rule: SplitRule) -> List<Instructi
   claim always_fits(result, setup.last_state)
 
   var writer = Writer(setup)
-  writer.reserve(route.most_instructions(setup.last_state), route.slow_saves.size)
+  writer.reserve(room_for_plan(route.most_instructions(setup.last_state)), route.slow_saves.size)
   for at, state in route.slow_saves {
     invariant (writer.in_slow_store.last() else 0) == writer.current
     invariant is_first_run(writer.written) and writer.in_slow_store == route.slow_saves[..at]
