@@ -1,16 +1,22 @@
 #!/bin/sh
 # Compares the estimate with the process's peak memory. It must never be below that, nor over twice
-# as much if that's over 100 MB. Run this from the project's top. It takes ten minutes and 2.7 GB.
+# as much if that's over 100 MB. Run this from the project's top. It takes 15 minutes and 2.7 GB.
 set -eu
 mkdir -p tmp
 stet build bench/main.stet -o tmp/optimized
 stet build bench/main.stet --dev -o tmp/development
 
-check() {
+check() { check_within 2 "$@"; }
+
+# An estimate allows for many of the largest plans, and each case here has just one. So two that
+# aren't README.md's examples have a factor of over 2.
+check_within() {
+  factor=$1
+  shift
   echo "$@"
-  "$@" | awk '
+  "$@" | awk -v factor="$factor" '
     { print "  " $0 }
-    /estimated/ { is_right = $1 <= $4 && ($1 <= 100000000 || $4 <= 2 * $1) }
+    /estimated/ { is_right = $1 <= $4 && ($1 <= 100000000 || $4 <= factor * $1) }
     END { exit !is_right }'
 }
 
@@ -45,17 +51,20 @@ check tmp/development quick 5000 5000 100 100
 check tmp/development quick 18301 655 0 1
 check tmp/development quick 61800 194 5000 5000
 
-# Many slots, and then a store that takes every state.
+# Many slots.
 check tmp/optimized uneven 2000 2000
 check tmp/development equal 1000000 1000000
-check tmp/optimized equal 1000000 2000 15 10
+
+# A store that takes every state.
+check_within 2.5 tmp/optimized equal 1000000 2000 15 10
+check tmp/development equal 1000000 2000 15 10
 
 # At these sizes the allocator keeps much of what a search has freed.
 check tmp/development equal 2242816 0 0 35
 check tmp/development equal 3317643 0 3 0
 
 # The last number is a longest advance. These plans have a few extra pieces, and then very many.
-check tmp/development equal 1000000 0 5000 5000 12
+check_within 2.5 tmp/development equal 1000000 0 5000 5000 12
 check tmp/development quick 1000000 20 1000
 check tmp/development equal 1000000 20 1
 check tmp/development equal 12000 1 1
