@@ -1,10 +1,7 @@
 # Notes
 
 ## Open questions about the spec
-- May a plan be refused because its longest advance makes it too large for the memory limit? The
-  ticket names no such refusal, but 100,000 steps with one slot and a longest advance of 1 make five
-  billion instructions. Rule 11 was kept, so such a plan fails with `:pieces_over_memory_limit`. To
-  give it anyway, a plan would have to yield its instructions one at a time, and not as a list.
+None.
 
 ## Rules that must always hold
 1. I'm given every state exactly once, from the last to the first.
@@ -19,7 +16,8 @@
 9. If my input is valid and my memory limit is enough, I get a plan, and never a panic or an
    overflow. If I'm refused, I'm told something that's really wrong.
 10. The plan never uses a state after giving it to me, so I can change it or give it away.
-11. Planning stays within my memory limit, or I'm refused before the memory is taken.
+11. Planning stays within my memory limit in either kind of build, however many plans I ask for and
+    drop, or I'm refused before the memory is taken. That goes for a plan's pieces too.
 12. If I try again with the estimate that I was told as my limit, I get the planner or the plan that
     was refused, unless the estimate was too large to state.
 13. A limit that's enough changes no plan, cost, floor or saving.
@@ -35,6 +33,9 @@
 21. If I join the pieces of each advance again, I have exactly the plan that I'd get without a
     longest advance.
 22. A planner's refusal for memory mentions the quick search just when that would fit my limit.
+23. A program that adds the package as README.md says can be released, whichever search it asks for.
+24. If both are accepted, I'm never quoted more with a slow store than for the same steps, slots and
+    search without one.
 
 ## Other rules
 - Of two equally cheap plans, the one with fewer slots wins. So a free slow store is used in place
@@ -46,3 +47,5 @@
   minute.
 - A plan's refusal for memory never mentions the quick search, since only running that search would
   show how many pieces its plan has.
+- From 70,000 steps on, a plan's list may have room for about a million instructions. The spare room
+  takes no real memory, but a cap set by `tasks.Limits` counts it, in each plan that's kept.

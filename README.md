@@ -86,32 +86,34 @@ wrong, it fails at once with `:over_memory_limit(estimate, limit, quick_search_f
 to the estimate is enough. An estimate that's too large for an Int is given as the largest one, and
 is always refused.
 
-The exact search's estimate is the sum of the rows that apply. `slots` is `max_slots`, or the number
-of steps if that's fewer. Divisions and the root round down.
+An estimate is the bytes in use, plus as many again, up to 70,000,000 more, for freed memory that
+the allocator keeps. For the exact search, the bytes in use are the sum of the rows that apply.
+`slots` is `max_slots`, or the number of steps if that's fewer. Divisions and the root round down.
 
-| When | Bytes |
+| When | Bytes in use |
 |-|-|
 | Always | 8,000,000 + 168 × steps + 64 × slots |
 | Equal steps, with a slow store | 8,000,000 + 40 × steps / √(`save_cost` / a step's cost), taking each divisor as at least 1 |
 | Uneven steps, even if only one differs | 150 × steps × (slots + 1) |
 | Uneven steps, with any slots | steps² × (30 + slots) / 6 |
 
-A quick search of equal steps, or of at most 1,000, has the same estimate. Any other has
+A quick search of equal steps, or of at most 1,000, has the same estimate. Any other uses
 8,000,000 + steps × (340 + 32 × slots) + 8 × slots², with or without a slow store.
 
 Both leave out your own memory, such as the list of costs and any earlier plans that you keep. They
-allow for a development build, as `stet run` makes, whose plans take nearly twice the memory. Even
-so, such a build can go over its limit, in the cases that "Only tested" lists below.
+allow for a development build, as `stet run` makes, whose plans take nearly twice the memory. They
+also allow for any number of plans, if you drop each before you ask for the next.
 
 With 20 slots, the default limit allows the exact search about 21,000 uneven steps, and the quick
 one 4 million. A refusal's third value is true, and its message mentions the quick search, just when
 that search would fit your limit.
 
 An estimate allows for 5 × steps + 1 instructions, and only a longest advance can make a plan have
-more. Each further one adds 32 bytes. If that goes above the planner's limit, `plan` fails with
-`:pieces_over_memory_limit(estimate, limit)` before it makes any pieces. You can then ask the same
-planner for longer ones, or make a planner with that estimate as its limit. With 100,000 steps and
-one slot, a longest advance of 1 would need 160 GB.
+more. Each further one adds 32 bytes, and their total is added again, up to another 70,000,000. If
+that goes above the planner's limit, `plan` fails with `:pieces_over_memory_limit(estimate, limit)`
+before it makes any pieces. You can then ask the same planner for longer ones, or make a planner
+with that estimate as its limit. With 100,000 steps and one slot, a longest advance of 1 would need
+160 GB.
 
 ## The quick search
 
@@ -124,12 +126,14 @@ plan = planner.plan(20)
 Console.print("this costs {plan.cost}, and no plan costs less than {planner.floor(20)}")
 ```
 
-Its plans keep every rule that exact ones do, except that they needn't be the very cheapest. You
-lose at most the difference between the cost and the floor.
+Its plans keep every rule that exact ones do, except that they needn't be the very cheapest. **Only
+the floor bounds your loss:** you lose at most the difference between the cost and the floor. The
+distances below are what has been found, and other steps may lose more.
 - With equal steps, or at most 1,000, it's the exact search, and the floor is the cost.
 - It never costs more than the averaged plan, which is the exact plan for steps that each cost the
   average (rounded down, but at least 1), followed at your real costs. That doesn't apply if those
   averaged costs would be too large.
+- It never costs more with a slow store than without one.
 - With a slot for each step, it runs each step once, unless a step is free.
 
 Its time is in proportion to steps × `max_slots`, and so is its memory. The default limit allows a
@@ -137,12 +141,12 @@ million steps about 110 slots.
 
 | Steps | With 20 slots | And a slow store that charges 100 steps each way | Memory, with the store | Its estimate |
 |-|-|-|-|-|
-| 20,000 | 0.14 s | 0.3 s | 15 MB | 28 MB |
-| 100,000 | 0.7 s | 1.8 s | 79 MB | 106 MB |
-| 1,000,000 | 9 s | 19 s | 665 MB | 988 MB |
+| 20,000 | 0.14 s | 0.4 s | 16 MB | 55 MB |
+| 100,000 | 0.7 s | 2 s | 86 MB | 176 MB |
+| 1,000,000 | 9 s | 23 s | 668 MB | 1,058 MB |
 
 It also finds the averaged plans, so a dear store adds the time that the next section gives for
-equal steps. The last row takes 43 s if the store charges a million steps each way, a minute if one
+equal steps. The last row takes 50 s if the store charges a million steps each way, a minute if one
 charge is a hundred million, and longer above that.
 
 These are its distances from the cheapest plan, for 20,000 steps. Each entry says how much more the
@@ -160,14 +164,16 @@ With a million of those steps and 20 slots, the plans cost from 3% to 11% more t
 
 bench/distance.stet compares the two searches on 13 shapes of costs, with five stores and with none.
 It was run for 1,001 steps with every number of slots, 2,000 with up to 150, and 10,000 with up to
-20. The weakest cases were then tried at other sizes.
+20. The weakest cases were then tried at other sizes, and so were 6,400 random cases with a store,
+of up to 5,000 steps.
 - **The worst plan found cost 22% more than the cheapest.** It had 8,000 steps, of which every third
   cost 1,000 and the rest 1, and 73 slots. Only short repeating patterns like that lost over 9%, and
-  they lose most where the slots are just enough to run each dear step twice.
-- **The worst floor found was 16% of the cheapest.** That was for 1,001 of the last row's steps,
-  with one slot and a very dear store, and a million of them with two slots had 17%. The floor
-  ignores where the dear steps are, which matters most with few slots. Both plans were within 3% of
-  the cheapest, so a low floor needn't mean a poor plan.
+  they lose most where the slots are just enough to run each dear step twice. With up to 100 dear
+  steps among cheap ones, up to 3 slots and a dear store, the worst lost 7%.
+- **A floor can be as low as 3% of the cheapest.** That was for 3,000 steps, of which the first cost
+  a billion and the rest 1, with one slot and a very dear store. The lowest for the 13 shapes was
+  16%. The floor ignores where the dear steps are, which matters most with few slots. Both plans
+  were within 3% of the cheapest, so a low floor needn't mean a poor plan.
 
 ## How long the exact search takes
 
@@ -184,10 +190,10 @@ With equal steps and a slow store, `plan` repeats the search for its own number 
 
 | Steps | With 20 slots | And a slow store that charges 100 steps each way | Memory, with the store | Its estimate |
 |-|-|-|-|-|
-| 1,000, uneven | 0.05 s | 0.2 s | 8 MB | 20 MB |
-| 5,000, uneven | 1.5 s | 4 s | 175 MB | 233 MB |
-| 20,000, uneven | 30 s | 1 min | 2.6 GB | 3.4 GB |
-| 1,000,000, equal | 0.02 s | 0.6 s | 97 MB | 188 MB |
+| 1,000, uneven | 0.05 s | 0.2 s | 8 MB | 39 MB |
+| 5,000, uneven | 1.5 s | 4 s | 175 MB | 303 MB |
+| 20,000, uneven | 30 s | 1 min | 2.6 GB | 3.5 GB |
+| 1,000,000, equal | 0.02 s | 0.6 s | 96 MB | 258 MB |
 
 With a slow store, the last row takes 16 s for 1,000 slots, so it would take hours for a million.
 With 20 slots, it takes 3 s if the store charges 10,000 steps each way, and 25 s if it charges a
@@ -216,6 +222,7 @@ any longest advance, and for both searches unless they name one.
 - Its instructions add up to the cost that it quotes, which is also what `cost` returns.
 - Its `slots` are the fewest for which its planner quotes that cost.
 - Adding a slot never raises the cost or the floor, and neither depends on `max_slots`.
+- Offering a slow store never raises the cost, for the same steps, slots and search.
 - With a slot for each step, the cost is that of running each step once.
 - `savings` gives the differences between those costs, and leaves out no slot up to `max_slots` that
   saves anything. It ends as soon as the cost is that of running each step once.
@@ -240,7 +247,7 @@ under "Using it", and its `Problem` names one that applies. Every call ends, and
 overflows. That assumes that the memory is really there: if it runs out, your program stops.
 
 **The memory limit only decides whether you're refused.** These rules compare it with an estimate.
-That planning really stays within the limit is only tested, and doesn't always hold.
+That planning really stays within the limit is only tested.
 - Valid input is refused a planner just when its estimate is above the limit or too large to state,
   and that's before anything is allocated for the search. Invalid input is never refused for memory.
 - A plan is refused for memory just when its pieces take its estimate above the limit, and that's
@@ -257,15 +264,17 @@ adding up the instructions.
 
 **Only tested:**
 - How close a quick plan and its floor are to the cheapest. The tests hold the table's twelve plans
-  to 15% each and 5% on average, and their floors to 70%, or 90% with 20 slots.
+  to 15% each and 5% on average, and their floors to 70%, or 90% with 20 slots. They also hold 200
+  drawn cases of a few dear steps and a dear store to 5%.
 - Each estimate follows its rule above, and covers the memory that planning takes. The tests plan
-  under a cap that the runtime enforces. slow/memory.sh, which is run by hand, checks the whole
-  process's peak on the examples above, and that the estimate is at most twice that where it's over
-  100 MB. Only native builds on Linux have been measured. There a long list grows without being
-  copied, which the estimate for pieces relies on. No optimized build has been seen to go over its
-  limit, but **a development build can, in two known cases** (REVIEWS.md has the inputs):
-  - A quick search with a cheap slow store went up to 27% over, at 86,000 to 209,000 steps.
-  - A planner that wrote 25 plans in turn went 26% over, though each was dropped before the next.
+  under a cap that the runtime enforces. test/peak.sh checks the whole process's peak in both kinds
+  of build, for planners that give plan after plan. slow/memory.sh, which is run by hand, checks
+  more of those and the examples above, whose estimates are at most twice the peak where that's over
+  100 MB. Only native builds on Linux have been measured. The estimates rely on what the allocator
+  was seen to do there: it keeps at most 64 MiB that's been freed, keeps no block of over 32 MiB,
+  and grows a long list without copying it.
+- A program that adds the package can be released. test/release.sh releases the first example
+  above, a quick search, and a program that makes every call.
 - The message of each `Problem`.
 - Planners with different values of `max_slots` give the same instructions, and not just equal
   costs. That's tried for every number of slots with up to 29 steps, and up to 6 slots with 59. The

@@ -1,5 +1,8 @@
 # Reviews
 
+Both bugs below have since been fixed, and so have three of the gaps: many plans from one planner,
+the quick plan that cost 2.3 times the cheapest, and the store that raised a cost.
+
 ## 2027-01-08, of ad9e015
 
 One bug was found. Sawtooth step i, counting from 0, costs 1 + (i mod 100).
