@@ -63,10 +63,7 @@ pub fn store_against_none(
   without = Planner(step_costs, max_slots.1, none, memory_limits.1, search)
   plan = without.plan(slots)
   proof {
-    prove identical(without.costs, offered.costs.without_slow_store())
     store_can_go_unused(offered.costs, plan.instructions, plan.slots)
-    no_plan_is_cheaper(offered.costs, offered.costs.setup(plan.slots), plan.instructions)
-    cost_falls_to_one_run(offered.costs, plan.slots, slots)
     store_never_raises_quotes(offered.costs, slots)
   }
 

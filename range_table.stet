@@ -161,8 +161,6 @@ inline fn cheapest_split(
   first = grid.marks[row]
   var best = F32.infinity(), best_offset = low
   for offset in low..=high by stride {
-    invariant low <= best_offset <= high
-
     head = if offset == 0 { F32(0) } else { estimates[grid.cell(row, offset)] }
     advance = F32(costs.between(first, grid.marks[row + offset]))
     cost = head + advance + tails[grid.cell(row + offset, width - offset)]

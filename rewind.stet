@@ -316,6 +316,8 @@ pub fn Planner.floor(self, slots: Int) -> Int fails Problem {
   claim if succeeds and not @is_exact() { result == quoted(:floor, @costs, slots) }
 
   at = @position(slots)
+
+  // If the search ended early, the slots that it left out would have changed nothing.
   proof {
     cost_falls_to_one_run(@costs, @fewest_slots + at, slots)
     quotes_never_rise(:floor, @costs, @fewest_slots + at, slots)

@@ -74,6 +74,8 @@ pub fn route_for(roles: [Role], setup: Setup) -> Route {
   var saves = List<Int>(), starts = List<Int>(), first = 0
   for state in 1..roles.size {
     invariant 0 <= first < state and (setup.slots > 0 or first == state - 1)
+
+    // The route so far delivers all the states before `first`.
     invariant leads_back(setup.slots, saves, starts, first)
 
     if setup.slots > 0 and roles[state] is :inside_segment { continue }

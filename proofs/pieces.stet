@@ -105,6 +105,8 @@ proof fn pieces_join_as_one(done: [Instruction], next: Instruction, longest: Int
     first = Instruction.advance(from, from + longest)
     rest = Instruction.advance(from + longest, to)
     pieces_join_as_one(done + [first], rest, longest)
+
+    // The first piece and the rest join to make the whole advance.
     prove joined(done + [first] + [rest]) == joined(done + [next])
   }
 }
