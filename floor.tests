@@ -1,6 +1,7 @@
 import ./costs { SlowStore }
 import ./rewind { Planner }
-import ./samples { sawtooth, slow_store_for, solved_cases, step_costs_for }
+import ./samples { slow_store_for, solved_cases, step_costs_for }
+import ./test/helpers/shapes { sawtooth }
 
 fn floor_for(step_costs: [Int], slots: Int, store: SlowStore?) -> Int {
   costs = Costs(step_costs, store)

@@ -1,4 +1,5 @@
-import ./samples { spikes, step_costs_for }
+import ./samples { step_costs_for }
+import ./test/helpers/shapes { spikes }
 
 test "each range has a cell of its own, and can be found by its ends" (size: u8, seed: u64) {
   grids = Grids(Costs(step_costs_for(size, seed)))

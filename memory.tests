@@ -1,6 +1,8 @@
 import tasks
 import ./rewind { Planner, Problem, Search }
-import ./samples { sawtooth, slow_store_for, step_costs_for }
+import ./samples { slow_store_for, step_costs_for }
+import ./test/helpers/refusals { refusal_of }
+import ./test/helpers/shapes { sawtooth }
 
 test "equal steps have the README's estimate" {
   step_costs = List.filled(1000, 50)
@@ -160,11 +162,7 @@ fn mentions_quick_search(
   limit: Int,
   search: Search,
 ) -> Bool {
-  _ = Planner(step_costs, max_slots, store, limit, search) catch refusal {
-    return "{refusal}".contains("quick search")
-  }
-
-  panic("the limit was enough")
+  "{refusal_of(step_costs, max_slots, store, limit, search)}".contains("quick search")
 }
 
 test "a refusal mentions the quick search just when that would fit" (

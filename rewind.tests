@@ -1,7 +1,9 @@
 import tasks
 import ./exhaustive { cheapest_of_all_plans }
 import ./follower { follow }
-import ./samples { Solved, sawtooth, slow_store_for, solved_cases, step_costs_for }
+import ./samples { Solved, slow_store_for, solved_cases, step_costs_for }
+import ./test/helpers/refusals { told_estimate }
+import ./test/helpers/shapes { sawtooth }
 import ./test/model/plain { plain_costs }
 
 test "the state after a dear step is saved" {
@@ -286,20 +288,6 @@ test "a search that's too large is refused before it takes any memory" (
   expect tasks.isolated(limits: tasks.Limits { memory: 10_000 }, () => {
     Planner(step_costs, 1 + Int(max_slots), store).max_slots
   }) fails Problem(_)
-}
-
-// The estimate, as a caller learns it.
-fn told_estimate(
-  step_costs: [Int],
-  max_slots: Int,
-  store: SlowStore? = none,
-  search: Search = :exact,
-) -> Int {
-  _ = Planner(step_costs, max_slots, store, 0, search) catch refusal {
-    if refusal is :over_memory_limit(estimate, 0, false) { return estimate }
-  }
-
-  panic("a limit of 0 is too small")
 }
 
 test "100,000 uneven steps are over the default limit, even if only one differs" {

@@ -1,6 +1,7 @@
 // Costs for tests.
 import random
 import ./costs { SlowStore }
+import ./test/helpers/shapes { burst, ramp, sawtooth, spikes }
 
 // Each seed gives one of several shapes, so that ties, free steps and spikes are all common.
 pub fn step_costs_for(steps: Int, seed: u64) -> List<Int> {
@@ -21,17 +22,6 @@ pub fn step_costs_for(steps: Int, seed: u64) -> List<Int> {
 pub fn slow_store_for(seed: u64) -> SlowStore {
   var rng = random.new(~seed)
   SlowStore { save_cost: rng.below(1 << rng.below(11)), restore_cost: rng.below(1 << rng.below(9)) }
-}
-
-pub fn sawtooth(steps: Int) -> List<Int> { List.filled_by(steps, step => 1 + step % 100) }
-pub fn ramp(steps: Int) -> List<Int> { List.filled_by(steps, step => 1 + step / 20) }
-
-pub fn burst(steps: Int) -> List<Int> {
-  List.filled_by(steps, step => if 9000 <= step < 10_000 { 1000 } else { 10 })
-}
-
-pub fn spikes(steps: Int) -> List<Int> {
-  List.filled_by(steps, step => if step % 500 == 250 { 5000 } else { 1 })
 }
 
 pub data Solved { step_costs: List<Int>, slots: Int, store: SlowStore?, least_cost: Int }

@@ -2,6 +2,7 @@
 // costs. Each line has the worst of all the numbers of slots, in percent.
 import random
 import rewind { Planner, SlowStore }
+import /test/helpers/shapes { burst, ramp, sawtooth, spikes }
 
 type Shape =
   | sawtooth
@@ -20,21 +21,21 @@ type Shape =
 
 fn Shape.step_costs(self, steps: Size) -> List<Int> {
   var rng = random.new(1)
-  List.filled_by(steps, step => match self {
-    :sawtooth => 1 + step % 100
-    :ramp => 1 + step / 20
-    :burst => if 9 * steps <= 20 * step < 10 * steps { 1000 } else { 10 }
-    :spikes => if step % 500 == 250 { 5000 } else { 1 }
-    :uniform => 1 + rng.below(100)
-    :powers => 1 << rng.below(16)
-    :random_spikes => if rng.below(10) == 0 { 5000 } else { 1 }
-    :heavy_tail => 1_000_000 / (1 + rng.below(1_000_000))
-    :falling => steps - step
-    :doubling => 1 << (24 * step / steps)
-    :halving => 1 << (24 - 24 * step / steps)
-    :mostly_free => Int(rng.below(4) == 0)
-    :alternating => if step % 2 == 0 { 1000 } else { 1 }
-  })
+  match self {
+    :sawtooth => sawtooth(steps)
+    :ramp => ramp(steps)
+    :burst => burst(steps)
+    :spikes => spikes(steps)
+    :uniform => List.filled_by(steps, _ => 1 + rng.below(100))
+    :powers => List.filled_by(steps, _ => 1 << rng.below(16))
+    :random_spikes => List.filled_by(steps, _ => if rng.below(10) == 0 { 5000 } else { 1 })
+    :heavy_tail => List.filled_by(steps, _ => 1_000_000 / (1 + rng.below(1_000_000)))
+    :falling => List.filled_by(steps, step => steps - step)
+    :doubling => List.filled_by(steps, step => 1 << (24 * step / steps))
+    :halving => List.filled_by(steps, step => 1 << (24 - 24 * step / steps))
+    :mostly_free => List.filled_by(steps, _ => Int(rng.below(4) == 0))
+    :alternating => List.filled_by(steps, step => if step % 2 == 0 { 1000 } else { 1 })
+  }
 }
 
 fn percent(part: Int, whole: Int) -> F64 { 100.0 * F64(part) / F64(whole) }

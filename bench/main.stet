@@ -2,7 +2,8 @@
 // each, and the equal ones 50. `quick` is the quick search of the uneven ones.
 import random
 import rewind { Planner, Search, SlowStore }
-import unix { Process }
+import /test/helpers/process { peak_bytes }
+import /test/helpers/refusals { told_estimate, told_pieces_estimate }
 
 fn main() -> u8 {
   args = Env.args()
@@ -34,25 +35,15 @@ fn main() -> u8 {
   time = Clock.monotonic() - start
   Console.print("cost {plan.cost}, {plan.instructions.size} instructions, in {time}")
 
-  :ok(_, _, peak) = Process.resource_usage() else panic("the peak memory can't be read")
-  taken = peak - 8 * step_costs.size  // The list of costs is the caller's own.
-  var estimated = estimate(step_costs, slots, store, search)
+  taken = peak_bytes() - 8 * step_costs.size  // The list of costs is the caller's own.
+  var estimated = told_estimate(step_costs, slots, store, search)
   if longest_advance < steps {
-    _ = Planner(step_costs, slots, store, estimated, search).plan(slots, longest_advance) catch e {
-      if e is :pieces_over_memory_limit(bytes, _) { estimated = bytes }
-    }
+    planner = Planner(step_costs, slots, store, estimated, search)
+    estimated = told_pieces_estimate(planner, slots, longest_advance) else estimated
   }
 
   Console.print("{taken} bytes taken, {estimated} estimated")
   0
-}
-
-fn estimate(step_costs: [Int], slots: Int, store: SlowStore?, search: Search) -> Int {
-  _ = Planner(step_costs, slots, store, 0, search) catch refusal {
-    if refusal is :over_memory_limit(bytes, _, _) { return bytes }
-  }
-
-  panic("a limit of 0 is too small")
 }
 
 fn usage() -> u8 {

@@ -1,6 +1,7 @@
 // Plans under a cap on memory that the runtime enforces, as a caller who is short of it might.
 import rewind { Planner, Problem, SlowStore }
 import tasks
+import ./helpers/shapes { sawtooth }
 
 fn plan_with_cheap_store() {
   step_costs = List.filled(100_000, 1000)
@@ -39,6 +40,6 @@ fn refuse_at_once(step_costs: [Int]) {
 fn main() {
   plan_with_cheap_store()
   plan_a_million_steps()
-  refuse_at_once(List.filled_by(100_000, step => 1 + step % 100))
+  refuse_at_once(sawtooth(100_000))
   refuse_at_once(List.filled(99_999, 50) + [51])
 }

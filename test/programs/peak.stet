@@ -2,7 +2,9 @@
 // more than that. The runtime's cap can't show this, as it leaves out what the allocator keeps.
 import random
 import rewind { Planner, Search, SlowStore }
-import unix { Process }
+import /test/helpers/process { peak_bytes }
+import /test/helpers/refusals { told_estimate, told_pieces_estimate }
+import /test/helpers/shapes { sawtooth }
 
 type Shape = equal(cost: Int) | sawtooth
 
@@ -82,14 +84,6 @@ fn Case.planner(self, step_costs: [Int], limit: Int) -> Planner {
   Planner(step_costs, @max_slots, @store, limit, @search)
 }
 
-fn Case.estimate(self, step_costs: [Int]) -> Int {
-  _ = @planner(step_costs, 0) catch refusal {
-    if refusal is :over_memory_limit(bytes, _, _) { return bytes }
-  }
-
-  panic("a limit of 0 is too small")
-}
-
 // The largest estimate of a plan that was given, as a planner with no room for pieces tells it.
 fn Case.estimate_with_pieces(self, step_costs: [Int], estimate: Int) -> Int {
   if @bytes_for_pieces == 0 { return estimate }
@@ -97,25 +91,16 @@ fn Case.estimate_with_pieces(self, step_costs: [Int], estimate: Int) -> Int {
   planner = @planner(step_costs, estimate)
   var largest = estimate
   for request in @requests {
-    _ = planner.plan(
-      request.slots, request.longest_advance,
-    ) catch :pieces_over_memory_limit(bytes, _) {
-      if bytes <= estimate + @bytes_for_pieces { largest = max(largest, bytes) }
-    }
+    bytes = told_pieces_estimate(planner, request.slots, request.longest_advance) else continue
+    if bytes <= estimate + @bytes_for_pieces { largest = max(largest, bytes) }
   }
 
   largest
 }
 
-fn peak_bytes() -> Int {
-  :ok(_, _, peak) = Process.resource_usage() else panic("the peak memory can't be read")
-  peak
-}
-
 fn Case.stays_within_estimate(self) -> Bool {
-  step_costs =
-    List.filled_by(@steps, step => if @shape is :equal(cost) { cost } else { 1 + step % 100 })
-  estimate = @estimate(step_costs)
+  step_costs = if @shape is :equal(cost) { List.filled(@steps, cost) } else { sawtooth(@steps) }
+  estimate = told_estimate(step_costs, @max_slots, @store, @search)
   before = peak_bytes()
   planner = @planner(step_costs, estimate + @bytes_for_pieces)
   for _ in 0..@rounds {

@@ -1,8 +1,8 @@
 // Runs the quick search on long computations, under the memory limit and the time that it promises.
-import rewind { Planner, Search, default_memory_limit }
+import rewind { Planner, default_memory_limit }
 import tasks
-
-fn sawtooth(steps: Size) -> List<Int> { List.filled_by(steps, step => 1 + step % 100) }
+import /test/helpers/refusals { refusal_of, told_estimate }
+import /test/helpers/shapes { sawtooth, spikes }
 
 fn plan_within(time: Duration, step_costs: [Int]) -> Int {
   start = Clock.monotonic()
@@ -16,25 +16,18 @@ fn plan_within(time: Duration, step_costs: [Int]) -> Int {
   cost
 }
 
-// The estimate and the message with which 20 slots are refused.
-fn refusal_of(step_costs: [Int], limit: Int, search: Search) -> (Int, Text) {
-  _ = Planner(step_costs, 20, none, limit, search) catch refusal {
-    if refusal is :over_memory_limit(estimate, _, _) { return (estimate, "{refusal}") }
-  }
-
-  panic("{step_costs.size} steps weren't refused for memory")
-}
-
 fn plan_spikes() {
-  spikes = List.filled_by(100_000, step => if step % 500 == 250 { 5000 } else { 1 })
-  if plan_within(10s, spikes) > 3_000_000 { panic("the plan for spikes is too dear") }
-  (_, message) = refusal_of(spikes, default_memory_limit, :exact)
-  if not message.contains("quick search") { panic("the refusal only says: {message}") }
+  step_costs = spikes(100_000)
+  if plan_within(10s, step_costs) > 3_000_000 { panic("the plan for spikes is too dear") }
+  refusal = refusal_of(step_costs, 20, none, default_memory_limit, :exact)
+  if refusal is not :over_memory_limit(_, _, _) or not "{refusal}".contains("quick search") {
+    panic("the refusal only says: {refusal}")
+  }
 }
 
 fn retry_with_estimate() {
   step_costs = sawtooth(100_000)
-  (estimate, _) = refusal_of(step_costs, 1000, :quick)
+  estimate = told_estimate(step_costs, 20, search: :quick)
   larger = Planner(step_costs, 20, none, estimate, :quick)
   smaller = Planner(step_costs, 5, search: :quick)
   for slots in 1..=5 {
