@@ -1,7 +1,7 @@
 import tasks
 import ./rewind { Planner, Problem, Search }
 import ./samples { slow_store_for, step_costs_for }
-import ./test/helpers/refusals { refusal_of }
+import ./test/helpers/refusals { refusal_of, told_estimate }
 import ./test/helpers/shapes { sawtooth }
 
 test "equal steps have the README's estimate" {
@@ -191,4 +191,21 @@ test "nor because a request with the same exact estimate would fit" {
   (limit, fits) = each((17_477_359, false), (17_477_360, true))
   expect Planner(sawtooth(1118), 10, none, limit) fails :over_memory_limit(36_731_980, limit, fits)
   expect mentions_quick_search(sawtooth(1118), 10, none, limit, :exact) == fits
+}
+
+test "with a short longest advance, trying again with the estimate can take two tries" {
+  step_costs = List.filled(1000, 1)
+  expect told_estimate(step_costs, 1) == 16_336_128
+
+  limit = each(16_336_128, 48_176_255)
+  planner = Planner(step_costs, 1, memory_limit: limit)
+  expect planner.plan(1, longest_advance: 1) fails :pieces_over_memory_limit(48_176_256, limit)
+
+  plan = Planner(step_costs, 1, memory_limit: 48_176_256).plan(1, longest_advance: 1)
+  expect plan.cost == 500_500 and plan.instructions.size == 502_503
+}
+
+test "an estimate doesn't jump where the allowance for freed memory stops growing" {
+  expect told_estimate(List.filled(369_047, 1), 1) == 139_999_920
+  expect told_estimate(List.filled(369_048, 1), 1) == 140_000_128
 }
