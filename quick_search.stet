@@ -19,14 +19,14 @@ import ./slow_recurrence { cost_falls_to_one_run, least_cost }
 pub type QuickSearch {
   pub readonly costs: ProofOnly<Costs>,
   pub readonly drafts: List<Draft>,
-  pub readonly cheapest: List<Int>,
+  pub readonly quotes: List<Int>,
   pub readonly floors: List<Int>,
 }
-  claim are_drafted(@cheapest, @drafts, @costs) and enclose_least_costs(@floors, @cheapest, @costs)
-  claim are_quoted(@cheapest, :cost, @costs) and are_quoted(@floors, :floor, @costs)
+  claim are_drafted(@quotes, @drafts, @costs) and enclose_least_costs(@floors, @quotes, @costs)
+  claim are_quoted(@quotes, :cost, @costs) and are_quoted(@floors, :floor, @costs)
 
   // A slot for each step leaves nothing to save.
-  claim every at, cost in @cheapest {
+  claim every at, cost in @quotes {
     @costs.fewest_slots() + at < @costs.last_state()
       or cost == @costs.distance(0, @costs.last_state())
   }
@@ -34,7 +34,7 @@ pub type QuickSearch {
 pub fn QuickSearch.new(costs: Costs, max_slots: Int) -> QuickSearch {
   proved require max_slots >= costs.fewest_slots() and costs.last_state() >= 1
   claim never panics
-  claim identical(result.costs, costs) and costs.search_ends_with(result.cheapest, max_slots)
+  claim identical(result.costs, costs) and costs.search_ends_with(result.quotes, max_slots)
 
   one_run = costs.between(0, costs.last_state())
   storeless = costs.without_slow_store()
@@ -42,15 +42,15 @@ pub fn QuickSearch.new(costs: Costs, max_slots: Int) -> QuickSearch {
   averaged_storeless = if costs.slow_store is none { averaged } else { averaged_costs(storeless) }
   ranked = rank_steps(costs)
   var rough = RoughSearch(storeless), cost = Int.max_value(), floor = Int.max_value()
-  var drafts = List<Draft>(), cheapest = List<Int>(), floors = List<Int>()
+  var drafts = List<Draft>(), quotes = List<Int>(), floors = List<Int>()
   for slots in costs.fewest_slots()..=max_slots {
-    invariant costs.fewest_slots() + cheapest.size == slots <= costs.last_state()
-    invariant every earlier in cheapest { earlier > one_run }
+    invariant costs.fewest_slots() + quotes.size == slots <= costs.last_state()
+    invariant every earlier in quotes { earlier > one_run }
     invariant rough.suits(costs) and rough.slots == max(slots - 1, 0)
     invariant rough_with(storeless, rough.slots) is some(same) and identical(rough, same)
     invariant cost == quoted(:cost, costs, slots - 1) and floor == quoted(:floor, costs, slots - 1)
-    invariant are_drafted(cheapest, drafts, costs) and enclose_least_costs(floors, cheapest, costs)
-    invariant are_quoted(cheapest, :cost, costs) and are_quoted(floors, :floor, costs)
+    invariant are_drafted(quotes, drafts, costs) and enclose_least_costs(floors, quotes, costs)
+    invariant are_quoted(quotes, :cost, costs) and are_quoted(floors, :floor, costs)
 
     if slots > 0 { rough = rough.with_another_slot(storeless) }
     var draft = best_draft(costs, averaged, rough)
@@ -72,12 +72,12 @@ pub fn QuickSearch.new(costs: Costs, max_slots: Int) -> QuickSearch {
     }
 
     drafts.push(draft)
-    cheapest.push(cost)
+    quotes.push(cost)
     floors.push(floor)
     if cost == one_run { break }
   }
 
-  QuickSearch { costs: proof_only(costs), drafts, cheapest, floors }
+  QuickSearch { costs: proof_only(costs), drafts, quotes, floors }
 }
 
 // Gives every step the average cost, but at least 1. Returns none if that makes the costs too

@@ -9,14 +9,14 @@ import ./test/helpers/shapes { sawtooth }
 fn expect_rules(step_costs: [Int], max_slots: Int, store: SlowStore?) {
   costs = Costs(step_costs, store)
   quick = QuickSearch(costs, max_slots)
-  expect quick.cheapest.reversed().is_sorted() and quick.floors.reversed().is_sorted()
-  if max_slots >= step_costs.size { expect quick.cheapest.last() == step_costs.sum() }
+  expect quick.quotes.reversed().is_sorted() and quick.floors.reversed().is_sorted()
+  if max_slots >= step_costs.size { expect quick.quotes.last() == step_costs.sum() }
 
   exact = Planner(step_costs, max_slots, store)
   for at, draft in quick.drafts {
     expect draft.slots == exact.fewest_slots + at
     expect follow(draft.write(costs), step_costs, draft.slots, store) == draft.cost
-    expect step_costs.sum() <= quick.floors[at] <= exact.cost(draft.slots) <= quick.cheapest[at]
+    expect step_costs.sum() <= quick.floors[at] <= exact.cost(draft.slots) <= quick.quotes[at]
   }
 }
 
@@ -42,7 +42,7 @@ test "the averaged plan is never cheaper" (size: u8, seed: u64) {
   step_costs = step_costs_for(steps, seed).map(cost => cost + 100 * Int(seed % 2))
   store: SlowStore? = each(none, slow_store_for(seed))
   averaged = Planner(List.filled(steps, max(step_costs.sum() / steps, 1)), 5, store)
-  for at, cost in QuickSearch(Costs(step_costs, store), 5).cheapest {
+  for at, cost in QuickSearch(Costs(step_costs, store), 5).quotes {
     plan = averaged.plan(averaged.fewest_slots + at)
     expect follow(plan.instructions, step_costs, plan.slots, store) is some(paid) and cost <= paid
   }
@@ -59,10 +59,10 @@ test "it does without the averaged plan if those costs are too large" {
 test "a slow store never raises a cost" {
   seed = u64(each(0..20))
   step_costs = step_costs_for(500 + 25 * Int(seed), seed)
-  without = QuickSearch(Costs(step_costs), 12).cheapest
+  without = QuickSearch(Costs(step_costs), 12).quotes
   for doublings in 0..16 {
     store = SlowStore { save_cost: 3 << doublings, restore_cost: Int(seed % 4) << doublings }
-    offered = QuickSearch(Costs(step_costs, store), 12).cheapest
+    offered = QuickSearch(Costs(step_costs, store), 12).quotes
     for at, cost in without { expect offered[min(1 + at, offered.size - 1)] <= cost }
   }
 }

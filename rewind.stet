@@ -8,7 +8,7 @@ pub module
 import ./costs { Costs, are_valid, check_costs, fewest_slots_for, have_problem }
 import ./draft { advances_are_in_range }
 import ./equal_plan { equal_steps_plan }
-import ./fast_slots { FastSlots, SplitRule }
+import ./exact_search { ExactSearch }
 import ./instructions { Setup, has_just_delivered, has_whole_advances, is_correct, is_orderly }
 import ./memory {
   exact_bytes_in_use, is_easy, is_within, plan_estimate_bytes, quick_bytes_in_use, with_bytes_kept,
@@ -19,10 +19,7 @@ import ./pieces {
 }
 import ./problem
 import ./quick_search { QuickSearch, beats_averaging, quoted, quotes_never_rise }
-import ./route { Route }
-import ./schedule { write_plan }
 import ./slow_recurrence { cost_falls_to_one_run, least_cost }
-import ./slow_search { Choice, cheapest_route }
 
 pub type Instruction = instructions.Instruction
 pub type Place = instructions.Place
@@ -58,53 +55,38 @@ pub type Planner {
   pub readonly fewest_slots: Int,
   pub readonly max_slots: Int,
   internal readonly costs: Costs,
-
-  // The cost with `fewest_slots`, and then with each slot more, until there's nothing left to save.
-  cheapest: List<Int>,
   found: Found,
 
   // In bytes. What the estimate leaves of the limit is for plans whose advances are cut.
   estimate: Int,
   memory_limit: Int,
 }
-  claim @fewest_slots == @costs.fewest_slots() and @costs.search_ends_with(@cheapest, @max_slots)
-  claim @found.explains(@cheapest, @costs)
+  claim @fewest_slots == @costs.fewest_slots() and @found.suits(@costs, @max_slots)
   claim @estimate <= @memory_limit
 
-// What's needed to write the plan for each of a planner's costs.
-type Found =
-  // The routes say how the slow store is used, if the steps are uneven. Equal steps have no table
-  // of ranges, so routes would be most of their memory, and one is quick to find again.
-  | exact(routes: List<Route>, split_rule: SplitRule)
-  | quick(QuickSearch)
+// What a search found for the fewest slots, and then for each slot more, until there's nothing left
+// to save.
+type Found = exact(ExactSearch) | quick(QuickSearch)
 
-spec fn Found.explains(self, cheapest: [Int], costs: Costs) -> Bool {
+spec fn Found.suits(self, costs: Costs, max_slots: Int) -> Bool {
+  costs.search_ends_with(@quotes(), max_slots) and match self {
+    :exact(exact) => identical(exact.costs, costs)
+    :quick(quick) => identical(quick.costs, costs)
+  }
+}
+
+fn Found.quotes(self) -> [Int] {
   match self {
-    :exact(routes, split_rule) => {
-      are_least(cheapest, costs)
-        and are_best(routes, costs)
-        and routes.size == (if costs.cost_of_every_step is none { cheapest.size } else { 0 })
-        and identical(split_rule.costs, costs)
-        and split_rule.is_exact()
-        and split_rule.max_slots == costs.fewest_slots() + cheapest.size - 1
-    }
-    :quick(quick) => identical(quick.costs, costs) and quick.cheapest == cheapest
+    :exact(exact) => exact.cheapest
+    :quick(quick) => quick.quotes
   }
 }
 
-spec fn are_least(cheapest: [Int], costs: Costs) -> Bool {
-  every at, cost in cheapest {
-    slots = costs.fewest_slots() + at
-    slots <= costs.last_state() and cost == least_cost(costs, slots)
+fn Found.floors(self) -> [Int] {
+  match self {
+    :exact(exact) => exact.cheapest
+    :quick(quick) => quick.floors
   }
-}
-
-spec fn are_best(routes: [Route], costs: Costs) -> Bool {
-  every at, route in routes { is_best(route, costs, costs.fewest_slots() + at) }
-}
-
-spec fn is_best(route: Route, costs: Costs, slots: Int) -> Bool {
-  route.suits(costs.setup(slots)) and route.cost(costs, slots) == least_cost(costs, slots)
 }
 
 // Whether this search finds the cheapest plans for these steps.
@@ -164,7 +146,7 @@ pub fn Planner.new(
   claim if succeeds {
     identical(result.costs, Costs(step_costs, slow_store))
       and identical(
-        (result.cheapest, result.found),
+        result.found,
         run_search(result.costs, max_slots, search.is_exact_for(step_costs)),
       )
   }
@@ -193,58 +175,20 @@ pub fn Planner.new(
   }
 
   costs = Costs(step_costs, slow_store)
-  (cheapest, found) = run_search(costs, max_slots, search.is_exact_for(step_costs))
-  Planner { fewest_slots, max_slots, costs, cheapest, found, estimate: bytes, memory_limit }
+  found = run_search(costs, max_slots, search.is_exact_for(step_costs))
+  Planner { fewest_slots, max_slots, costs, found, estimate: bytes, memory_limit }
 }
 
-// Returns a planner's `cheapest` and `found`.
-fn run_search(costs: Costs, max_slots: Int, is_exact: Bool) -> (List<Int>, Found) {
+fn run_search(costs: Costs, max_slots: Int, is_exact: Bool) -> Found {
   proved require max_slots >= costs.fewest_slots() and (is_exact or costs.last_state() >= 1)
   claim never panics
-  claim costs.search_ends_with(result.0, max_slots) and result.1.explains(result.0, costs)
-  claim (result.1 is :exact(_, _)) == is_exact
+  claim result.suits(costs, max_slots) and (result is :exact(_)) == is_exact
 
-  if is_exact { return search_exactly(costs, max_slots) }
-
-  quick = QuickSearch(costs, max_slots)
-  (quick.cheapest, :quick(quick))
-}
-
-fn search_exactly(costs: Costs, max_slots: Int) -> (List<Int>, Found) {
-  proved require max_slots >= costs.fewest_slots()
-  claim never panics
-  claim costs.search_ends_with(result.0, max_slots) and result.1.explains(result.0, costs)
-  claim result.1 is :exact(_, _)
-
-  fewest_slots = costs.fewest_slots()
-  one_run = costs.between(0, costs.last_state())
-  var fast = FastSlots(costs), cheapest = List<Int>(), routes = List<Route>()
-  for slots in fewest_slots..=max_slots {
-    // Each smaller number of slots has its answer.
-    invariant are_least(cheapest, costs) and are_best(routes, costs)
-    invariant routes.size == if costs.cost_of_every_step is none { cheapest.size } else { 0 }
-    invariant fewest_slots + cheapest.size == slots <= costs.last_state()
-    invariant identical(fast.costs, costs) and fast.slots == max(slots - 1, 0)
-
-    if slots > 0 { fast.add_slot(costs) }
-    Choice { cost, route } = best_choice(costs, fast)
-    cheapest.push(cost)
-    if costs.cost_of_every_step is none { routes.push(route) }
-    proof cost_falls_to_one_run(costs, slots, slots)
-    if cost == one_run { break }
+  if is_exact {
+    :exact(ExactSearch(costs, max_slots))
+  } else {
+    :quick(QuickSearch(costs, max_slots))
   }
-
-  (cheapest, :exact(routes, fast.into_split_rule()))
-}
-
-fn best_choice(costs: Costs, fast: FastSlots) -> Choice {
-  proved require identical(fast.costs, costs) and fast.slots >= costs.fewest_slots()
-  claim never panics
-  claim result.cost == least_cost(costs, fast.slots) and is_best(result.route, costs, fast.slots)
-
-  if costs.slow_store is some(store) { return cheapest_route(costs, store, fast) }
-
-  Choice { cost: fast.cost(0, costs.last_state()), route: Route.without_slow_store() }
 }
 
 // Whether the planner was given a slow store. A plan needn't use it.
@@ -254,13 +198,13 @@ pub fn Planner.has_slow_store(self) -> Bool { @costs.slow_store is not none }
 pub fn Planner.last_state(self) -> Int { @costs.last_state() }
 
 // Whether the plans are known to be the cheapest.
-pub spec fn Planner.is_exact(self) -> Bool { @found is :exact(_, _) }
+pub spec fn Planner.is_exact(self) -> Bool { @found is :exact(_) }
 
 // The planners are the very same, apart from the limits that they were given.
 pub spec fn Planner.differs_only_in_limit(self, other: Planner) -> Bool {
   identical(
-    (@fewest_slots, @max_slots, @costs, @cheapest, @found, @estimate),
-    (other.fewest_slots, other.max_slots, other.costs, other.cheapest, other.found, other.estimate),
+    (@fewest_slots, @max_slots, @costs, @found, @estimate),
+    (other.fewest_slots, other.max_slots, other.costs, other.found, other.estimate),
   )
 }
 
@@ -273,7 +217,7 @@ spec fn Planner.refusal(self, slots: Int) -> Problem {
 fn Planner.position(self, slots: Int) -> Int fails Problem {
   if slots < @fewest_slots { fail :too_few_slots(@fewest_slots) }
   if slots > @max_slots { fail :beyond_max_slots(@max_slots) }
-  min(slots - @fewest_slots, @cheapest.size - 1)
+  min(slots - @fewest_slots, @found.quotes().size - 1)
 }
 
 // The cost of the plan for this many slots.
@@ -299,7 +243,7 @@ pub fn Planner.cost(self, slots: Int) -> Int fails Problem {
     quotes_never_rise(:cost, @costs, @fewest_slots + at, slots)
   }
 
-  @cheapest[at]
+  @found.quotes()[at]
 }
 
 // A cost that no correct plan with this many slots can beat.
@@ -323,7 +267,7 @@ pub fn Planner.floor(self, slots: Int) -> Int fails Problem {
     quotes_never_rise(:floor, @costs, @fewest_slots + at, slots)
   }
 
-  if @found is :quick(quick) { quick.floors[at] } else { @cheapest[at] }
+  @found.floors()[at]
 }
 
 // The cheapest plan that the search found for this many slots.
@@ -449,16 +393,15 @@ fn Planner.uncut_plan(self, slots: Int) -> Plan fails Problem {
   }
 
   cost = @cost(slots)
-  extra_slots = @cheapest.find(cost) else panic("the cost came from this list")
+  extra_slots = @found.quotes().find(cost) else panic("the cost came from this list")
   needed = @fewest_slots + extra_slots
-  prove every fewer in @fewest_slots..needed { @cheapest[fewer - @fewest_slots] > cost } by {
+  prove every fewer in @fewest_slots..needed { @found.quotes()[fewer - @fewest_slots] > cost } by {
     cost_falls_to_one_run(@costs, fewer, needed)
     quotes_never_rise(:cost, @costs, fewer, needed)
   }
 
   written = match @found {
-    :exact(_, _) if @costs.cost_of_every_step is not none => equal_steps_plan(@costs, needed)
-    :exact(routes, split_rule) => write_plan(@costs.setup(needed), routes[extra_slots], split_rule)
+    :exact(exact) => exact.write(extra_slots, @costs)
     :quick(quick) => quick.drafts[extra_slots].write(@costs)
   }
 
@@ -485,12 +428,13 @@ pub fn Planner.savings(self) -> List<Saving> {
   // No slot is listed once there's nothing left to save.
   claim every row in result { row.cost + row.saved > @costs.distance(0, @last_state()) }
 
-  prove every at in 1..@cheapest.size { 0 <= @cheapest[at] <= @cheapest[at - 1] } by {
+  quotes = @found.quotes()
+  prove every at in 1..quotes.size { 0 <= quotes[at] <= quotes[at - 1] } by {
     cost_falls_to_one_run(@costs, @fewest_slots + at - 1, @fewest_slots + at)
   }
 
-  List.filled_by(@cheapest.size - 1, at => {
-    cost = @cheapest[at + 1]
-    Saving { slots: @fewest_slots + 1 + at, cost, saved: @cheapest[at] - cost }
+  List.filled_by(quotes.size - 1, at => {
+    cost = quotes[at + 1]
+    Saving { slots: @fewest_slots + 1 + at, cost, saved: quotes[at] - cost }
   })
 }

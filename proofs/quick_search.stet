@@ -87,17 +87,17 @@ pub proof fn store_never_raises_quotes(costs: Costs, slots: Int) {
 }
 
 // Each cost is its own draft's, unless it's the same as the one before.
-spec fn are_drafted(cheapest: [Int], drafts: [Draft], costs: Costs) -> Bool {
-  drafts.size == cheapest.size and every at, draft in drafts {
+spec fn are_drafted(quotes: [Int], drafts: [Draft], costs: Costs) -> Bool {
+  drafts.size == quotes.size and every at, draft in drafts {
     draft.suits(costs)
       and draft.slots == costs.fewest_slots() + at
       and beats_averaging(draft.cost, costs, draft.slots)
-      and cheapest[at] == if at == 0 { draft.cost } else { min(cheapest[at - 1], draft.cost) }
+      and quotes[at] == if at == 0 { draft.cost } else { min(quotes[at - 1], draft.cost) }
   }
 }
 
-spec fn enclose_least_costs(floors: [Int], cheapest: [Int], costs: Costs) -> Bool {
-  floors.size == cheapest.size and every at, floor in floors {
-    floor <= least_cost(costs, costs.fewest_slots() + at) <= cheapest[at]
+spec fn enclose_least_costs(floors: [Int], quotes: [Int], costs: Costs) -> Bool {
+  floors.size == quotes.size and every at, floor in floors {
+    floor <= least_cost(costs, costs.fewest_slots() + at) <= quotes[at]
   }
 }
