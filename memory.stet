@@ -3,6 +3,7 @@
 //
 // The sizes are those of a development build, which are larger than an optimized build's.
 import ./costs { SlowStore, common_cost }
+import ./search { Search }
 
 // The allocator takes memory from the system in pages of up to 2 MB, for each long list.
 const fixed_bytes = 8_000_000
@@ -49,19 +50,30 @@ const most_bytes_kept = 70_000_000
 const instructions_never_kept = 1_050_000
 const fewest_padded_instructions = 70_000 * instructions_per_step
 
-// A quick search is the exact one up to this many steps.
-const most_exact_steps = 1000
+// Returns none if that doesn't fit in an Int.
+pub fn planner_estimate(
+  step_costs: [Int],
+  max_slots: Int,
+  slow_store: SlowStore?,
+  search: Search,
+) -> Int? {
+  require max_slots >= 0
+  claim never allocates
 
-// Whether the exact search is so cheap that a quick search is just that one.
-pub fn is_easy(step_costs: [Int]) -> Bool {
-  step_costs.size <= most_exact_steps or common_cost(step_costs) is not none
+  in_use = if search.is_exact_for(step_costs) {
+    exact_bytes_in_use(step_costs, max_slots, slow_store)
+  } else {
+    quick_bytes_in_use(step_costs.size, max_slots)
+  }
+
+  Int.of(with_bytes_kept(try in_use))
 }
 
 // Adds what the allocator may keep of earlier lists and plans.
-pub fn with_bytes_kept(in_use: i128) -> i128 { in_use + min(in_use, most_bytes_kept) }
+fn with_bytes_kept(in_use: i128) -> i128 { in_use + min(in_use, most_bytes_kept) }
 
 // For the exact search. Returns none if that doesn't fit in an Int.
-pub fn exact_bytes_in_use(step_costs: [Int], max_slots: Int, slow_store: SlowStore?) -> Int? {
+fn exact_bytes_in_use(step_costs: [Int], max_slots: Int, slow_store: SlowStore?) -> Int? {
   require max_slots >= 0
   claim never panics
   claim never allocates
@@ -95,8 +107,8 @@ fn uneven_bytes(steps: Size, slots: Size) -> Int? {
   Int.of(bytes)
 }
 
-// For a quick search that isn't easy.
-pub fn quick_bytes_in_use(steps: Size, max_slots: Int) -> Int? {
+// For a quick search that isn't just the exact one.
+fn quick_bytes_in_use(steps: Size, max_slots: Int) -> Int? {
   require max_slots >= 0
   claim never panics
   claim never allocates
@@ -114,9 +126,9 @@ pub fn room_for_plan(instructions: Int) -> Int {
 }
 
 // Adds the instructions that a planner's estimate doesn't already allow for.
-pub fn plan_estimate_bytes(planner_estimate: Int, steps: Size, instructions: i128) -> Int? {
+pub fn plan_estimate_bytes(for_planner: Int, steps: Size, instructions: i128) -> Int? {
   extra = max(instructions - (instructions_per_step * steps + 1), 0)
-  Int.of(planner_estimate + with_bytes_kept(bytes_per_instruction * extra))
+  Int.of(for_planner + with_bytes_kept(bytes_per_instruction * extra))
 }
 
 // A cheapest plan's blocks are at least this long on average. Joining blocks of a and b equal steps

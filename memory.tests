@@ -1,5 +1,5 @@
 import tasks
-import ./rewind { Planner, Problem, Search }
+import ./rewind { Planner, Problem }
 import ./samples { slow_store_for, step_costs_for }
 import ./test/helpers/refusals { refusal_of, told_estimate }
 import ./test/helpers/shapes { sawtooth }
@@ -23,18 +23,18 @@ test "so do uneven ones, which have no table of ranges if there are no slots" {
 
 test "so does a quick search, unless it's the exact one" {
   store: SlowStore? = each(none, SlowStore { save_cost: 300, restore_cost: 200 })
-  expect Search.quick.estimate(sawtooth(2000), 20, store)
+  expect planner_estimate(sawtooth(2000), 20, store, :quick)
     == 2 * (8_680_000 + 32 * 2000 * 20 + 8 * 400)
   expect quick_bytes_in_use(2000, Int.max_value()) == quick_bytes_in_use(2000, 2000)
 
   easy = each(sawtooth(1000), List.filled(2000, 1))
-  expect Search.quick.estimate(easy, 20, store) == Search.exact.estimate(easy, 20, store)
+  expect planner_estimate(easy, 20, store, :quick) == planner_estimate(easy, 20, store, :exact)
 }
 
 test "an estimate adds as much again for what the allocator keeps, up to 70 MB" {
-  expect Search.exact.estimate(List.filled(1000, 50), 20, none) == 2 * 8_169_280
-  expect Search.exact.estimate(List.filled(1_000_000, 50), 20, none) == 246_001_280
-  expect Search.quick.estimate(sawtooth(1_000_000), 20, none) == 1_058_003_200
+  expect planner_estimate(List.filled(1000, 50), 20, none, :exact) == 2 * 8_169_280
+  expect planner_estimate(List.filled(1_000_000, 50), 20, none, :exact) == 246_001_280
+  expect planner_estimate(sawtooth(1_000_000), 20, none, :quick) == 1_058_003_200
 }
 
 test "slots beyond the number of steps don't count" {
@@ -58,7 +58,7 @@ fn expect_within_estimate(
   store: SlowStore?,
   search: Search = :exact,
 ) {
-  estimate = search.estimate(step_costs, max_slots, store) else panic("the case is small")
+  estimate = planner_estimate(step_costs, max_slots, store, search) else panic("the case is small")
   expect tasks.isolated(limits: cap_for(estimate, step_costs, store), () => {
     planner = Planner(step_costs, max_slots, store, estimate, search)
     savings = planner.savings()
@@ -112,7 +112,7 @@ test "the whole estimate covers the spare room of the smallest plans that have a
   (step_costs, slots) =
     each((List.filled(steps, 1), 1), (List.filled(steps, 1), 20), (sawtooth(steps), 1))
   store: SlowStore? = each(none, SlowStore { save_cost: 0, restore_cost: 0 })
-  estimate = Search.quick.estimate(step_costs, slots, store) else panic("the case is small")
+  estimate = planner_estimate(step_costs, slots, store, :quick) else panic("the case is small")
   expect tasks.isolated(limits: tasks.Limits { memory: estimate }, () => {
     Planner(step_costs, slots, store, estimate, :quick).plan(slots, longest_advance: steps / 2).cost
   }) succeeds
@@ -135,7 +135,7 @@ test "a plan in pieces stays within its estimate, and is refused with any less" 
   slots = if store is none { each(1, 2) } else { each(0, 1) }
   longest = 1 + Int(length % 8)
 
-  for_planner = Search.quick.estimate(step_costs, slots, store) else panic("the case is small")
+  for_planner = planner_estimate(step_costs, slots, store, :quick) else panic("the case is small")
   plan = Planner(step_costs, slots, store, search: :quick).plan(slots, longest)
   estimate = for_planner + 2 * 32 * max(plan.instructions.size - 5 * step_costs.size - 1, 0)
   expect tasks.isolated(limits: cap_for(estimate, step_costs, store), () => {
@@ -171,7 +171,7 @@ test "a refusal mentions the quick search just when that would fit" (
 ) {
   step_costs = sawtooth(1001 + Int(extra_steps))
   slots = 1 + Int(extra_slots) * each(1, 20)
-  enough = Search.quick.estimate(step_costs, slots, none) else panic("the case is small")
+  enough = planner_estimate(step_costs, slots, none, :quick) else panic("the case is small")
   expect mentions_quick_search(step_costs, slots, none, enough, :exact)
   expect not mentions_quick_search(step_costs, slots, none, enough - 1, each(Search.all))
 }
@@ -180,12 +180,12 @@ test "it doesn't where the quick search needs no less" {
   (step_costs, slots) =
     each((sawtooth(1000), 20), (List.filled(100_000, 5), 20), (sawtooth(100_000), 0))
   store = SlowStore { save_cost: 300, restore_cost: 200 }
-  limit = (Search.exact.estimate(step_costs, slots, store) else panic("the case is small")) - 1
+  limit = (planner_estimate(step_costs, slots, store, :exact) else panic("the case is small")) - 1
   expect not mentions_quick_search(step_costs, slots, store, limit, each(Search.all))
 }
 
 test "nor because a request with the same exact estimate would fit" {
-  enough = Search.quick.estimate(sawtooth(1011), 321, none) else panic("the case is small")
+  enough = planner_estimate(sawtooth(1011), 321, none, :quick) else panic("the case is small")
   expect not mentions_quick_search(sawtooth(1011), 321, none, enough - 1, :exact)
 
   (limit, fits) = each((17_477_359, false), (17_477_360, true))

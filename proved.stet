@@ -2,6 +2,7 @@
 import ./costs { Costs, are_valid }
 import ./draft { store_can_go_unused }
 import ./instructions { Instruction, Setup, has_just_delivered, is_correct, is_orderly }
+import ./memory { planner_estimate }
 import ./optimality { no_plan_has_fewer_slots, no_plan_is_cheaper }
 import ./pieces { joined }
 import ./quick_search { averaged_plan, quotes_never_rise, store_never_raises_quotes }
@@ -180,7 +181,7 @@ pub fn plan_from_scratch(
   claim succeeds
     == (are_valid(step_costs, slow_store)
       and fewest_slots <= slots <= max_slots
-      and search.estimate(step_costs, max_slots, slow_store) is some(bytes)
+      and planner_estimate(step_costs, max_slots, slow_store, search) is some(bytes)
       and bytes <= memory_limit)
   claim if succeeds {
     result.slots <= slots

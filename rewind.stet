@@ -8,32 +8,24 @@ pub module
 import ./costs { Costs, are_valid, check_costs, fewest_slots_for, have_problem }
 import ./draft { advances_are_in_range }
 import ./equal_plan { equal_steps_plan }
-import ./exact_search { ExactSearch }
 import ./instructions { Setup, has_just_delivered, has_whole_advances, is_correct, is_orderly }
-import ./memory {
-  exact_bytes_in_use, is_easy, is_within, plan_estimate_bytes, quick_bytes_in_use, with_bytes_kept,
-}
+import ./memory { is_within, plan_estimate_bytes, planner_estimate }
 import ./pieces {
   advances_fit, all_pieces_fit, cut_advances, cutting_keeps_the_rules, in_pieces, joined,
   joining_undoes_cutting, short_advances_stay_whole, size_in_pieces,
 }
 import ./problem
-import ./quick_search { QuickSearch, beats_averaging, quoted, quotes_never_rise }
+import ./quick_search { beats_averaging, quoted, quotes_never_rise }
+import ./search { Found, run_search }
 import ./slow_recurrence { cost_falls_to_one_run, least_cost }
 
 pub type Instruction = instructions.Instruction
 pub type Place = instructions.Place
 pub type Problem = problem.Problem
+pub type Search = search.Search
 pub type SlowStore = costs.SlowStore
 
 pub const default_memory_limit = 4_000_000_000
-
-pub type Search =
-  // Finds the cheapest plans. For uneven steps, its time and memory grow as steps².
-  | exact
-  // Finds good plans, with time and memory that grow as the steps do. It's exact if the steps are
-  // equal, or if there are at most 1,000.
-  | quick
 
 pub data Plan {
   instructions: List<Instruction>,
@@ -64,54 +56,6 @@ pub type Planner {
   claim @fewest_slots == @costs.fewest_slots() and @found.suits(@costs, @max_slots)
   claim @estimate <= @memory_limit
 
-// What a search found for the fewest slots, and then for each slot more, until there's nothing left
-// to save.
-type Found = exact(ExactSearch) | quick(QuickSearch)
-
-spec fn Found.suits(self, costs: Costs, max_slots: Int) -> Bool {
-  costs.search_ends_with(@quotes(), max_slots) and match self {
-    :exact(exact) => identical(exact.costs, costs)
-    :quick(quick) => identical(quick.costs, costs)
-  }
-}
-
-fn Found.quotes(self) -> [Int] {
-  match self {
-    :exact(exact) => exact.cheapest
-    :quick(quick) => quick.quotes
-  }
-}
-
-fn Found.floors(self) -> [Int] {
-  match self {
-    :exact(exact) => exact.cheapest
-    :quick(quick) => quick.floors
-  }
-}
-
-// Whether this search finds the cheapest plans for these steps.
-internal fn Search.is_exact_for(self, step_costs: [Int]) -> Bool {
-  self is :exact or is_easy(step_costs)
-}
-
-internal fn Search.estimate(
-  self,
-  step_costs: [Int],
-  max_slots: Int,
-  slow_store: SlowStore?,
-) -> Int? {
-  require max_slots >= 0
-  claim never allocates
-
-  in_use = if @is_exact_for(step_costs) {
-    exact_bytes_in_use(step_costs, max_slots, slow_store)
-  } else {
-    quick_bytes_in_use(step_costs.size, max_slots)
-  }
-
-  Int.of(with_bytes_kept(try in_use))
-}
-
 // Finds the plans for a computation with these steps. Costs may be in any unit.
 //
 // It refuses at once if the search and any one plan might take more than `memory_limit` bytes.
@@ -124,9 +68,9 @@ pub fn Planner.new(
 ) -> Planner fails Problem {
   spec needed = if step_costs.is_empty() or slow_store is not none { 0 } else { 1 }
   spec is_valid = are_valid(step_costs, slow_store) and max_slots >= needed
-  spec estimate = search.estimate(step_costs, max(max_slots, 0), slow_store)
+  spec estimate = planner_estimate(step_costs, max(max_slots, 0), slow_store, search)
   spec has_room = estimate is some(bytes) and bytes <= memory_limit
-  spec quick_estimate = Search.quick.estimate(step_costs, max(max_slots, 0), slow_store)
+  spec quick_estimate = planner_estimate(step_costs, max(max_slots, 0), slow_store, :quick)
   spec quick_has_room = quick_estimate is some(bytes) and bytes <= memory_limit
 
   claim never panics
@@ -167,28 +111,17 @@ pub fn Planner.new(
   fewest_slots = fewest_slots_for(step_costs.size, slow_store)
   if max_slots < fewest_slots { fail :too_few_slots(fewest_slots) }
 
-  needs = search.estimate(step_costs, max_slots, slow_store)
+  needs = planner_estimate(step_costs, max_slots, slow_store, search)
   bytes = needs else Int.max_value()
   if not is_within(needs, memory_limit) {
-    quick_fits = is_within(Search.quick.estimate(step_costs, max_slots, slow_store), memory_limit)
+    quick_fits =
+      is_within(planner_estimate(step_costs, max_slots, slow_store, :quick), memory_limit)
     fail :over_memory_limit(bytes, memory_limit, quick_fits)
   }
 
   costs = Costs(step_costs, slow_store)
   found = run_search(costs, max_slots, search.is_exact_for(step_costs))
   Planner { fewest_slots, max_slots, costs, found, estimate: bytes, memory_limit }
-}
-
-fn run_search(costs: Costs, max_slots: Int, is_exact: Bool) -> Found {
-  proved require max_slots >= costs.fewest_slots() and (is_exact or costs.last_state() >= 1)
-  claim never panics
-  claim result.suits(costs, max_slots) and (result is :exact(_)) == is_exact
-
-  if is_exact {
-    :exact(ExactSearch(costs, max_slots))
-  } else {
-    :quick(QuickSearch(costs, max_slots))
-  }
 }
 
 // Whether the planner was given a slow store. A plan needn't use it.
