@@ -4,28 +4,42 @@ import ./samples { slow_store_for, step_costs_for }
 import ./test/helpers/refusals { refusal_of, told_estimate }
 import ./test/helpers/shapes { sawtooth }
 
+fn usage_of(step_costs: [Int], max_slots: Int, store: SlowStore?, search: Search) -> Usage {
+  planner_usage(step_costs, max_slots, store, search) else panic("the case is small")
+}
+
+fn bytes_in_use(
+  step_costs: [Int],
+  max_slots: Int,
+  store: SlowStore?,
+  search: Search = :exact,
+) -> i128 {
+  usage_of(step_costs, max_slots, store, search).in_use()
+}
+
 test "equal steps have the README's estimate" {
   step_costs = List.filled(1000, 50)
-  expect exact_bytes_in_use([], 20, none) == 8_000_000
-  expect exact_bytes_in_use(step_costs, 20, none) == 8_169_280
+  expect bytes_in_use([], 20, none) == 8_000_000
+  expect bytes_in_use(step_costs, 20, none) == 8_169_280
 
   (save_cost, root) = each((0, 1), (199, 1), (200, 2), (5000, 10))
   store = SlowStore { save_cost, restore_cost: 7 }
-  expect exact_bytes_in_use(step_costs, 20, store) == 16_169_280 + 40_000 / root
+  expect bytes_in_use(step_costs, 20, store) == 16_169_280 + 40_000 / root
 }
 
 test "so do uneven ones, which have no table of ranges if there are no slots" {
   store = SlowStore { save_cost: 300, restore_cost: 200 }
-  expect exact_bytes_in_use(sawtooth(600), 20, each(none, store))
+  expect bytes_in_use(sawtooth(600), 20, each(none, store))
     == 8_102_080 + 150 * 600 * 21 + 5 * 360_000 + 20 * 60_000
-  expect exact_bytes_in_use(sawtooth(600), 0, store) == 8_100_800 + 150 * 600
+  expect bytes_in_use(sawtooth(600), 0, store) == 8_100_800 + 150 * 600
 }
 
 test "so does a quick search, unless it's the exact one" {
   store: SlowStore? = each(none, SlowStore { save_cost: 300, restore_cost: 200 })
   expect planner_estimate(sawtooth(2000), 20, store, :quick)
     == 2 * (8_680_000 + 32 * 2000 * 20 + 8 * 400)
-  expect quick_bytes_in_use(2000, Int.max_value()) == quick_bytes_in_use(2000, 2000)
+  expect bytes_in_use(sawtooth(2000), Int.max_value(), store, :quick)
+    == bytes_in_use(sawtooth(2000), 2000, store, :quick)
 
   easy = each(sawtooth(1000), List.filled(2000, 1))
   expect planner_estimate(easy, 20, store, :quick) == planner_estimate(easy, 20, store, :exact)
@@ -39,18 +53,13 @@ test "an estimate adds as much again for what the allocator keeps, up to 70 MB" 
 
 test "slots beyond the number of steps don't count" {
   step_costs = each(sawtooth(300), List.filled(300, 1))
-  expect exact_bytes_in_use(step_costs, each(301, Int.max_value()), none)
-    == exact_bytes_in_use(step_costs, 300, none)
+  expect bytes_in_use(step_costs, each(301, Int.max_value()), none)
+    == bytes_in_use(step_costs, 300, none)
 }
 
-// The runtime's cap counts allocations and not pages. So what the allocator keeps is left out, and
-// so are the estimate's fixed parts, apart from 30 KB, since they would hide any slip at these
-// sizes.
-fn cap_for(estimate: Int, step_costs: [Int], store: SlowStore?) -> tasks.Limits {
-  var cap = estimate - min(estimate / 2, most_bytes_kept) - fixed_bytes + 30_000
-  if common_cost(step_costs) is not none and store is not none { cap -= bytes_for_next_route }
-  tasks.Limits { memory: cap }
-}
+// The runtime's cap counts allocations and not pages, so it's held to just the lists. The rest of
+// an estimate would hide any slip at these sizes, and only 30 KB of it is allowed.
+fn cap_for(list_bytes: Int) -> tasks.Limits { tasks.Limits { memory: list_bytes + 30_000 } }
 
 fn expect_within_estimate(
   step_costs: [Int],
@@ -58,8 +67,10 @@ fn expect_within_estimate(
   store: SlowStore?,
   search: Search = :exact,
 ) {
-  estimate = planner_estimate(step_costs, max_slots, store, search) else panic("the case is small")
-  expect tasks.isolated(limits: cap_for(estimate, step_costs, store), () => {
+  estimate = told_estimate(step_costs, max_slots, store, search)
+  usage = usage_of(step_costs, max_slots, store, search)
+  expect estimate == 2 * usage.in_use()
+  expect tasks.isolated(limits: cap_for(usage.lists), () => {
     planner = Planner(step_costs, max_slots, store, estimate, search)
     savings = planner.savings()
     for slots in [0, 1, 2, max_slots / 2, max_slots] {
@@ -112,17 +123,17 @@ test "the whole estimate covers the spare room of the smallest plans that have a
   (step_costs, slots) =
     each((List.filled(steps, 1), 1), (List.filled(steps, 1), 20), (sawtooth(steps), 1))
   store: SlowStore? = each(none, SlowStore { save_cost: 0, restore_cost: 0 })
-  estimate = planner_estimate(step_costs, slots, store, :quick) else panic("the case is small")
+  estimate = told_estimate(step_costs, slots, store, :quick)
   expect tasks.isolated(limits: tasks.Limits { memory: estimate }, () => {
     Planner(step_costs, slots, store, estimate, :quick).plan(slots, longest_advance: steps / 2).cost
   }) succeeds
 }
 
 test "the estimate allows for five instructions a step, and others add 32 bytes each and what's kept" {
-  expect plan_estimate_bytes(9_000_000, 100, each(0, 501)) == 9_000_000
-  expect plan_estimate_bytes(9_000_000, 100, 503) == 9_000_128
-  expect plan_estimate_bytes(9_000_000, 100, 10_000_501) == 399_000_000
-  expect plan_estimate_bytes(9_000_000, 1 << 30, 1 << 59) is none
+  expect plan_estimate(9_000_000, 100, each(0, 501)) == 9_000_000
+  expect plan_estimate(9_000_000, 100, 503) == 9_000_128
+  expect plan_estimate(9_000_000, 100, 10_000_501) == 399_000_000
+  expect plan_estimate(9_000_000, 1 << 30, 1 << 59) is none
 }
 
 test "a plan in pieces stays within its estimate, and is refused with any less" (
@@ -135,15 +146,17 @@ test "a plan in pieces stays within its estimate, and is refused with any less" 
   slots = if store is none { each(1, 2) } else { each(0, 1) }
   longest = 1 + Int(length % 8)
 
-  for_planner = planner_estimate(step_costs, slots, store, :quick) else panic("the case is small")
+  for_planner = told_estimate(step_costs, slots, store, :quick)
   plan = Planner(step_costs, slots, store, search: :quick).plan(slots, longest)
-  estimate = for_planner + 2 * 32 * max(plan.instructions.size - 5 * step_costs.size - 1, 0)
-  expect tasks.isolated(limits: cap_for(estimate, step_costs, store), () => {
+  for_pieces = 32 * max(plan.instructions.size - 5 * step_costs.size - 1, 0)
+  estimate = for_planner + 2 * for_pieces
+  lists = usage_of(step_costs, slots, store, :quick).lists
+  expect tasks.isolated(limits: cap_for(lists + for_pieces), () => {
     Planner(step_costs, slots, store, estimate, :quick).plan(slots, longest) == plan
   })
 
   if estimate > for_planner {
-    expect tasks.isolated(limits: cap_for(for_planner, step_costs, store), () => {
+    expect tasks.isolated(limits: cap_for(lists), () => {
       Planner(step_costs, slots, store, estimate - 1, :quick).plan(slots, longest).cost
     }) fails Problem(:pieces_over_memory_limit(estimate, estimate - 1))
   }
@@ -171,7 +184,7 @@ test "a refusal mentions the quick search just when that would fit" (
 ) {
   step_costs = sawtooth(1001 + Int(extra_steps))
   slots = 1 + Int(extra_slots) * each(1, 20)
-  enough = planner_estimate(step_costs, slots, none, :quick) else panic("the case is small")
+  enough = told_estimate(step_costs, slots, none, :quick)
   expect mentions_quick_search(step_costs, slots, none, enough, :exact)
   expect not mentions_quick_search(step_costs, slots, none, enough - 1, each(Search.all))
 }
@@ -180,12 +193,12 @@ test "it doesn't where the quick search needs no less" {
   (step_costs, slots) =
     each((sawtooth(1000), 20), (List.filled(100_000, 5), 20), (sawtooth(100_000), 0))
   store = SlowStore { save_cost: 300, restore_cost: 200 }
-  limit = (planner_estimate(step_costs, slots, store, :exact) else panic("the case is small")) - 1
+  limit = told_estimate(step_costs, slots, store, :exact) - 1
   expect not mentions_quick_search(step_costs, slots, store, limit, each(Search.all))
 }
 
 test "nor because a request with the same exact estimate would fit" {
-  enough = planner_estimate(sawtooth(1011), 321, none, :quick) else panic("the case is small")
+  enough = told_estimate(sawtooth(1011), 321, none, :quick)
   expect not mentions_quick_search(sawtooth(1011), 321, none, enough - 1, :exact)
 
   (limit, fits) = each((17_477_359, false), (17_477_360, true))

@@ -9,7 +9,7 @@ import ./costs { Costs, are_valid, check_costs, fewest_slots_for, have_problem }
 import ./draft { advances_are_in_range }
 import ./equal_plan { equal_steps_plan }
 import ./instructions { Setup, has_just_delivered, has_whole_advances, is_correct, is_orderly }
-import ./memory { is_within, plan_estimate_bytes, planner_estimate }
+import ./memory { check_plan_memory, check_planner_memory, planner_estimate }
 import ./pieces {
   advances_fit, all_pieces_fit, cut_advances, cutting_keeps_the_rules, in_pieces, joined,
   joining_undoes_cutting, short_advances_stay_whole, size_in_pieces,
@@ -66,8 +66,8 @@ pub fn Planner.new(
   memory_limit: Int = default_memory_limit,
   search: Search = :exact,
 ) -> Planner fails Problem {
-  spec needed = if step_costs.is_empty() or slow_store is not none { 0 } else { 1 }
-  spec is_valid = are_valid(step_costs, slow_store) and max_slots >= needed
+  spec least_slots = if step_costs.is_empty() or slow_store is not none { 0 } else { 1 }
+  spec is_valid = are_valid(step_costs, slow_store) and max_slots >= least_slots
   spec estimate = planner_estimate(step_costs, max(max_slots, 0), slow_store, search)
   spec has_room = estimate is some(bytes) and bytes <= memory_limit
   spec quick_estimate = planner_estimate(step_costs, max(max_slots, 0), slow_store, :quick)
@@ -81,7 +81,7 @@ pub fn Planner.new(
       reason == :over_memory_limit(estimate else Int.max_value(), memory_limit, quick_has_room)
     } else {
       have_problem(step_costs, slow_store, reason)
-        or (max_slots < needed and reason == :too_few_slots(needed))
+        or (max_slots < least_slots and reason == :too_few_slots(least_slots))
     }
   }
 
@@ -111,17 +111,10 @@ pub fn Planner.new(
   fewest_slots = fewest_slots_for(step_costs.size, slow_store)
   if max_slots < fewest_slots { fail :too_few_slots(fewest_slots) }
 
-  needs = planner_estimate(step_costs, max_slots, slow_store, search)
-  bytes = needs else Int.max_value()
-  if not is_within(needs, memory_limit) {
-    quick_fits =
-      is_within(planner_estimate(step_costs, max_slots, slow_store, :quick), memory_limit)
-    fail :over_memory_limit(bytes, memory_limit, quick_fits)
-  }
-
+  checked_estimate = check_planner_memory(step_costs, max_slots, slow_store, search, memory_limit)
   costs = Costs(step_costs, slow_store)
   found = run_search(costs, max_slots, search.is_exact_for(step_costs))
-  Planner { fewest_slots, max_slots, costs, found, estimate: bytes, memory_limit }
+  Planner { fewest_slots, max_slots, costs, found, estimate: checked_estimate, memory_limit }
 }
 
 // Whether the planner was given a slow store. A plan needn't use it.
@@ -276,11 +269,7 @@ pub fn Planner.plan(self, slots: Int, longest_advance: Int = Int.max_value()) ->
   if longest_advance >= @last_state() { return plan }
 
   size = size_in_pieces(plan.instructions, longest_advance)
-  needs = plan_estimate_bytes(@estimate, @last_state(), size)
-  if not is_within(needs, @memory_limit) {
-    fail :pieces_over_memory_limit(needs else Int.max_value(), @memory_limit)
-  }
-
+  check_plan_memory(@estimate, @last_state(), size, @memory_limit)
   cut_advances(edit plan.instructions, longest_advance)
   plan
 }
