@@ -1,6 +1,7 @@
 // What a computation costs to run. Step i leads from state i to state i + 1, so a computation of n
 // steps has the states 0 to n.
 import ./instructions { Instruction, Setup }
+import ./order { never_falls }
 import ./problem { Problem }
 
 // A second store, which holds any number of states, and charges for each save and each restore.
@@ -21,12 +22,6 @@ pub type Costs {
   }
   claim has_valid_charges(@slow_store)
   claim fits(@totals[@totals.size - 1] + round_trip(@slow_store), @totals.size - 1)
-
-pub spec fn never_falls(amounts: [Int]) -> Bool {
-  every later in 0..amounts.size {
-    every earlier in 0..later { amounts[earlier] <= amounts[later] }
-  }
-}
 
 pub spec fn are_valid(step_costs: [Int], slow_store: SlowStore?) -> Bool {
   (every cost in step_costs { cost >= 0 })

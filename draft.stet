@@ -1,15 +1,15 @@
 // A plan that a quick search has found. It's kept as an outline, and is written out once to price
 // it and again whenever it's asked for. So its cost doesn't rest on any of the search's estimates.
-part proofs/draft
-
 import ./costs { Costs }
 import ./equal_plan { equal_steps_plan }
+import ./every_plan {
+  advances_are_in_range, no_part_costs_more, stays_in_range, store_can_go_unused,
+}
 import ./fast_slots { SplitRule }
 import ./instructions {
-  Instruction, Setup, can_follow_all, current_state, has_just_delivered, has_whole_advances,
-  is_correct, is_orderly, is_saved,
+  Instruction, has_just_delivered, has_whole_advances, is_correct, is_orderly,
 }
-import ./optimality { no_plan_is_cheaper, reaching_was_paid_for }
+import ./optimality { no_plan_is_cheaper }
 import ./recurrence { slot_for_each_step_is_enough }
 import ./rough_route { Role, are_roles, route_for }
 import ./rough_search { RoughSplits }

@@ -2,7 +2,7 @@
 // matters just where it's split. So the first grid marks every state and has only short ranges, and
 // each later one has a quarter of the marks, and ranges that pass twice as many of them.
 import ./costs { Costs }
-import ./writer { is_rising }
+import ./order { is_rising }
 
 // The first grid has 8 ranges for each state, the next 4, and so on. The last has 2.
 const cells_per_state = 18

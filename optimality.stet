@@ -6,17 +6,17 @@
 // beats the recurrences.
 part proofs/any_plan, proofs/covers, proofs/reordering
 
-import ./costs { Costs, never_falls }
+import ./costs { Costs }
 import ./instructions {
   Instruction, Place, Setup, can_follow_all, current_state, delivered, is_correct, is_saved,
 }
+import ./order { is_rising, never_falls }
 import ./recurrence { in_slots, more_slots_cost_no_more, no_split_is_cheaper }
 import ./route { is_segment }
 import ./slow_recurrence {
   best_next, block_cost, chosen_start, in_block, least_cost, no_block_is_cheaper,
   no_start_is_cheaper, with_store,
 }
-import ./writer { is_rising }
 
 // The plan needn't be orderly, so it may save any state in any place at any time.
 pub proof fn no_plan_is_cheaper(costs: Costs, setup: Setup, plan: [Instruction]) {

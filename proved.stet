@@ -1,6 +1,6 @@
 // Rules about several calls. This file is only here for its proofs.
 import ./costs { Costs, are_valid }
-import ./draft { store_can_go_unused }
+import ./every_plan { store_can_go_unused }
 import ./instructions { Instruction, Setup, has_just_delivered, is_correct, is_orderly }
 import ./memory { planner_estimate }
 import ./optimality { no_plan_has_fewer_slots, no_plan_is_cheaper }

@@ -6,8 +6,8 @@
 pub module
 
 import ./costs { Costs, are_valid, check_costs, fewest_slots_for, have_problem }
-import ./draft { advances_are_in_range }
 import ./equal_plan { equal_steps_plan }
+import ./every_plan { advances_are_in_range }
 import ./instructions { Setup, has_just_delivered, has_whole_advances, is_correct, is_orderly }
 import ./memory { check_plan_memory, check_planner_memory, planner_estimate }
 import ./pieces {

@@ -6,9 +6,10 @@ import ./instructions {
   is_first_run, is_orderly,
 }
 import ./memory { room_for_plan }
+import ./order { is_rising }
 import ./recurrence { in_slots, takes_chosen_split }
 import ./route { Route, all_but_last, cost_back, is_segment, leads_back }
-import ./writer { Writer, is_rising }
+import ./writer { Writer }
 
 // The plan's cost fits in an Int at any valid costs, and not just at those that it was made for.
 pub spec fn always_fits(plan: [Instruction], steps: Int) -> Bool {

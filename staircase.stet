@@ -3,7 +3,7 @@
 // bits instead of 64.
 part proofs/staircase
 
-import ./costs { never_falls }
+import ./order { never_falls }
 
 // Item i is a one with `value` zeros and i ones before it.
 pub type Staircase { words: List<u64>, pub readonly values: ProofOnly<List<Int>> }

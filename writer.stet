@@ -4,6 +4,7 @@ import ./instructions {
   Instruction, Setup, can_follow_all, current_state, delivered, has_just_advanced,
   has_just_delivered, has_whole_advances, is_correct, is_first_run, is_orderly, is_saved,
 }
+import ./order { is_rising }
 
 // Both stores are used as stacks. `due` is the next state to deliver, and is -1 at the end.
 pub type Writer {
@@ -28,12 +29,6 @@ pub type Writer {
     is_saved(@written, state, :slow_store) == @in_slow_store.has(state)
   }
   claim is_rising(@in_slow_store)
-
-pub spec fn is_rising(states: [Int]) -> Bool {
-  every later in 0..states.size {
-    every earlier in 0..later { states[earlier] < states[later] }
-  }
-}
 
 pub fn Writer.new(setup: Setup) -> Writer { Writer { setup, due: setup.last_state } }
 

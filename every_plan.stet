@@ -1,7 +1,10 @@
-// Why adding up a correct plan's cost can't go out of range, and why a plan needn't use a store.
-part of draft
+// Facts about every plan that can be followed, whichever search made it. This file is only here for
+// its proofs.
+import ./costs { Costs }
+import ./instructions { Instruction, Setup, can_follow_all, current_state, is_saved }
+import ./optimality { reaching_was_paid_for }
 
-spec fn stays_in_range(plan: [Instruction], last_state: Int) -> Bool {
+pub spec fn stays_in_range(plan: [Instruction], last_state: Int) -> Bool {
   every instruction in plan {
     if instruction is :advance(from, to) { 0 <= from < to <= last_state }
   }
@@ -18,7 +21,7 @@ pub proof fn advances_are_in_range(costs: Costs, plan: [Instruction], setup: Set
   reaching_was_paid_for(costs, setup, before, current_state(before), :slow_store)
 }
 
-proof fn no_part_costs_more(costs: Costs, plan: [Instruction], size: Int) {
+pub proof fn no_part_costs_more(costs: Costs, plan: [Instruction], size: Int) {
   require stays_in_range(plan, costs.last_state()), 0 <= size <= plan.size
   decreases plan.size
   claim costs.of(plan[..size]) <= costs.of(plan)
