@@ -2,12 +2,10 @@
 // it and again whenever it's asked for. So its cost doesn't rest on any of the search's estimates.
 import ./costs { Costs }
 import ./equal_plan { equal_steps_plan }
-import ./every_plan {
-  advances_are_in_range, no_part_costs_more, stays_in_range, store_can_go_unused,
-}
+import ./every_plan { advances_are_in_range, no_part_costs_more, stays_in_range }
 import ./fast_slots { SplitRule }
 import ./instructions {
-  Instruction, has_just_delivered, has_whole_advances, is_correct, is_orderly,
+  Instruction, Setup, has_just_delivered, has_whole_advances, is_correct, is_orderly,
 }
 import ./optimality { no_plan_is_cheaper }
 import ./recurrence { slot_for_each_step_is_enough }
@@ -23,14 +21,13 @@ pub type Outline =
 
 pub type Draft {
   pub readonly costs: ProofOnly<Costs>,
-  pub readonly slots: Int,
+  pub readonly setup: Setup,
   pub readonly cost: Int,
-  has_slow_store: Bool,
   outline: Outline,
 }
-  claim @has_slow_store == (@costs.slow_store is not none)
-  claim @outline.suits(@slots, @costs) and @cost >= least_cost(@costs, @slots)
-  claim if @outline.write(@slots, @costs) returns plan { @cost == @costs.of(plan) }
+  claim @setup == @costs.setup(@setup.slots)
+  claim @outline.suits(@setup.slots, @costs) and @cost >= least_cost(@costs, @setup.slots)
+  claim if @outline.write(@setup, @costs) returns plan { @cost == @costs.of(plan) }
 
 pub spec fn Outline.suits(self, slots: Int, costs: Costs) -> Bool {
   costs.fewest_slots() <= slots <= costs.last_state() and match self {
@@ -52,57 +49,45 @@ pub spec fn Outline.saves_every_state(self, slots: Int, costs: Costs) -> Bool {
 pub fn Draft.new(take outline: Outline, slots: Int, costs: Costs) -> Draft {
   proved require outline.suits(slots, costs)
   claim never panics
-  claim identical(result.costs, costs) and result.slots == slots
+  claim identical(result.costs, costs) and result.setup.slots == slots
   claim if (old outline).saves_every_state(slots, costs) { result.cost <= costs.distance(0, slots) }
   claim if old outline is :averaged(equal_costs) {
     result.cost == costs.of(equal_steps_plan(equal_costs.value, slots))
   }
 
-  plan = outline.write(slots, costs)
+  setup = costs.setup(slots)
+  plan = outline.write(setup, proof_only(costs))
   proof {
-    no_plan_is_cheaper(costs, costs.setup(slots), plan)
-    advances_are_in_range(costs, plan, costs.setup(slots))
+    no_plan_is_cheaper(costs, setup, plan)
+    advances_are_in_range(costs, plan, setup)
   }
 
-  has_slow_store = costs.slow_store is not none
-  Draft { costs: proof_only(costs), slots, cost: add_up(plan, costs), has_slow_store, outline }
+  Draft { costs: proof_only(costs), setup, cost: add_up(plan, costs), outline }
 }
 
-// A draft that was made without the slow store still does for a caller who has one.
-pub spec fn Draft.suits(self, costs: Costs) -> Bool {
-  identical(@costs, costs) or identical(@costs, costs.without_slow_store())
-}
-
-pub fn Draft.write(self, costs: Costs) -> List<Instruction> {
-  proved require @suits(costs)
+pub fn Draft.write(self) -> List<Instruction> {
   claim never panics
-  claim is_correct(result, costs.setup(@slots))
-    and is_orderly(result)
-    and has_just_delivered(result)
+  claim is_correct(result, @setup) and is_orderly(result) and has_just_delivered(result)
   claim has_whole_advances(result)
-  claim costs.of(result) == @cost
+  claim @costs.of(result) == @cost
 
-  if @has_slow_store or costs.slow_store is none { return @outline.write(@slots, costs) }
-
-  plan = @outline.write(@slots, costs.without_slow_store())
-  proof store_can_go_unused(costs, plan, @slots)
-  plan
+  @outline.write(@setup, @costs)
 }
 
-fn Outline.write(self, slots: Int, costs: Costs) -> List<Instruction> {
-  proved require @suits(slots, costs)
+fn Outline.write(self, setup: Setup, costs: ProofOnly<Costs>) -> List<Instruction> {
+  spec slots = setup.slots
+  proved require setup == costs.setup(slots) and @suits(slots, costs)
   claim never panics
-  claim is_correct(result, costs.setup(slots)) and is_orderly(result) and has_just_delivered(result)
+  claim is_correct(result, setup) and is_orderly(result) and has_just_delivered(result)
   claim has_whole_advances(result)
   claim costs.of(result) <= Int.max_value()
   claim if @saves_every_state(slots, costs) { costs.of(result) <= costs.distance(0, slots) }
 
   proof slot_for_each_step_is_enough(costs, slots, 0, slots)
-  setup = costs.setup(slots)
   match self {
-    :averaged(equal_costs) => equal_steps_plan(equal_costs.value, slots)
+    :averaged(equal_costs) => equal_steps_plan(equal_costs.value, setup.slots)
     :rough(roles, splits) =>
-      write_plan(setup, route_for(roles, setup), SplitRule.rough(splits, slots, costs))
+      write_plan(setup, route_for(roles, setup), SplitRule.rough(splits, setup.slots, costs))
   }
 }
 

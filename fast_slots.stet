@@ -94,10 +94,14 @@ pub fn SplitRule.for_equal_steps(max_slots: Int, costs: Costs) -> SplitRule {
   SplitRule { costs: proof_only(costs), max_slots, source }
 }
 
-pub fn SplitRule.rough(take splits: RoughSplits, max_slots: Int, costs: Costs) -> SplitRule {
+pub fn SplitRule.rough(
+  take splits: RoughSplits,
+  max_slots: Int,
+  costs: ProofOnly<Costs>,
+) -> SplitRule {
   proved require splits.cover(max_slots, costs)
 
-  SplitRule { costs: proof_only(costs), max_slots, source: :rough(splits) }
+  SplitRule { costs, max_slots, source: :rough(splits) }
 }
 
 pub spec fn SplitRule.is_exact(self) -> Bool { @source is not :rough(_) }

@@ -8,8 +8,11 @@ part proofs/quick_search
 import ./costs { Costs, check_costs }
 import ./draft { Draft, can_stand_in }
 import ./equal_plan { equal_steps_plan }
+import ./every_plan { store_can_go_unused }
 import ./floor { find_floor, rank_steps }
-import ./instructions { Instruction }
+import ./instructions {
+  Instruction, has_just_delivered, has_whole_advances, is_correct, is_orderly,
+}
 import ./rough_route { Role, rough_roles }
 import ./rough_search { RoughSearch }
 import ./slow_recurrence { cost_falls_to_one_run, least_cost }
@@ -80,6 +83,21 @@ pub fn QuickSearch.new(costs: Costs, max_slots: Int) -> QuickSearch {
   QuickSearch { costs: proof_only(costs), drafts, quotes, floors }
 }
 
+// The plan of `drafts[at]`. One that was drafted without the slow store does just as well with it.
+pub fn QuickSearch.write(self, at: Int) -> List<Instruction> {
+  spec slots = @costs.fewest_slots() + at
+  proved require 0 <= at < @drafts.size
+  claim never panics
+  claim is_correct(result, @costs.setup(slots))
+    and is_orderly(result)
+    and has_just_delivered(result)
+  claim has_whole_advances(result) and @costs.of(result) == @drafts[at].cost
+
+  plan = @drafts[at].write()
+  proof if not @drafts[at].setup.has_slow_store { store_can_go_unused(@costs, plan, slots) }
+  plan
+}
+
 // Gives every step the average cost, but at least 1. Returns none if that makes the costs too
 // large.
 fn averaged_costs(costs: Costs) -> Frozen<Costs>? {
@@ -100,7 +118,7 @@ fn best_draft(costs: Costs, averaged: Frozen<Costs>?, rough: RoughSearch) -> Dra
     and costs.last_state() >= 1
   proved require if averaged is some(equal) { can_stand_in(equal.value, costs) }
   claim never panics
-  claim identical(result.costs, costs) and result.slots == rough.slots
+  claim identical(result.costs, costs) and result.setup.slots == rough.slots
   claim result.cost >= one_run and (rough.slots < costs.last_state() or result.cost == one_run)
 
   slots = rough.slots

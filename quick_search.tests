@@ -7,16 +7,16 @@ import ./test/helpers/shapes { sawtooth }
 
 // A planner uses this search only past 1,000 steps, but it works for any number.
 fn expect_rules(step_costs: [Int], max_slots: Int, store: SlowStore?) {
-  costs = Costs(step_costs, store)
-  quick = QuickSearch(costs, max_slots)
+  quick = QuickSearch(Costs(step_costs, store), max_slots)
   expect quick.quotes.reversed().is_sorted() and quick.floors.reversed().is_sorted()
   if max_slots >= step_costs.size { expect quick.quotes.last() == step_costs.sum() }
 
   exact = Planner(step_costs, max_slots, store)
   for at, draft in quick.drafts {
-    expect draft.slots == exact.fewest_slots + at
-    expect follow(draft.write(costs), step_costs, draft.slots, store) == draft.cost
-    expect step_costs.sum() <= quick.floors[at] <= exact.cost(draft.slots) <= quick.quotes[at]
+    slots = exact.fewest_slots + at
+    expect draft.setup.slots == slots
+    expect follow(quick.write(at), step_costs, slots, store) == draft.cost
+    expect step_costs.sum() <= quick.floors[at] <= exact.cost(slots) <= quick.quotes[at]
   }
 }
 

@@ -324,7 +324,7 @@ fn Planner.uncut_plan(self, slots: Int) -> Plan fails Problem {
 
   written = match @found {
     :exact(exact) => exact.write(extra_slots, @costs)
-    :quick(quick) => quick.drafts[extra_slots].write(@costs)
+    :quick(quick) => quick.write(extra_slots)
   }
 
   Plan { instructions: written, cost, slots: needed }

@@ -13,7 +13,7 @@ fn expect_within(percent: Int, step_costs: [Int], store: SlowStore) {
     if slots > 0 { search = search.with_another_slot(costs) }
     setup = costs.setup(slots)
     route = route_for(rough_roles(costs, store, search), setup)
-    plan = write_plan(setup, route, SplitRule.rough(search.splits, slots, costs))
+    plan = write_plan(setup, route, SplitRule.rough(search.splits, slots, proof_only(costs)))
     expect follow(plan, step_costs, slots, store) is some(cost)
       and 100 * cost <= (100 + percent) * exact.cost(slots)
   }

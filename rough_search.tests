@@ -7,7 +7,7 @@ import ./schedule { write_plan }
 
 fn followed_cost(search: RoughSearch, step_costs: [Int]) -> Int {
   costs = Costs(step_costs)
-  rule = SplitRule.rough(search.splits, search.slots, costs)
+  rule = SplitRule.rough(search.splits, search.slots, proof_only(costs))
   plan = write_plan(costs.setup(search.slots), Route.without_slow_store(), rule)
   follow(plan, step_costs, search.slots) else panic("the plan breaks a rule")
 }

@@ -89,9 +89,9 @@ pub proof fn store_never_raises_quotes(costs: Costs, slots: Int) {
 // Each cost is its own draft's, unless it's the same as the one before.
 spec fn are_drafted(quotes: [Int], drafts: [Draft], costs: Costs) -> Bool {
   drafts.size == quotes.size and every at, draft in drafts {
-    draft.suits(costs)
-      and draft.slots == costs.fewest_slots() + at
-      and beats_averaging(draft.cost, costs, draft.slots)
+    (identical(draft.costs, costs) or identical(draft.costs, costs.without_slow_store()))
+      and draft.setup.slots == costs.fewest_slots() + at
+      and beats_averaging(draft.cost, costs, draft.setup.slots)
       and quotes[at] == if at == 0 { draft.cost } else { min(quotes[at - 1], draft.cost) }
   }
 }
