@@ -1,11 +1,12 @@
 // Rules about several calls. This file is only here for its proofs.
 import ./costs { Costs, are_valid }
+import ./drafter { averaged_plan }
 import ./every_plan { store_can_go_unused }
 import ./instructions { Instruction, Setup, has_just_delivered, is_correct, is_orderly }
 import ./memory { planner_estimate }
 import ./optimality { no_plan_has_fewer_slots, no_plan_is_cheaper }
 import ./pieces { joined }
-import ./quick_search { averaged_plan, quotes_never_rise, store_never_raises_quotes }
+import ./quick_search { quotes_never_rise, store_never_raises_quotes }
 import ./rewind { Plan, Planner, Search, SlowStore }
 import ./slow_recurrence { cost_falls_to_one_run }
 

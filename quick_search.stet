@@ -1,19 +1,17 @@
 // Finds a good plan and a floor for each number of slots, in time that's linear in the steps.
 //
-// Each number of slots has two drafts, the rough search's and the averaged plan. With a slow store,
-// it also has the two that it would have without one. It's quoted the cheapest of those and of all
-// the drafts with fewer slots, so neither a store nor a slot ever raises the cost.
+// Each number of slots is quoted the cheapest of its own drafts and of all those with fewer slots,
+// so a slot never raises the cost.
 part proofs/quick_search
 
-import ./costs { Costs, check_costs }
-import ./draft { Draft, can_stand_in }
-import ./equal_plan { equal_steps_plan }
+import ./costs { Costs }
+import ./draft { Draft }
+import ./drafter { Drafter, beats_averaging, best_draft, drafters_for }
 import ./every_plan { store_can_go_unused }
 import ./floor { find_floor, rank_steps }
 import ./instructions {
   Instruction, has_just_delivered, has_whole_advances, is_correct, is_orderly,
 }
-import ./rough_route { Role, rough_roles }
 import ./rough_search { RoughSearch }
 import ./slow_recurrence { cost_falls_to_one_run, least_cost }
 
@@ -40,9 +38,8 @@ pub fn QuickSearch.new(costs: Costs, max_slots: Int) -> QuickSearch {
   claim identical(result.costs, costs) and costs.search_ends_with(result.quotes, max_slots)
 
   one_run = costs.between(0, costs.last_state())
-  storeless = costs.without_slow_store()
-  averaged = averaged_costs(costs)
-  averaged_storeless = if costs.slow_store is none { averaged } else { averaged_costs(storeless) }
+  storeless = costs.without_slow_store()  // The rough search is only about the fast slots.
+  drafters = drafters_for(costs, storeless)
   ranked = rank_steps(costs)
   var rough = RoughSearch(storeless), cost = Int.max_value(), floor = Int.max_value()
   var drafts = List<Draft>(), quotes = List<Int>(), floors = List<Int>()
@@ -56,12 +53,7 @@ pub fn QuickSearch.new(costs: Costs, max_slots: Int) -> QuickSearch {
     invariant are_quoted(quotes, :cost, costs) and are_quoted(floors, :floor, costs)
 
     if slots > 0 { rough = rough.with_another_slot(storeless) }
-    var draft = best_draft(costs, averaged, rough)
-    if costs.slow_store is not none and slots > 0 {
-      rival = best_draft(storeless, averaged_storeless, rough)
-      if rival.cost < draft.cost { draft = rival }
-    }
-
+    draft = best_draft(drafters, rough)
     cost = min(cost, draft.cost)
     floor = min(floor, find_floor(costs, ranked, slots))
     proof {
@@ -96,43 +88,4 @@ pub fn QuickSearch.write(self, at: Int) -> List<Instruction> {
   plan = @drafts[at].write()
   proof if not @drafts[at].setup.has_slow_store { store_can_go_unused(@costs, plan, slots) }
   plan
-}
-
-// Gives every step the average cost, but at least 1. Returns none if that makes the costs too
-// large.
-fn averaged_costs(costs: Costs) -> Frozen<Costs>? {
-  proved require costs.last_state() >= 1
-  claim never panics
-  claim if result is some(equal_costs) { can_stand_in(equal_costs.value, costs) }
-
-  steps = costs.last_state()
-  step_costs = List.filled(steps, max(costs.between(0, steps) / steps, 1))
-  check_costs(step_costs, costs.slow_store) catch _ { return none }
-  Frozen.of(Costs(step_costs, costs.slow_store))
-}
-
-fn best_draft(costs: Costs, averaged: Frozen<Costs>?, rough: RoughSearch) -> Draft {
-  spec one_run = costs.distance(0, costs.last_state())
-  proved require rough.suits(costs)
-    and rough.slots >= costs.fewest_slots()
-    and costs.last_state() >= 1
-  proved require if averaged is some(equal) { can_stand_in(equal.value, costs) }
-  claim never panics
-  claim identical(result.costs, costs) and result.setup.slots == rough.slots
-  claim result.cost >= one_run and (rough.slots < costs.last_state() or result.cost == one_run)
-
-  slots = rough.slots
-  proof cost_falls_to_one_run(costs, slots, slots)
-
-  // With a slot for each step, the slow store has nothing to offer.
-  roles = if costs.slow_store is some(store) and slots < costs.last_state() {
-    rough_roles(costs, store, rough)
-  } else {
-    List<Role>()
-  }
-
-  found = Draft(:rough(roles, rough.splits), slots, costs)
-  equal_costs = averaged else return found
-  rival = Draft(:averaged(equal_costs), slots, costs)
-  if rival.cost < found.cost { rival } else { found }
 }

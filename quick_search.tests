@@ -1,4 +1,5 @@
 import ./costs { SlowStore }
+import ./drafter { averaged_plan }
 import ./follower { follow }
 import ./rewind { Plan, Planner }
 import ./samples { slow_store_for, step_costs_for }
@@ -51,7 +52,7 @@ test "the averaged plan is never cheaper" (size: u8, seed: u64) {
 test "it does without the averaged plan if those costs are too large" {
   step_costs = List.filled(29, 0) + [1]
   store = SlowStore { save_cost: Int.max_value() / 30 - 1, restore_cost: 0 }
-  expect averaged_costs(Costs(step_costs, store)) is none
+  expect averaged_plan(Costs(step_costs, store), 1) is none
   expect_rules(step_costs, 30, store)
 }
 

@@ -6,6 +6,7 @@
 pub module
 
 import ./costs { Costs, are_valid, check_costs, fewest_slots_for, have_problem }
+import ./drafter { beats_averaging }
 import ./equal_plan { equal_steps_plan }
 import ./every_plan { advances_are_in_range }
 import ./instructions { Setup, has_just_delivered, has_whole_advances, is_correct, is_orderly }
@@ -15,7 +16,7 @@ import ./pieces {
   joining_undoes_cutting, short_advances_stay_whole, size_in_pieces,
 }
 import ./problem
-import ./quick_search { beats_averaging, quoted, quotes_never_rise }
+import ./quick_search { quoted, quotes_never_rise }
 import ./search { Found, run_search }
 import ./slow_recurrence { cost_falls_to_one_run, least_cost }
 

@@ -12,31 +12,16 @@ fn next_rough(rough: RoughSearch, costs: Costs) -> RoughSearch? {
   rough.with_another_slot(costs)
 }
 
-fn measure(figure: Figure, rough: RoughSearch, costs: Costs) -> Int? {
-  claim if result is some(amount) { amount >= costs.distance(0, costs.last_state()) }
+fn known_drafter(costs: Costs) -> Drafter? {
+  claim if result is some(drafter) { identical(drafter.costs, costs) }
 
-  last = rough.splits.grids.last_state
-  if not (costs.fewest_slots() <= rough.slots <= last == costs.last_state() and last > 0) {
-    return none
-  }
-
-  match figure {
-    :cost => best_draft(costs, averaged_costs(costs), rough).cost
-    :floor => find_floor(costs, rank_steps(costs), rough.slots)
-  }
+  if costs.last_state() == 0 { none } else { Drafter(costs) }
 }
 
-pub fn averaged_plan(costs: Costs, slots: Int) -> List<Instruction>? {
-  if costs.last_state() == 0 or not (costs.fewest_slots() <= slots <= costs.last_state()) {
-    return none
-  }
+fn known_floor(costs: Costs, slots: Int) -> Int? {
+  claim if result is some(floor) { floor >= costs.distance(0, costs.last_state()) }
 
-  equal_costs = try averaged_costs(costs)
-  equal_steps_plan(equal_costs.value, slots)
-}
-
-pub spec fn beats_averaging(cost: Int, costs: Costs, slots: Int) -> Bool {
-  if averaged_plan(costs, slots) is some(plan) { cost <= costs.of(plan) } else { true }
+  if slots < costs.fewest_slots() { none } else { find_floor(costs, rank_steps(costs), slots) }
 }
 
 spec fn rough_with(costs: Costs, slots: Int) -> RoughSearch? {
@@ -53,7 +38,9 @@ spec fn found_with(figure: Figure, costs: Costs, slots: Int) -> Int? {
 
   claim if result is some(amount) { amount >= costs.distance(0, costs.last_state()) }
 
-  measure(figure, try rough_with(costs.without_slow_store(), slots), costs)
+  if figure is :floor { return known_floor(costs, slots) }
+  drafter = try known_drafter(costs)
+  drafter.lowest(try rough_with(costs.without_slow_store(), slots))
 }
 
 pub spec fn quoted(figure: Figure, costs: Costs, slots: Int) -> Int {

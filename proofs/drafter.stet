@@ -1,0 +1,69 @@
+// What a drafter's drafts cost, for claims. None of this runs.
+part of drafter
+
+spec fn Drafter.made(self, draft: Draft, rough: RoughSearch) -> Bool {
+  identical(draft.costs, @costs)
+    and draft.setup.slots == rough.slots
+    and draft.cost >= @costs.distance(0, @costs.last_state())
+}
+
+pub spec fn is_from(draft: Draft, drafters: [Drafter], rough: RoughSearch) -> Bool {
+  any drafter in drafters { drafter.made(draft, rough) }
+}
+
+// This is the largest Int if there are no drafts.
+spec fn lowest_cost(drafts: [Draft]) -> Int {
+  claim every draft in drafts { result <= draft.cost }
+  claim if drafts.is_empty() {
+    result == Int.max_value()
+  } else {
+    any draft in drafts { draft.cost == result }
+  }
+
+  last = drafts.last() else return Int.max_value()
+  min(lowest_cost(drafts[..drafts.size - 1]), last.cost)
+}
+
+// A spec function can only use the search's code through functions whose results are optional,
+// which stand for its running out of memory.
+fn known_drafts(drafter: Drafter, rough: RoughSearch) -> List<Draft>? {
+  claim if result is some(drafts) {
+    every draft in drafts { drafter.made(draft, rough) }
+  }
+
+  if not (rough.slots <= rough.splits.grids.last_state == drafter.costs.last_state()) {
+    return none
+  }
+
+  drafter.drafts(rough)
+}
+
+pub spec fn Drafter.lowest(self, rough: RoughSearch) -> Int {
+  claim @costs.distance(0, @costs.last_state()) <= result <= Int.max_value()
+
+  if known_drafts(self, rough) is some(drafts) { lowest_cost(drafts) } else { Int.max_value() }
+}
+
+pub spec fn lowest_of_all(drafters: [Drafter], rough: RoughSearch) -> Int {
+  last = drafters.last() else return Int.max_value()
+  min(lowest_of_all(drafters[..drafters.size - 1], rough), last.lowest(rough))
+}
+
+// It's no more than the averaged plan costs, or than one run does if there's a slot for each step.
+pub spec fn is_good_enough(cost: Int, costs: Costs, slots: Int) -> Bool {
+  beats_averaging(cost, costs, slots)
+    and (slots < costs.last_state() or cost <= costs.distance(0, costs.last_state()))
+}
+
+pub fn averaged_plan(costs: Costs, slots: Int) -> List<Instruction>? {
+  if costs.last_state() == 0 or not (costs.fewest_slots() <= slots <= costs.last_state()) {
+    return none
+  }
+
+  equal_costs = try averaged_costs(costs)
+  equal_steps_plan(equal_costs.value, slots)
+}
+
+pub spec fn beats_averaging(cost: Int, costs: Costs, slots: Int) -> Bool {
+  if averaged_plan(costs, slots) is some(plan) { cost <= costs.of(plan) } else { true }
+}
