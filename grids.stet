@@ -112,7 +112,7 @@ pub fn Grids.cells(self) -> Int { cells_per_state * (@last_state + 1) }
 
 pub fn Grid.widest(self, row: Int) -> Int { min(@span, @marks.size - 1 - row) }
 
-pub fn Grid.cell(self, row: Int, width: Int) -> Int {
+pub inline fn Grid.cell(self, row: Int, width: Int) -> Int {
   proved require 0 <= row < @marks.size and 1 <= width <= @span
   proved require 0 <= @first_cell <= Int.max_value() - @marks.size * @span
   claim never panics
