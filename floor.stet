@@ -8,6 +8,10 @@ import ./slow_recurrence { cost_falls_to_one_run, least_cost }
 // This settles the number of blocks to within a small part of one step's rank.
 const halvings = 36
 
+// This only keeps `1 << doublings` in range. The doubling stops once a block has about as many
+// segments as there are steps, and 2^47 steps wouldn't fit in memory.
+const most_doublings = 48
+
 pub fn rank_steps(costs: Costs) -> List<Int> {
   var ranked = List.filled_by(costs.last_state(), step => costs.between(step, step + 1))
   ranked.sort_by_int(cost => cost)
@@ -31,7 +35,7 @@ pub fn find_floor(costs: Costs, ranked: [Int], slots: Int) -> Int {
 
   // The slow store is worth using, so this tries blocks with more and more segments.
   var best = one_run
-  for doublings in 0..48 {
+  for doublings in 0..most_doublings {
     segments = if slots == 0 { costs.totals.size } else { 1 << doublings }
     drops = affordable_drops(costs, ranked, slots, segments)
     if floor_from_rents(drops, costs, slots) is some(floor) { best = max(best, floor) }

@@ -7,11 +7,15 @@ import ./order { is_rising }
 // The first grid has 8 ranges for each state, the next 4, and so on. The last has 2.
 const cells_per_state = 18
 
+// A round of thinning keeps three quarters of the marks, so it takes five to get down to a quarter.
+const thinning_rounds = 5
+
 // Has the range `marks[row]..marks[row + width]`, for each width up to `span`. A table has a cell
 // for each range of each grid, and this grid's start at `first_cell`.
 pub data Grid { marks: List<Int>, span: Int, first_cell: Int }
 
 pub type Grids { pub readonly last_state: Int, pub readonly finest_first: List<Grid> }
+  // No list is longer than 1 << 56, and so the size of a table fits in an Int.
   claim 0 <= @last_state <= 1 << 56 and every grid in @finest_first { grid.suits(@last_state) }
 
 pub spec fn Grid.suits(self, last_state: Int) -> Bool {
@@ -61,7 +65,7 @@ fn thinned(take marks: List<Int>, size: Int, costs: Costs) -> List<Int> {
   claim never panics
   claim are_marks(result, costs.last_state())
 
-  for _ in 0..5 {
+  for _ in 0..thinning_rounds {
     invariant are_marks(marks, costs.last_state())
 
     var to_drop = min(marks.size.ceil_div(4), marks.size - size)
