@@ -26,8 +26,9 @@ pub type Draft {
   outline: Outline,
 }
   claim @setup == @costs.setup(@setup.slots)
-  claim @outline.suits(@setup.slots, @costs) and @cost >= least_cost(@costs, @setup.slots)
-  claim if @outline.write(@setup, @costs) returns plan { @cost == @costs.of(plan) }
+    and @outline.suits(@setup.slots, @costs)
+    and if @outline.write(@setup, @costs) returns plan { @cost == @costs.of(plan) }
+  claim @cost >= least_cost(@costs, @setup.slots)
 
 pub spec fn Outline.suits(self, slots: Int, costs: Costs) -> Bool {
   costs.fewest_slots() <= slots <= costs.last_state() and match self {

@@ -15,35 +15,44 @@ import ./equal_plan { equal_steps_plan }
 import ./instructions { Instruction }
 import ./rough_route { Role, rough_roles }
 import ./rough_search { RoughSearch }
-import ./slow_recurrence { cost_falls_to_one_run }
+import ./slow_recurrence { cost_falls_to_one_run, least_cost }
 
 // Makes the drafts that have the slow store, or those that don't.
-pub type Drafter { pub readonly costs: read Costs, averaged: Frozen<Costs>? }
+pub type Drafter { costs: read Costs, averaged: Frozen<Costs>? }
   claim @costs.last_state() >= 1 and identical(@averaged, averaged_costs(@costs))
   claim if @averaged is some(equal_costs) { can_stand_in(equal_costs.value, @costs) }
 
 pub fn drafters_for(costs: Costs, storeless: Costs) -> List<Drafter> {
   proved require identical(storeless, costs.without_slow_store()) and costs.last_state() >= 1
+  claim never panics
+  claim are_drafters_for(result, costs)
 
   if costs.slow_store is none { [Drafter(storeless)] } else { [Drafter(costs), Drafter(storeless)] }
 }
 
-pub fn best_draft(drafters: [Drafter], rough: RoughSearch) -> Draft {
-  proved require every drafter in drafters { rough.suits(drafter.costs) }
-  proved require not drafters.is_empty() and rough.slots >= drafters[0].costs.fewest_slots()
+pub fn best_draft(drafters: [Drafter], rough: RoughSearch, costs: ProofOnly<Costs>) -> Draft {
+  spec storeless = costs.without_slow_store()
+  proved require are_drafters_for(drafters, costs)
+  proved require rough.suits(costs) and rough.slots >= costs.fewest_slots()
   claim never panics
-  claim is_from(result, drafters, rough) and result.cost == lowest_of_all(drafters, rough)
-  claim is_good_enough(result.cost, drafters[0].costs, rough.slots)
+  claim is_draft_for(result, costs, rough.slots) and is_good_enough(result.cost, costs, rough.slots)
+  claim result.cost == min(lowest_drafted(costs, rough), lowest_drafted(storeless, rough))
 
   var drafts = List<Draft>()
   for at, drafter in drafters {
-    invariant every draft in drafts { is_from(draft, drafters, rough) }
+    invariant every draft in drafts { is_draft_for(draft, costs, rough.slots) }
     invariant lowest_cost(drafts) == lowest_of_all(drafters[..at], rough)
     invariant if at > 0 {
-      not drafts.is_empty() and is_good_enough(lowest_cost(drafts), drafters[0].costs, rough.slots)
+      not drafts.is_empty() and is_good_enough(lowest_cost(drafts), costs, rough.slots)
     }
 
     drafts.append(drafter.drafts(rough))
+  }
+
+  proof {
+    unfold lowest_of_all(drafters, rough) 3
+    unfold lowest_drafted(costs, rough)
+    unfold lowest_drafted(storeless, rough)
   }
 
   first_cheapest = drafts.find_min_by(draft => draft.cost) else panic("the first drafter has one")

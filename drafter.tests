@@ -11,5 +11,5 @@ test "of equally cheap drafts, one that has the slow store wins" {
   drafts = drafters.flat_map(drafter => drafter.drafts(rough))
   expect drafts.map(draft => draft.cost) == [15, 15, 15, 15]
   expect drafts.map(draft => draft.setup.has_slow_store) == [true, true, false, false]
-  expect best_draft(drafters, rough).setup.has_slow_store
+  expect best_draft(drafters, rough, proof_only(costs)).setup.has_slow_store
 }

@@ -6,7 +6,7 @@ part proofs/quick_search
 
 import ./costs { Costs }
 import ./draft { Draft }
-import ./drafter { Drafter, beats_averaging, best_draft, drafters_for }
+import ./drafter { beats_averaging, best_draft, drafters_for, is_draft_for, lowest_drafted }
 import ./every_plan { store_can_go_unused }
 import ./floor { find_floor, rank_steps }
 import ./instructions {
@@ -53,7 +53,8 @@ pub fn QuickSearch.new(costs: Costs, max_slots: Int) -> QuickSearch {
     invariant are_quoted(quotes, :cost, costs) and are_quoted(floors, :floor, costs)
 
     if slots > 0 { rough = rough.with_another_slot(storeless) }
-    draft = best_draft(drafters, rough)
+    draft = best_draft(drafters, rough, proof_only(costs))
+    prove slots < costs.last_state() or draft.cost == one_run
     cost = min(cost, draft.cost)
     floor = min(floor, find_floor(costs, ranked, slots))
     proof {
@@ -64,6 +65,8 @@ pub fn QuickSearch.new(costs: Costs, max_slots: Int) -> QuickSearch {
       prove cost == quoted(:cost, costs, slots)
       prove floor == quoted(:floor, costs, slots)
       cost_falls_to_one_run(costs, max(slots - 1, costs.fewest_slots()), slots)
+      prove floor <= least_cost(costs, slots) <= cost
+      prove slots < costs.last_state() or cost == one_run
     }
 
     drafts.push(draft)

@@ -7,8 +7,23 @@ spec fn Drafter.made(self, draft: Draft, rough: RoughSearch) -> Bool {
     and draft.cost >= @costs.distance(0, @costs.last_state())
 }
 
-pub spec fn is_from(draft: Draft, drafters: [Drafter], rough: RoughSearch) -> Bool {
-  any drafter in drafters { drafter.made(draft, rough) }
+// A draft that was made without the slow store still does for a caller who has one.
+pub spec fn is_draft_for(draft: Draft, costs: Costs, slots: Int) -> Bool {
+  (identical(draft.costs, costs) or identical(draft.costs, costs.without_slow_store()))
+    and draft.setup.slots == slots
+    and draft.cost >= costs.distance(0, costs.last_state())
+    and draft.cost >= least_cost(costs, slots)
+}
+
+// The first is for these costs, and the last is for those without the store.
+pub spec fn are_drafters_for(drafters: [Drafter], costs: Costs) -> Bool {
+  drafters.size == (if costs.slow_store is none { 1 } else { 2 })
+    and drafters[0].is_for(costs)
+    and drafters[drafters.size - 1].is_for(costs.without_slow_store())
+}
+
+spec fn Drafter.is_for(self, costs: Costs) -> Bool {
+  identical(@costs, costs) and known_drafter(costs) is some(same) and identical(self, same)
 }
 
 // This is the largest Int if there are no drafts.
@@ -26,6 +41,12 @@ spec fn lowest_cost(drafts: [Draft]) -> Int {
 
 // A spec function can only use the search's code through functions whose results are optional,
 // which stand for its running out of memory.
+fn known_drafter(costs: Costs) -> Drafter? {
+  claim if result is some(drafter) { identical(drafter.costs, costs) }
+
+  if costs.last_state() == 0 { none } else { Drafter(costs) }
+}
+
 fn known_drafts(drafter: Drafter, rough: RoughSearch) -> List<Draft>? {
   claim if result is some(drafts) {
     every draft in drafts { drafter.made(draft, rough) }
@@ -38,13 +59,22 @@ fn known_drafts(drafter: Drafter, rough: RoughSearch) -> List<Draft>? {
   drafter.drafts(rough)
 }
 
-pub spec fn Drafter.lowest(self, rough: RoughSearch) -> Int {
+spec fn Drafter.lowest(self, rough: RoughSearch) -> Int {
   claim @costs.distance(0, @costs.last_state()) <= result <= Int.max_value()
 
   if known_drafts(self, rough) is some(drafts) { lowest_cost(drafts) } else { Int.max_value() }
 }
 
-pub spec fn lowest_of_all(drafters: [Drafter], rough: RoughSearch) -> Int {
+// The cheapest of the drafts for just these costs.
+pub spec fn lowest_drafted(costs: Costs, rough: RoughSearch) -> Int {
+  opaque
+
+  claim costs.distance(0, costs.last_state()) <= result <= Int.max_value()
+
+  if known_drafter(costs) is some(drafter) { drafter.lowest(rough) } else { Int.max_value() }
+}
+
+spec fn lowest_of_all(drafters: [Drafter], rough: RoughSearch) -> Int {
   last = drafters.last() else return Int.max_value()
   min(lowest_of_all(drafters[..drafters.size - 1], rough), last.lowest(rough))
 }

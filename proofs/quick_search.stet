@@ -12,12 +12,6 @@ fn next_rough(rough: RoughSearch, costs: Costs) -> RoughSearch? {
   rough.with_another_slot(costs)
 }
 
-fn known_drafter(costs: Costs) -> Drafter? {
-  claim if result is some(drafter) { identical(drafter.costs, costs) }
-
-  if costs.last_state() == 0 { none } else { Drafter(costs) }
-}
-
 fn known_floor(costs: Costs, slots: Int) -> Int? {
   claim if result is some(floor) { floor >= costs.distance(0, costs.last_state()) }
 
@@ -39,8 +33,7 @@ spec fn found_with(figure: Figure, costs: Costs, slots: Int) -> Int? {
   claim if result is some(amount) { amount >= costs.distance(0, costs.last_state()) }
 
   if figure is :floor { return known_floor(costs, slots) }
-  drafter = try known_drafter(costs)
-  drafter.lowest(try rough_with(costs.without_slow_store(), slots))
+  lowest_drafted(costs, try rough_with(costs.without_slow_store(), slots))
 }
 
 pub spec fn quoted(figure: Figure, costs: Costs, slots: Int) -> Int {
@@ -76,8 +69,7 @@ pub proof fn store_never_raises_quotes(costs: Costs, slots: Int) {
 // Each cost is its own draft's, unless it's the same as the one before.
 spec fn are_drafted(quotes: [Int], drafts: [Draft], costs: Costs) -> Bool {
   drafts.size == quotes.size and every at, draft in drafts {
-    (identical(draft.costs, costs) or identical(draft.costs, costs.without_slow_store()))
-      and draft.setup.slots == costs.fewest_slots() + at
+    is_draft_for(draft, costs, costs.fewest_slots() + at)
       and beats_averaging(draft.cost, costs, draft.setup.slots)
       and quotes[at] == if at == 0 { draft.cost } else { min(quotes[at - 1], draft.cost) }
   }
