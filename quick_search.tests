@@ -2,7 +2,7 @@ import ./costs { SlowStore }
 import ./drafter { averaged_plan }
 import ./follower { follow }
 import ./rewind { Plan, Planner }
-import ./samples { slow_store_for, step_costs_for }
+import ./samples { Solved, slow_store_for, solved_cases, step_costs_for }
 import ./test/helpers/refusals { told_estimate }
 import ./test/helpers/shapes { sawtooth }
 
@@ -34,6 +34,47 @@ test "that holds when the costs are as large as is accepted" (size: u8, seed: u6
   spare = limit - shape.sum()
   save_cost = each(0, spare / 2, spare)
   expect_rules(shape, 3, SlowStore { save_cost, restore_cost: spare - save_cost })
+}
+
+test "a quick search with a slot for each step runs each once" {
+  planner = Planner(sawtooth(1200), 1200, search: :quick)
+  plan = planner.plan(1200)
+  expect plan.cost == 60_600 and planner.floor(1200) == 60_600 and plan.slots == 1200
+}
+
+test "a quick search with one slot or none" {
+  step_costs = sawtooth(100_000)
+  expect Planner(step_costs, 1, search: :quick).plan(1).cost == 252_419_200_000
+  expect Planner(step_costs, 0, search: :quick) fails :too_few_slots(1)
+
+  planner = Planner(step_costs, 0, SlowStore { save_cost: 0, restore_cost: 0 }, search: :quick)
+  expect planner.plan(0).cost == 5_050_000 and planner.floor(0) == 5_050_000
+}
+
+test "a quick search of no steps only delivers state 0, even with a store" {
+  planner = Planner([], 3, SlowStore { save_cost: 5, restore_cost: 5 }, search: :quick)
+  expect planner.fewest_slots == 0 and planner.last_state() == 0 and planner.has_slow_store()
+  expect planner.savings().is_empty()
+  for slots in 0..=3 {
+    expect planner.plan(slots) == Plan { instructions: [:deliver(0)], cost: 0, slots: 0 }
+    expect planner.cost(slots) == 0 and planner.floor(slots) == 0
+  }
+}
+
+test "a quick planner's answers agree, whatever its max_slots" {
+  seed = u64(each(0..20))
+  step_costs = step_costs_for(1001 + Int(seed), seed)
+  store: SlowStore? = each(none, slow_store_for(seed))
+  planner = Planner(step_costs, 8, store, search: :quick)
+  for slots in planner.fewest_slots..=4 {
+    plan = planner.plan(slots)
+    expect follow(plan.instructions, step_costs, plan.slots, store) == planner.cost(slots)
+    expect plan.slots == planner.fewest_slots or planner.cost(plan.slots - 1) > plan.cost
+
+    smaller = Planner(step_costs, slots, store, search: :quick)
+    expect smaller.plan(slots) == plan and smaller.floor(slots) == planner.floor(slots)
+    expect smaller.savings() == planner.savings().filter(row => row.slots <= slots)
+  }
 }
 
 test "the averaged plan is never cheaper" (size: u8, seed: u64) {
@@ -68,6 +109,20 @@ test "a slow store never raises a cost" {
   }
 }
 
+test "offering a slow store doesn't make a quick plan dearer" {
+  store = SlowStore { save_cost: 3000, restore_cost: 5000 }
+  offered = Planner(sawtooth(2000), 20, store, search: :quick)
+  without = Planner(sawtooth(2000), 20, search: :quick)
+  for slots in 1..=20 { expect offered.cost(slots) <= without.cost(slots) }
+}
+
+test "nor does offering one that's too dear to use" {
+  step_costs = List.filled(1000, 1) + [10_000_000]
+  store: SlowStore? = each(none, SlowStore { save_cost: 40_981_036, restore_cost: 1_036_430 })
+  plan = Planner(step_costs, 2, store, search: :quick).plan(2)
+  expect plan.cost == 10_028_907 and follow(plan.instructions, step_costs, 2, store) == plan.cost
+}
+
 test "a quick plan that's cheapest without the store is the very plan that no store gives" {
   store = SlowStore { save_cost: 3000, restore_cost: 5000 }
   offered = Planner(sawtooth(2000), 17, store, search: :quick)
@@ -78,6 +133,32 @@ test "a quick plan that's cheapest without the store is the very plan that no st
 
   cut = offered.plan(17, longest_advance: 10)
   expect cut.instructions.size == 9615 and cut.cost == 316_521
+}
+
+test "quick plans are within 15% of the cheapest, and 5% on average" {
+  var total_percent = 0.0
+  for Solved { step_costs, slots, store, least_cost } in solved_cases() {
+    planner = Planner(step_costs, slots, store, 500_000_000, :quick)
+    plan = planner.plan(slots)
+    expect follow(plan.instructions, step_costs, plan.slots, store) == plan.cost
+    expect 100 * plan.cost <= 115 * least_cost
+    total_percent += 100.0 * F64(plan.cost - least_cost) / F64(least_cost)
+
+    floor_percent = if slots == 20 { 90 } else { 70 }
+    expect floor_percent * least_cost <= 100 * planner.floor(slots) <= 100 * least_cost
+  }
+
+  expect total_percent <= 12.0 * 5.0
+}
+
+test "so is one for a few dear steps, with one slot and a dear store" {
+  var step_costs = List.filled(5000, 1)
+  for step in [1050, 2400, 3450, 4200, 4550] { step_costs[step] = 1_000_000 }
+  (save_cost, least_cost) = each((100_000_000, 122_471_690), (30_000_000, 52_471_690))
+  store = SlowStore { save_cost, restore_cost: 1_000_000 }
+  plan = Planner(step_costs, 1, store, search: :quick).plan(1)
+  expect follow(plan.instructions, step_costs, 1, store) == plan.cost
+  expect 100 * plan.cost <= 115 * least_cost
 }
 
 test "a quick search's floor can be little more than one run, though its plan is the cheapest" {
@@ -119,15 +200,5 @@ test "a quick search of 1,001 sawtooth steps with a store has its known plans an
     plan = planner.plan(slots).instructions
     expect plan.size == size
     expect plan.count(instruction => instruction is :save(_, :slow_store)) == slow_saves
-  }
-}
-
-test "a quick search of no steps only delivers state 0, even with a store" {
-  planner = Planner([], 3, SlowStore { save_cost: 5, restore_cost: 5 }, search: :quick)
-  expect planner.fewest_slots == 0 and planner.last_state() == 0 and planner.has_slow_store()
-  expect planner.savings().is_empty()
-  for slots in 0..=3 {
-    expect planner.plan(slots) == Plan { instructions: [:deliver(0)], cost: 0, slots: 0 }
-    expect planner.cost(slots) == 0 and planner.floor(slots) == 0
   }
 }

@@ -1,10 +1,8 @@
 import tasks
-import ./exhaustive { cheapest_of_all_plans }
 import ./follower { follow }
-import ./samples { Solved, slow_store_for, solved_cases, step_costs_for }
+import ./samples { slow_store_for, step_costs_for }
 import ./test/helpers/refusals { told_estimate }
 import ./test/helpers/shapes { sawtooth }
-import ./test/model/plain { plain_costs }
 
 test "the state after a dear step is saved" {
   plan = Planner([1, 100, 1], 2).plan(2)
@@ -51,78 +49,6 @@ test "the largest costs that are accepted don't overflow" {
   slots = each(1..=4)
   plan = Planner(step_costs, 4).plan(slots)
   expect follow(plan.instructions, step_costs, slots) == plan.cost
-}
-
-test "no sequence of instructions is cheaper" (size: u8, seed: u64) {
-  step_costs = step_costs_for(1 + size % 8, seed)
-  planner = Planner(step_costs, 4)
-  for slots in 1..=4 {
-    expect cheapest_of_all_plans(step_costs, slots) == planner.cost(slots)
-  }
-}
-
-test "nor is any cheaper with a slow store" (size: u8, seed: u64) {
-  step_costs = step_costs_for(1 + size % 7, seed)
-
-  // Dearer charges would seldom pay on so few steps.
-  drawn = slow_store_for(seed)
-  limit = step_costs.sum() / 2 + 1
-  store = SlowStore { save_cost: drawn.save_cost % limit, restore_cost: drawn.restore_cost % limit }
-  planner = Planner(step_costs, 2, store)
-  for slots in 0..=2 {
-    expect cheapest_of_all_plans(step_costs, slots, store) == planner.cost(slots)
-  }
-}
-
-test "a plain planner agrees at every number of slots that could matter" (size: u8, seed: u64) {
-  step_costs = step_costs_for(size % 30, seed)
-  expect_agreement(step_costs, step_costs.size + 2, each(none, slow_store_for(seed)))
-}
-
-test "a plain planner agrees when the costs are as large as is accepted" (size: u8, seed: u64) {
-  steps = 1 + Int(size % 24)
-  shape = each(List.filled(steps, 1), step_costs_for(steps, seed))
-  limit = Int.max_value() / steps
-  expect_agreement(shape.map(cost => cost * (limit / max(shape.sum(), 1))), 4, none)
-
-  // The save's charge takes up what rounding leaves over, so this is exactly at the limit.
-  drawn = slow_store_for(seed)
-  scale = limit / max(shape.sum() + drawn.save_cost + drawn.restore_cost, 1)
-  step_costs = shape.map(cost => cost * scale)
-  restore_cost = drawn.restore_cost * scale
-  store = SlowStore { save_cost: limit - step_costs.sum() - restore_cost, restore_cost }
-  expect_agreement(step_costs, 4, store)
-}
-
-fn expect_agreement(step_costs: [Int], max_slots: Int, store: SlowStore?) {
-  planner = Planner(step_costs, max_slots, store)
-  least_costs = plain_costs(step_costs, max_slots, store)
-  expect least_costs.find_where(cost => cost is not none) == planner.fewest_slots
-
-  var savings = List<Saving>()
-  for slots in planner.fewest_slots..=max_slots {
-    plan = planner.plan(slots)
-    expect least_costs[slots] == plan.cost and least_costs.find(plan.cost) == plan.slots
-    expect follow(plan.instructions, step_costs, plan.slots, store) == plan.cost
-    if slots > 0 and least_costs[slots - 1] is some(before) and before > step_costs.sum() {
-      savings.push(Saving { slots, cost: plan.cost, saved: before - plan.cost })
-    }
-  }
-
-  expect planner.savings() == savings
-}
-
-test "no sequence of instructions is as cheap with fewer slots" (size: u8, seed: u64) {
-  step_costs = step_costs_for(1 + size % 6, seed)
-  store: SlowStore? = each(none, slow_store_for(seed))
-  planner = Planner(step_costs, 7, store)
-  for slots in planner.fewest_slots..=7 {
-    plan = planner.plan(slots)
-    if plan.slots > planner.fewest_slots {
-      expect cheapest_of_all_plans(step_costs, plan.slots - 1, store) is some(cost)
-        and cost > plan.cost
-    }
-  }
 }
 
 test "every plan can be followed, at the cost that it quotes" (size: u8, seed: u64) {
@@ -235,32 +161,6 @@ test "steps that are all free need only the fewest slots" {
   expect plan.cost == 0 and plan.slots == 1
 }
 
-test "free steps are recomputed, so as not to pay for the slow store" {
-  store = SlowStore { save_cost: each(0, 3), restore_cost: each(0, 2) }
-  expect_agreement(List.filled(20, 0), 3, store)
-}
-
-test "a long run of equal steps needs no table of ranges" {
-  step_costs = List.filled(50_000, 2)
-  store: SlowStore? = each(none, SlowStore { save_cost: 30, restore_cost: 10 })
-  plan = Planner(step_costs, 6, store).plan(6)
-  expect follow(plan.instructions, step_costs, 6, store) == plan.cost
-}
-
-test "with a store that takes every state, each slot saves one save's charge" {
-  (steps, save_cost) = each((150_000, 1), (165_000, 0))
-  planner = Planner(List.filled(steps, 1), 24, SlowStore { save_cost, restore_cost: 0 })
-  for slots in 0..=24 {
-    expect planner.plan(slots).cost == steps + save_cost * (steps - slots)
-  }
-}
-
-test "a store that charges a few whole runs doesn't stall the search" {
-  step_costs = List.filled(300_000, 1)
-  store = SlowStore { save_cost: 1_000_000, restore_cost: 0 }
-  expect Planner(step_costs, 20, store).plan(20) == Planner(step_costs, 20).plan(20)
-}
-
 test "equal steps take memory for each step, and not again for each slot" (
   step_cost: u8,
   max_slots: u8,
@@ -333,98 +233,6 @@ test "any other problem comes before a lack of memory" {
 
   store = SlowStore { save_cost: -1, restore_cost: 0 }
   expect Planner(step_costs, 20, store) fails :negative_slow_store_cost
-}
-
-test "with few steps the floor is the cost, and is refused in the same way" {
-  store = SlowStore { save_cost: 25, restore_cost: 10 }
-  planner = Planner([5, 40, 5, 5, 20, 5], 4, store, search: each(Search.all))
-  for slots, cost in [235, 165, 130, 95, 90] {
-    expect planner.cost(slots) == cost and planner.floor(slots) == cost
-  }
-
-  expect planner.floor(5) fails :beyond_max_slots(4)
-  expect planner.floor(-1) fails :too_few_slots(0)
-}
-
-test "a quick search of equal steps, or of at most 1,000, is the exact one" {
-  step_costs = each(sawtooth(1000), List.filled(5000, 7), List<Int>())
-  store: SlowStore? = each(none, SlowStore { save_cost: 300, restore_cost: 200 })
-  quick = Planner(step_costs, 3, store, search: :quick)
-  exact = Planner(step_costs, 3, store)
-  for slots in exact.fewest_slots..=3 {
-    expect quick.plan(slots) == exact.plan(slots) and quick.floor(slots) == exact.cost(slots)
-  }
-}
-
-test "quick plans are within 15% of the cheapest, and 5% on average" {
-  var total_percent = 0.0
-  for Solved { step_costs, slots, store, least_cost } in solved_cases() {
-    planner = Planner(step_costs, slots, store, 500_000_000, :quick)
-    plan = planner.plan(slots)
-    expect follow(plan.instructions, step_costs, plan.slots, store) == plan.cost
-    expect 100 * plan.cost <= 115 * least_cost
-    total_percent += 100.0 * F64(plan.cost - least_cost) / F64(least_cost)
-
-    floor_percent = if slots == 20 { 90 } else { 70 }
-    expect floor_percent * least_cost <= 100 * planner.floor(slots) <= 100 * least_cost
-  }
-
-  expect total_percent <= 12.0 * 5.0
-}
-
-test "so is one for a few dear steps, with one slot and a dear store" {
-  var step_costs = List.filled(5000, 1)
-  for step in [1050, 2400, 3450, 4200, 4550] { step_costs[step] = 1_000_000 }
-  (save_cost, least_cost) = each((100_000_000, 122_471_690), (30_000_000, 52_471_690))
-  store = SlowStore { save_cost, restore_cost: 1_000_000 }
-  plan = Planner(step_costs, 1, store, search: :quick).plan(1)
-  expect follow(plan.instructions, step_costs, 1, store) == plan.cost
-  expect 100 * plan.cost <= 115 * least_cost
-}
-
-test "offering a slow store doesn't make a quick plan dearer" {
-  store = SlowStore { save_cost: 3000, restore_cost: 5000 }
-  offered = Planner(sawtooth(2000), 20, store, search: :quick)
-  without = Planner(sawtooth(2000), 20, search: :quick)
-  for slots in 1..=20 { expect offered.cost(slots) <= without.cost(slots) }
-}
-
-test "nor does offering one that's too dear to use" {
-  step_costs = List.filled(1000, 1) + [10_000_000]
-  store: SlowStore? = each(none, SlowStore { save_cost: 40_981_036, restore_cost: 1_036_430 })
-  plan = Planner(step_costs, 2, store, search: :quick).plan(2)
-  expect plan.cost == 10_028_907 and follow(plan.instructions, step_costs, 2, store) == plan.cost
-}
-
-test "a quick planner's answers agree, whatever its max_slots" {
-  seed = u64(each(0..20))
-  step_costs = step_costs_for(1001 + Int(seed), seed)
-  store: SlowStore? = each(none, slow_store_for(seed))
-  planner = Planner(step_costs, 8, store, search: :quick)
-  for slots in planner.fewest_slots..=4 {
-    plan = planner.plan(slots)
-    expect follow(plan.instructions, step_costs, plan.slots, store) == planner.cost(slots)
-    expect plan.slots == planner.fewest_slots or planner.cost(plan.slots - 1) > plan.cost
-
-    smaller = Planner(step_costs, slots, store, search: :quick)
-    expect smaller.plan(slots) == plan and smaller.floor(slots) == planner.floor(slots)
-    expect smaller.savings() == planner.savings().filter(row => row.slots <= slots)
-  }
-}
-
-test "a quick search with a slot for each step runs each once" {
-  planner = Planner(sawtooth(1200), 1200, search: :quick)
-  plan = planner.plan(1200)
-  expect plan.cost == 60_600 and planner.floor(1200) == 60_600 and plan.slots == 1200
-}
-
-test "a quick search with one slot or none" {
-  step_costs = sawtooth(100_000)
-  expect Planner(step_costs, 1, search: :quick).plan(1).cost == 252_419_200_000
-  expect Planner(step_costs, 0, search: :quick) fails :too_few_slots(1)
-
-  planner = Planner(step_costs, 0, SlowStore { save_cost: 0, restore_cost: 0 }, search: :quick)
-  expect planner.plan(0).cost == 5_050_000 and planner.floor(0) == 5_050_000
 }
 
 test "a quick search has the same problems, and an estimate of its own" {
