@@ -18,7 +18,7 @@ test "costs that could overflow are refused" {
   expect check_costs([largest / 2, 1]) fails :costs_too_large
 }
 
-test "a slow store's charges are checked too" {
+test "a slow store's charges are refused if they're negative or too large" {
   expect check_costs([1], SlowStore { save_cost: 0, restore_cost: 0 }) succeeds
   expect check_costs([1], SlowStore {
     save_cost: -1,

@@ -5,7 +5,7 @@ import ./rewind { Planner, Saving }
 import ./samples { slow_store_for, step_costs_for }
 import ./test/model/plain { plain_costs }
 
-test "no sequence of instructions is cheaper" (size: u8, seed: u64) {
+test "no sequence of instructions is cheaper than the exact plan" (size: u8, seed: u64) {
   step_costs = step_costs_for(1 + size % 8, seed)
   planner = Planner(step_costs, 4)
   for slots in 1..=4 {
@@ -13,7 +13,10 @@ test "no sequence of instructions is cheaper" (size: u8, seed: u64) {
   }
 }
 
-test "nor is any cheaper with a slow store" (size: u8, seed: u64) {
+test "with a slow store, no sequence of instructions is cheaper than the exact plan" (
+  size: u8,
+  seed: u64,
+) {
   step_costs = step_costs_for(1 + size % 7, seed)
 
   // Dearer charges would seldom pay on so few steps.

@@ -17,7 +17,7 @@ test "the floor is between one run and the cheapest plan" (size: u8, seed: u64) 
   }
 }
 
-test "on the solved cases it's at least 70% of the cheapest, and 90% with 20 slots" {
+test "the solved cases' floors are at least 70% of the cheapest, and 90% with 20 slots" {
   for case in solved_cases() {
     floor = floor_for(case.step_costs, case.slots, case.store)
     percent = if case.slots == 20 { 90 } else { 70 }
@@ -25,7 +25,7 @@ test "on the solved cases it's at least 70% of the cheapest, and 90% with 20 slo
   }
 }
 
-test "it counts both of the slow store's charges" {
+test "the floor counts both of the slow store's charges" {
   step_costs = sawtooth(300)
   store = SlowStore { save_cost: each(0, 500, 20_000), restore_cost: each(0, 500, 20_000) }
   exact = Planner(step_costs, 2, store)
@@ -34,6 +34,6 @@ test "it counts both of the slow store's charges" {
   }
 }
 
-test "with one slot and no store it's the cheapest plan's cost" {
+test "with one slot and no store, the floor is the cheapest plan's cost" {
   expect floor_for(sawtooth(100_000), 1, none) == 252_419_200_000
 }

@@ -29,14 +29,14 @@ test "equal steps have the README's estimate" {
   expect bytes_in_use(step_costs, 20, store) == 16_169_280 + 40_000 / root
 }
 
-test "so do uneven ones, which have no table of ranges if there are no slots" {
+test "uneven steps have the README's estimate, with no table of ranges if there are no slots" {
   store = SlowStore { save_cost: 300, restore_cost: 200 }
   expect bytes_in_use(sawtooth(600), 20, each(none, store))
     == 8_102_080 + 150 * 600 * 21 + 5 * 360_000 + 20 * 60_000
   expect bytes_in_use(sawtooth(600), 0, store) == 8_100_800 + 150 * 600
 }
 
-test "so does a quick search, unless it's the exact one" {
+test "a quick search has the README's estimate, or the exact search's if it's just that" {
   store: SlowStore? = each(none, SlowStore { save_cost: 300, restore_cost: 200 })
   expect planner_estimate(sawtooth(2000), 20, store, :quick)
     == 2 * (8_680_000 + 32 * 2000 * 20 + 8 * 400)
@@ -47,7 +47,7 @@ test "so does a quick search, unless it's the exact one" {
   expect planner_estimate(easy, 20, store, :quick) == planner_estimate(easy, 20, store, :exact)
 }
 
-test "slots beyond the number of steps don't count" {
+test "slots beyond the number of steps add nothing to an estimate" {
   step_costs = each(sawtooth(300), List.filled(300, 1))
   expect bytes_in_use(step_costs, each(301, Int.max_value()), none)
     == bytes_in_use(step_costs, 300, none)
@@ -128,7 +128,7 @@ test "a search and its plans stay within the estimate" (size: u8, max_slots: u8,
 }
 
 // A list has the most spare room just past a power of two.
-test "so do long ones, whatever the store charges" {
+test "long exact searches stay within the estimate, whatever the store charges" {
   (step_costs, max_slots) = each(
     (List.filled(4100, 0), 1),
     (List.filled(4100, 1), 3),
@@ -141,11 +141,11 @@ test "so do long ones, whatever the store charges" {
   expect_within_estimate(step_costs, max_slots, SlowStore { save_cost, restore_cost })
 }
 
-test "and so do equal steps with a slot for each" {
+test "equal steps stay within the estimate, even with a slot for each" {
   expect_within_estimate(List.filled(66_000, 1), each(1, 66_000), none)
 }
 
-test "and so do quick searches" {
+test "quick searches stay within the estimate, whatever the store charges" {
   (steps, max_slots) = each((4100, 0), (4100, 1), (4100, 2), (1030, 40))
   store = SlowStore {
     save_cost: each(0, 100, 10_000, 10_000_000_000),
@@ -155,7 +155,7 @@ test "and so do quick searches" {
   expect_within_estimate(sawtooth(steps), max_slots, store, :quick)
 }
 
-test "even with a slot for each step" {
+test "a quick search stays within the estimate, even with a slot for each step" {
   expect_within_estimate(sawtooth(1030), each(1, 300, 1030), none, :quick)
 }
 
@@ -230,7 +230,7 @@ test "100,000 uneven steps are over the default limit, even if only one differs"
   expect Planner(step_costs, 20) fails :over_memory_limit(estimate, 4_000_000_000, true)
 }
 
-test "20,000 uneven steps are within it" {
+test "20,000 uneven steps are within the default limit" {
   store: SlowStore? = each(none, SlowStore { save_cost: 300, restore_cost: 200 })
   expect told_estimate(sawtooth(20_000), 20, store) <= 4_000_000_000
 }
@@ -257,7 +257,7 @@ test "any other problem comes before a lack of memory" {
   expect Planner(step_costs, 20, store) fails :negative_slow_store_cost
 }
 
-test "a quick search has the same problems, and an estimate of its own" {
+test "a quick search refuses the same costs as the exact one, but has a lower estimate" {
   step_costs = sawtooth(2000)
   expect Planner(step_costs + [-1], 3, none, 0, :quick) fails :negative_step_cost(2000)
   expect Planner(step_costs + [Int.max_value()], 3, none, 0, :quick) fails :costs_too_large
@@ -314,7 +314,7 @@ test "a refusal mentions the quick search just when that would fit" (
   expect not mentions_quick_search(step_costs, slots, none, enough - 1, each(Search.all))
 }
 
-test "it doesn't where the quick search needs no less" {
+test "a refusal doesn't mention the quick search where that needs no less" {
   (step_costs, slots) =
     each((sawtooth(1000), 20), (List.filled(100_000, 5), 20), (sawtooth(100_000), 0))
   store = SlowStore { save_cost: 300, restore_cost: 200 }
@@ -322,7 +322,7 @@ test "it doesn't where the quick search needs no less" {
   expect not mentions_quick_search(step_costs, slots, store, limit, each(Search.all))
 }
 
-test "nor because a request with the same exact estimate would fit" {
+test "a refusal mentions the quick search by its own steps and slots, and not by the exact estimate" {
   enough = told_estimate(sawtooth(1011), 321, none, :quick)
   expect not mentions_quick_search(sawtooth(1011), 321, none, enough - 1, :exact)
 

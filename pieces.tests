@@ -17,7 +17,7 @@ test "pieces count from the advance's start, and the last runs what's left" {
   expect after_cutting([:advance(2, 5)], each(3, 4, Int.max_value())) == [:advance(2, 5)]
 }
 
-test "other instructions keep their order" {
+test "cutting advances keeps the other instructions in order" {
   plan: List<Instruction> = [
     :save(0, :slot(0)),
     :advance(0, 3),
@@ -58,19 +58,19 @@ test "an advance that's too long is given in pieces" {
   expect uncut == planner.plan(1) and uncut.instructions.size == 21
 }
 
-test "so is one from the slow store" {
+test "a long advance from the slow store is given in pieces" {
   store = SlowStore { save_cost: 25, restore_cost: 10 }
   plan = Planner(six_steps, 0, store).plan(0, longest_advance: 2)
   expect plan.cost == 235 and plan.instructions.size == 26
   expect advances_of(plan) == [(0, 2), (2, 4), (4, 5), (5, 6), (2, 4), (2, 3), (0, 1)]
 }
 
-test "and those of equal steps" {
+test "the long advances of equal steps are given in pieces" {
   plan = Planner(List.filled(1000, 1), 10).plan(10, longest_advance: 1)
   expect plan.cost == 3640 and plan.instructions.size == 7071 and advances_of(plan).size == 3640
 }
 
-test "and those of a quick search" {
+test "the long advances of a quick search are given in pieces" {
   planner = Planner(sawtooth(100_000), 20, search: :quick)
   uncut = planner.plan(20)
   expect uncut.cost == 25_883_185 and uncut.instructions.size == 452_267
@@ -87,7 +87,7 @@ test "a longest advance below 1 is refused, after any problem with the slots" {
   expect planner.plan(0, longest) fails :too_few_slots(1)
 }
 
-test "even if there are no steps" {
+test "a longest advance below 1 is refused even if there are no steps" {
   planner = Planner([], 0)
   expect planner.plan(0, longest_advance: 1).instructions == [:deliver(0)]
   expect planner.plan(0, longest_advance: 0) fails :longest_advance_below_one

@@ -16,7 +16,7 @@ test "a refusal for memory says what to do about it" {
     == "planning needs more memory than any limit allows, so use fewer steps or slots"
 }
 
-test "it mentions the quick search if that would fit" {
+test "a refusal's message mentions the quick search if that would fit" {
   expect "{Problem.over_memory_limit(31_536_192, 20_000_000, true)}"
     == "planning may take 31,536,192 bytes, but the limit is 20,000,000, "
       + "so raise memory_limit, or use fewer steps or slots, or try the quick search"

@@ -25,7 +25,10 @@ test "the cheapest plan is between the floor and the cost" (size: u8, seed: u64)
   expect_rules(step_costs_for(1 + size % 40, seed), 40, each(none, slow_store_for(seed)))
 }
 
-test "that holds when the costs are as large as is accepted" (size: u8, seed: u64) {
+test "the cheapest plan is between the floor and the cost, at the largest costs that are accepted" (
+  size: u8,
+  seed: u64,
+) {
   steps = 1 + Int(size % 24)
   shape = step_costs_for(steps, seed)
   limit = Int.max_value() / steps
@@ -42,7 +45,7 @@ test "a quick search with a slot for each step runs each once" {
   expect plan.cost == 60_600 and planner.floor(1200) == 60_600 and plan.slots == 1200
 }
 
-test "a quick search with one slot or none" {
+test "a quick search plans with one slot, but with none only if it has a store" {
   step_costs = sawtooth(100_000)
   expect Planner(step_costs, 1, search: :quick).plan(1).cost == 252_419_200_000
   expect Planner(step_costs, 0, search: :quick) fails :too_few_slots(1)
@@ -77,7 +80,7 @@ test "a quick planner's answers agree, whatever its max_slots" {
   }
 }
 
-test "the averaged plan is never cheaper" (size: u8, seed: u64) {
+test "the averaged plan is never cheaper than a quick one" (size: u8, seed: u64) {
   steps = 1 + Int(size)
 
   // It's hardest to beat if the steps are nearly equal.
@@ -90,7 +93,7 @@ test "the averaged plan is never cheaper" (size: u8, seed: u64) {
   }
 }
 
-test "it does without the averaged plan if those costs are too large" {
+test "a quick search does without the averaged plan if those costs are too large" {
   step_costs = List.filled(29, 0) + [1]
   store = SlowStore { save_cost: Int.max_value() / 30 - 1, restore_cost: 0 }
   expect averaged_plan(Costs(step_costs, store), 1) is none
@@ -98,7 +101,7 @@ test "it does without the averaged plan if those costs are too large" {
 }
 
 // The stores go from well worth using to far too dear, since the close calls are in between.
-test "a slow store never raises a cost" {
+test "a slow store never raises a quick search's cost, whatever it charges" {
   seed = u64(each(0..20))
   step_costs = step_costs_for(500 + 25 * Int(seed), seed)
   without = QuickSearch(Costs(step_costs), 12).quotes
@@ -109,14 +112,14 @@ test "a slow store never raises a cost" {
   }
 }
 
-test "offering a slow store doesn't make a quick plan dearer" {
+test "offering a slow store doesn't make a quick plan of sawtooth steps dearer" {
   store = SlowStore { save_cost: 3000, restore_cost: 5000 }
   offered = Planner(sawtooth(2000), 20, store, search: :quick)
   without = Planner(sawtooth(2000), 20, search: :quick)
   for slots in 1..=20 { expect offered.cost(slots) <= without.cost(slots) }
 }
 
-test "nor does offering one that's too dear to use" {
+test "a store that's too dear to use leaves a quick plan's cost as it is" {
   step_costs = List.filled(1000, 1) + [10_000_000]
   store: SlowStore? = each(none, SlowStore { save_cost: 40_981_036, restore_cost: 1_036_430 })
   plan = Planner(step_costs, 2, store, search: :quick).plan(2)
@@ -151,7 +154,7 @@ test "quick plans are within 15% of the cheapest, and 5% on average" {
   expect total_percent <= 12.0 * 5.0
 }
 
-test "so is one for a few dear steps, with one slot and a dear store" {
+test "a quick plan for a few dear steps, one slot and a dear store is within 15% of the cheapest" {
   var step_costs = List.filled(5000, 1)
   for step in [1050, 2400, 3450, 4200, 4550] { step_costs[step] = 1_000_000 }
   (save_cost, least_cost) = each((100_000_000, 122_471_690), (30_000_000, 52_471_690))

@@ -19,17 +19,17 @@ fn expect_within(percent: Int, step_costs: [Int], store: SlowStore) {
   }
 }
 
-test "it finds the cheapest route if the first grid has every range" (size: u8, seed: u64) {
+test "a rough route is the cheapest if the first grid has every range" (size: u8, seed: u64) {
   expect_within(0, step_costs_for(1 + size % 8, seed), slow_store_for(seed))
 }
 
-test "and comes close on longer computations" {
+test "a rough route for 300 steps is within 5% of the cheapest" {
   seed = u64(each(0..40))
   expect_within(5, step_costs_for(300, seed), slow_store_for(seed))
 }
 
 // Blocks are long here, and a segment that starts just before a dear step reruns it for each state.
-test "even if a few steps cost far more than the rest, and a save costs more still" {
+test "a rough route is within 5% of the cheapest with a few dear steps and a dearer save" {
   var rng = random.new(u64(each(0..200)))
   dear = 1000 << rng.below(12)
   var step_costs = List.filled_by(400 + rng.below(200), _ => 1 + rng.below(3))

@@ -12,7 +12,10 @@ fn followed_cost(search: RoughSearch, step_costs: [Int]) -> Int {
   follow(plan, step_costs, search.slots) else panic("the plan breaks a rule")
 }
 
-test "it finds the cheapest plan if the first grid has every range" (size: u8, seed: u64) {
+test "the rough search finds the cheapest plan if the first grid has every range" (
+  size: u8,
+  seed: u64,
+) {
   step_costs = step_costs_for(1 + size % 8, seed)
   costs = Costs(step_costs)
   var search = RoughSearch(costs)
@@ -22,7 +25,7 @@ test "it finds the cheapest plan if the first grid has every range" (size: u8, s
   }
 }
 
-test "a plan costs no more than was estimated" (size: u8, seed: u64) {
+test "a rough plan costs no more than its search estimated" (size: u8, seed: u64) {
   step_costs = step_costs_for(6 + Int(size), seed)
   costs = Costs(step_costs)
   var search = RoughSearch(costs)

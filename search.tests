@@ -2,7 +2,7 @@ import ./costs { SlowStore }
 import ./rewind { Planner }
 import ./test/helpers/shapes { sawtooth }
 
-test "with few steps the floor is the cost, and is refused in the same way" {
+test "with few steps either search's floor is its cost, and slots out of range have no floor" {
   store = SlowStore { save_cost: 25, restore_cost: 10 }
   planner = Planner([5, 40, 5, 5, 20, 5], 4, store, search: each(Search.all))
   for slots, cost in [235, 165, 130, 95, 90] {

@@ -46,7 +46,11 @@ test "the search agrees with trying every block and segment" (size: u8, seed: u6
   expect_agreement(step_costs_for(size % 40, seed), slow_store_for(seed))
 }
 
-test "so does its shortcut for equal steps" (size: u8, save_cost: u8, restore_cost: u8) {
+test "the shortcut for equal steps agrees with trying every block and segment" (
+  size: u8,
+  save_cost: u8,
+  restore_cost: u8,
+) {
   store = SlowStore { save_cost: save_cost % 64, restore_cost: restore_cost % 16 }
   expect_agreement(List.filled(size % 70, 2), store)
 }

@@ -1,4 +1,4 @@
-test "every item reads back" (heights: List<u8>) {
+test "every item of a staircase reads back" (heights: List<u8>) {
   values = heights.sorted().map(height => Int(height))
   staircase = Staircase(values)
   for at, value in values { expect staircase.item(at) == value }
