@@ -1,6 +1,7 @@
 #!/bin/sh
-# Compares the estimate with the process's peak memory. It must never be below that, nor over twice
-# as much if that's over 100 MB. Run this from the project's top. It takes 15 minutes and 2.7 GB.
+# Compares the estimate with the process's peak memory. It must never be below that. If the peak is
+# over 100 MB, the estimate may be at most twice as much, or 2.5 times in the two cases that say so.
+# Run this from the project's top. It takes 15 minutes and 2.7 GB.
 set -eu
 mkdir -p tmp
 stet build bench/main.stet -o tmp/optimized

@@ -25,26 +25,44 @@ data Case {
   bytes_for_pieces: Int = 0,
 }
 
-// These ask for each of their plans in turn.
-fn fixed_case(number: Int) -> Case? {
-  (shape, steps, max_slots, save_cost, restore_cost) = try [
-    (Shape.sawtooth, 205_000, 8, 30, 0),
-    (Shape.sawtooth, 205_000, 20, 30, 0),
-    (Shape.sawtooth, 200_000, 10, 20, 10),
-    (Shape.equal(1), 150_000, 24, 1, 0),
-    (Shape.equal(1), 165_000, 24, 0, 0),
-    (Shape.equal(50), 124_615, 11, 1, 39),
-  ].get(number)
+// Cases like each of these have gone over an earlier estimate in a development build.
+fn fixed_cases() -> List<Case> {
+  [
+    // With a cheap store, the search itself frees many long lists, which the allocator may keep.
+    quick_sawtooth(205_000, max_slots: 8, store: SlowStore { save_cost: 30, restore_cost: 0 }),
+    quick_sawtooth(205_000, max_slots: 20, store: SlowStore { save_cost: 30, restore_cost: 0 }),
+    quick_sawtooth(200_000, max_slots: 10, store: SlowStore { save_cost: 20, restore_cost: 10 }),
 
-  Case {
-    shape,
-    steps,
-    max_slots,
-    store: SlowStore { save_cost, restore_cost },
-    search: if shape is :equal(_) { :exact } else { :quick },
-    requests: List.filled_by(max_slots + 1, slots => Request { slots }),
-    rounds: if shape is :equal(_) { 8 } else { 1 },
-  }
+    // These two searches are small, but their stores take nearly every state. So each plan has a
+    // long route, and the allocator keeps dropped plans while the next route is found.
+    many_plans(150_000, step_cost: 1, max_slots: 24, store: SlowStore {
+      save_cost: 1,
+      restore_cost: 0,
+    }),
+    many_plans(165_000, step_cost: 1, max_slots: 24, store: SlowStore {
+      save_cost: 0,
+      restore_cost: 0,
+    }),
+
+    // This one's dropped plans would pass even the whole estimate, but for `room_for_plan`.
+    many_plans(124_615, step_cost: 50, max_slots: 11, store: SlowStore {
+      save_cost: 1,
+      restore_cost: 39,
+    }),
+  ]
+}
+
+fn quick_sawtooth(steps: Size, max_slots: Size, store: SlowStore) -> Case {
+  Case { shape: :sawtooth, steps, max_slots, store, search: :quick, requests: each_plan(max_slots) }
+}
+
+fn many_plans(steps: Size, step_cost: Int, max_slots: Size, store: SlowStore) -> Case {
+  requests = each_plan(max_slots)
+  Case { shape: :equal(step_cost), steps, max_slots, store, search: :exact, requests, rounds: 8 }
+}
+
+fn each_plan(max_slots: Size) -> List<Request> {
+  List.filled_by(max_slots + 1, slots => Request { slots })
 }
 
 // The allocator keeps the most when plans of 8 to 32 MB alternate with lists of other sizes. Those
@@ -128,6 +146,6 @@ fn main() -> u8 {
     return 2
   }
 
-  case = fixed_case(number) else drawn_case(u64(number))
+  case = fixed_cases().get(number) else drawn_case(u64(number))
   if case.stays_within_estimate() { 0 } else { 1 }
 }

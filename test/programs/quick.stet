@@ -25,10 +25,10 @@ fn plan_spikes() {
   }
 }
 
-fn retry_with_estimate() {
+// The larger planner has only its own estimate as its limit.
+fn compare_values_of_max_slots() {
   step_costs = sawtooth(100_000)
-  estimate = told_estimate(step_costs, 20, search: :quick)
-  larger = Planner(step_costs, 20, none, estimate, :quick)
+  larger = Planner(step_costs, 20, none, told_estimate(step_costs, 20, search: :quick), :quick)
   smaller = Planner(step_costs, 5, search: :quick)
   for slots in 1..=5 {
     if larger.cost(slots) != smaller.cost(slots) or larger.floor(slots) != smaller.floor(slots) {
@@ -39,7 +39,7 @@ fn retry_with_estimate() {
 
 fn main() {
   plan_spikes()
-  retry_with_estimate()
+  compare_values_of_max_slots()
   if plan_within(10s, List.filled(99_999, 50) + [51]) != 26_711_301 {
     panic("nearly equal steps should cost what the averaged plan does")
   }
