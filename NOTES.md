@@ -16,16 +16,16 @@ None.
    asked for.
 7. If both are accepted, I'm never quoted more with a slow store than for the same steps, slots and
    search without one.
-8. A plan needs the fewest slots for which its planner quotes that cost, so a free slow store is used
-   in place of slots. With the exact search, no other plan is cheaper, and none that needs fewer
-   slots is as cheap.
-9. The floor is at least the cost of running each step once. The cheapest possible plan costs no less
-   than the floor, and no more than I'm quoted. With the exact search, the floor is the cost.
+8. A plan needs the fewest slots for which its planner quotes that cost, so a free slow store is
+   used in place of slots. With the exact search, no other plan is cheaper, and none that needs
+   fewer slots is as cheap.
+9. The floor is at least the cost of running each step once. The cheapest possible plan costs no
+   less than the floor, and no more than I'm quoted. With the exact search, the floor is the cost.
 10. I get the quick search only if I ask for it. With equal steps, or at most 1,000, it gives the
     exact search's plans and floors.
-11. A quick plan never costs more than the averaged plan, however long that takes to find, unless the
-    averaged costs are too large. With a slot for each step, it costs what running each step once
-    does.
+11. A quick plan never costs more than the averaged plan, however long that takes to find, unless
+    the averaged costs are too large. With a slot for each step, it costs what running each step
+    once does.
 12. No advance runs more steps than I allowed. If I join the pieces of each advance again, I have
     exactly the plan that I'd get without a longest advance.
 13. If my input is valid and my memory limit is enough, I get a plan, and never a panic or an

@@ -20,14 +20,15 @@ release() (
   echo "$2" | diff - ../printed
 )
 
-first_example() {
-  awk '/^```$/ { exit } is_inside { print } /^```stet$/ { is_inside = 1 }' README.md
+# Prints README.md's first block of code in the given language.
+first_block() {
+  awk -v language="$1" '
+    is_inside && /^```$/ { exit }
+    is_inside { print }
+    $0 == "```" language { is_inside = 1 }' README.md
 }
 
-first_example | release example "$(
-  printf 'slot %s saves %s\n' 1 70 2 35 3 35 4 5
-  printf 'state %s is %s\n' 6 364 5 121 4 40 3 13 2 4 1 1 0 0
-)"
+first_block stet | release example "$(first_block text)"
 
 release quick "55 55" <<'END'
 import local/rewind { Planner }
