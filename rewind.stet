@@ -165,10 +165,7 @@ pub fn Planner.cost(self, slots: Int) -> Int fails Problem {
   claim if succeeds and slots >= @last_state() { result == @costs.distance(0, @last_state()) }
 
   at = @position(slots)
-  proof {
-    cost_falls_to_one_run(@costs, @fewest_slots + at, slots)
-    quotes_never_rise(:cost, @costs, @fewest_slots + at, slots)
-  }
+  proof { cost_falls_to_one_run(@costs, @fewest_slots + at, slots) }
 
   @found.quotes()[at]
 }
