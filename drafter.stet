@@ -32,10 +32,13 @@ pub fn drafters_for(costs: Costs, storeless: Costs) -> List<Drafter> {
 
 pub fn best_draft(drafters: [Drafter], rough: RoughSearch, costs: ProofOnly<Costs>) -> Draft {
   spec storeless = costs.without_slow_store()
+  spec one_run = costs.distance(0, costs.last_state())
   proved require are_drafters_for(drafters, costs)
   proved require rough.suits(costs) and rough.slots >= costs.fewest_slots()
   claim never panics
-  claim is_draft_for(result, costs, rough.slots) and is_good_enough(result.cost, costs, rough.slots)
+  claim is_draft_for(result, costs, rough.slots)
+  claim beats_averaging(result.cost, costs, rough.slots)
+  claim rough.slots < costs.last_state() or result.cost == one_run
   claim result.cost == min(lowest_drafted(costs, rough), lowest_drafted(storeless, rough))
 
   var drafts = List<Draft>()
@@ -43,8 +46,10 @@ pub fn best_draft(drafters: [Drafter], rough: RoughSearch, costs: ProofOnly<Cost
     invariant every draft in drafts { is_draft_for(draft, costs, rough.slots) }
     invariant lowest_cost(drafts) == lowest_of_all(drafters[..at], rough)
     invariant if at > 0 {
-      not drafts.is_empty() and is_good_enough(lowest_cost(drafts), costs, rough.slots)
+      not drafts.is_empty() and beats_averaging(lowest_cost(drafts), costs, rough.slots)
     }
+
+    invariant if at > 0 and rough.slots >= costs.last_state() { lowest_cost(drafts) <= one_run }
 
     drafts.append(drafter.drafts(rough))
   }
@@ -84,7 +89,9 @@ fn Drafter.drafts(self, rough: RoughSearch) -> List<Draft> {
   claim never panics
   claim result.is_empty() == (rough.slots < @costs.fewest_slots())
   claim every draft in result { @made(draft, rough) }
-  claim result.is_empty() or is_good_enough(lowest_cost(result), @costs, rough.slots)
+  claim result.is_empty() or beats_averaging(lowest_cost(result), @costs, rough.slots)
+  claim rough.slots < @costs.last_state()
+    or lowest_cost(result) <= @costs.distance(0, @costs.last_state())
 
   slots = rough.slots
   if slots < @costs.fewest_slots() { return [] }

@@ -54,7 +54,6 @@ pub fn QuickSearch.new(costs: Costs, max_slots: Int) -> QuickSearch {
 
     if slots > 0 { rough = rough.with_another_slot(storeless) }
     draft = best_draft(drafters, rough, proof_only(costs))
-    prove slots < costs.last_state() or draft.cost == one_run
     cost = min(cost, draft.cost)
     floor = min(floor, find_floor(costs, ranked, slots))
     proof {

@@ -79,12 +79,6 @@ spec fn lowest_of_all(drafters: [Drafter], rough: RoughSearch) -> Int {
   min(lowest_of_all(drafters[..drafters.size - 1], rough), last.lowest(rough))
 }
 
-// It's no more than the averaged plan costs, or than one run does if there's a slot for each step.
-pub spec fn is_good_enough(cost: Int, costs: Costs, slots: Int) -> Bool {
-  beats_averaging(cost, costs, slots)
-    and (slots < costs.last_state() or cost <= costs.distance(0, costs.last_state()))
-}
-
 pub fn averaged_plan(costs: Costs, slots: Int) -> List<Instruction>? {
   if costs.last_state() == 0 or not (costs.fewest_slots() <= slots <= costs.last_state()) {
     return none
