@@ -32,8 +32,12 @@ spec fn found_with(figure: Figure, costs: Costs, slots: Int) -> Int? {
 
   claim if result is some(amount) { amount >= costs.distance(0, costs.last_state()) }
 
-  if figure is :floor { return known_floor(costs, slots) }
-  lowest_drafted(costs, try rough_with(costs.without_slow_store(), slots))
+  // A spec's numbers have no limit, so ordinary code is given the search's own count of slots.
+  rough = try rough_with(costs.without_slow_store(), slots)
+  match figure {
+    :cost => lowest_drafted(costs, rough)
+    :floor => try known_floor(costs, rough.slots)
+  }
 }
 
 pub spec fn quoted(figure: Figure, costs: Costs, slots: Int) -> Int {
